@@ -1,0 +1,16 @@
+# Notes
+
+## Open questions
+SPEC.md is a short brief. These are the readings of it that the owner may want to change.
+- **Which reading is "the resting reading" when the sweeps are noisy?** It's the rounded mean of the key's samples at 0 mm, and the fully pressed one is the same at its deepest travel. Pooling never moves them. A single noisy sample just inside those two decodes to a little inside the range, so a dead zone is left to the firmware.
+- **What is a key's tolerance?** It's two limits on how far the decoded travel may be from the true one: a tight one in a window around the trigger, and a looser one everywhere else. The truth is the pooled sweep.
+- **What about a sensor whose reading falls as the key goes down?** A higher reading may never mean less travel, so such a key is refused by name, and nothing is packed. The rig and the firmware have to invert its readings.
+- **Who gets the memory when it's short?** As many keys as possible are brought within tolerance, even if that leaves the others far outside it.
+
+## Rules that must always hold
+1. A higher sensor reading never decodes to less travel.
+2. A key at rest reads exactly 0, and a fully pressed key reads exactly its full travel.
+3. Every key that misses its tolerance in the block that was written is named in the report, and no other key is.
+4. The block is never larger than the memory limit.
+5. A scan never crashes, allocates or hangs, whatever the sensors read, and a damaged block is refused when it's loaded.
+6. However noisy a sweep is, the curve that's made from it never falls.
