@@ -1,0 +1,47 @@
+import ./fixtures { simple_key, span_of, straight_base }
+
+test "a key with no corrections has evenly spaced knots" {
+  key = simple_key([]) else panic("valid")
+  for knot, travel in key.curve.travels { expect travel == 100 * knot }
+}
+
+test "a correction moves its knot, and the others follow in straight lines" {
+  key = simple_key([Correction { knot: 10, level: 66 * 15 }]) else panic("valid")
+  travels = key.curve.travels
+  expect [travels[0], travels[4], travels[10], travels[17], travels[31]]
+    == [0, 600, 1500, 2033, 3100]
+}
+
+test "corrections that would fall, repeat a knot or move an end are refused" {
+  expect simple_key([Correction { knot: 5, level: 400 }, Correction { knot: 6, level: 399 }])
+    is none
+  expect simple_key([Correction { knot: 5, level: 300 }, Correction { knot: 5, level: 400 }])
+    is none
+  expect simple_key([Correction { knot: 0, level: 0 }]) is none
+  expect simple_key([Correction { knot: 31, level: 2000 }]) is none
+}
+
+test "any corrections that rise are accepted, at any depth" (
+  corrections: List<Correction>,
+  depth: Micrometers,
+) {
+  knots = Set.of(corrections.map(it => it.knot).filter(knot => 0 < knot < 31)).keys().sorted()
+  levels = corrections.map(it => it.level).sorted()
+  rising = List.filled_by(knots.size, i => Correction { knot: knots[i], level: levels[i] })
+  expect Key.of(span_of(0, 1), depth, 0, rising) is not none
+}
+
+test "a scan decodes each key by its own curve" {
+  plain = simple_key([]) else panic("valid")
+  bent = simple_key([Correction { knot: 10, level: 66 * 15 }]) else panic("valid")
+  keyboard = Keyboard.of([straight_base()], [plain, bent, plain, bent]) else panic("valid")
+  var travels = [u16(9); 4]
+  keyboard.scan([2000, 2000, 999, 4100], edit travels)
+  expect travels == [1000, 1500, 0, 3100]
+}
+
+test "a keyboard needs a key, and every key's base" {
+  key = simple_key([], base: 1) else panic("valid")
+  expect Keyboard.of([straight_base()], []) is none
+  expect Keyboard.of([straight_base()], [key]) is none
+}
