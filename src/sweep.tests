@@ -1,0 +1,61 @@
+fn one_pass(readings: [u16]) -> List<Sample> {
+  List.filled_by(readings.size, i => Sample { travel: u16(i), reading: readings[i] })
+}
+
+test "neighbors that disagree share their mean" {
+  expect Sweep(one_pass([0, 10, 30, 20, 40, 50])).reading_by_travel() == [0, 10, 25, 25, 40, 50]
+  expect Sweep(one_pass([0, 20, 30, 1, 40, 50])).reading_by_travel() == [0, 17, 17, 17, 40, 50]
+}
+
+test "a travel with more samples has more weight" {
+  samples = one_pass([0, 30, 10, 50]) + List.filled(2, Sample { travel: 1, reading: 30 })
+  expect Sweep(samples).reading_by_travel() == [0, 25, 25, 50]
+}
+
+test "noise doesn't move the resting or the fully pressed reading" {
+  sweep = Sweep(one_pass([100, 90, 150, 230, 200]))
+  expect sweep.span.rest == 100 and sweep.span.pressed == 200
+  expect sweep.reading_by_travel() == [100, 100, 150, 200, 200]
+}
+
+test "the ends are the means of their samples, and gaps are filled with straight lines" {
+  samples = [(4, 50), (0, 9), (4, 51), (0, 12), (0, 10), (4, 49)]
+  sweep =
+    Sweep(samples.map(((travel, reading)) => Sample { travel: u16(travel), reading: u16(reading) }))
+  expect sweep.reading_by_travel() == [10, 20, 30, 40, 50]
+}
+
+test "a sweep without two distinct ends is refused" {
+  expect Sweep([]) fails :no_rest
+  expect Sweep(one_pass([1, 2, 3])[1..]) fails :no_rest
+  expect Sweep(one_pass([1])) fails :never_moves
+  expect Sweep(one_pass([5, 9, 5])) fails :doesnt_rise
+  expect Sweep(one_pass([9, 5, 1])) fails :doesnt_rise
+}
+
+// The textbook formula for the closest rising curve: at i, it's the largest over j <= i of the
+// smallest over k >= i of the mean from j to k.
+test "pooling matches the max-min formula" (readings: List<u16>) {
+  expected = List.filled_by(readings.size, i => {
+    lowest_means = List.filled_by(i + 1, j => {
+      means = List.filled_by(readings.size - i, extra => {
+        run = readings[j..i + extra + 1]
+        run.sum(it => Int(it)) * parts_per_count / run.size
+      })
+
+      means.min() else panic("not empty")
+    })
+
+    lowest_means.max() else panic("not empty")
+  })
+
+  pooled = pool_neighbors(readings.map(reading => Pool { total: reading, samples: 1, travels: 1 }))
+  expect pooled.map(mean => Int(mean)) == expected
+}
+
+test "any samples give a curve that rises from rest to fully pressed" (samples: List<Sample>) {
+  sweep = Sweep(samples + [Sample { travel: 0, reading: 0 }]) catch _ { return }
+  readings = sweep.reading_by_travel()
+  expect readings.is_sorted() and readings.size == Int(sweep.depth()) + 1
+  expect readings.first() == sweep.span.rest and readings.last() == sweep.span.pressed
+}
