@@ -1,0 +1,53 @@
+// What a key's tolerance is, and how far a packed curve is from its sweep.
+import ./curve { Base, Curve, Micrometers, Reading }
+
+pub type Tolerance = Micrometers where it > 0
+
+// `near` is the error that's allowed within `window` of the trigger, and `far` is for the rest.
+pub data Goal { trigger: Micrometers, window: Micrometers, near: Tolerance, far: Tolerance }
+
+pub fn Goal.is_near(self, travel: Size) -> Bool { (travel - @trigger).abs() <= @window }
+
+pub fn Goal.tolerance_at(self, travel: Size) -> Tolerance {
+  if @is_near(travel) { @near } else { @far }
+}
+
+// The worst errors near the trigger and away from it, in micrometers.
+pub data Errors { near: Size = 0, far: Size = 0 }
+
+pub fn Errors.meet(self, goal: Goal) -> Bool { @near <= goal.near and @far <= goal.far }
+
+// Wherever the key is held among its first `count` micrometers, it decodes to within its tolerance.
+pub spec fn is_accurate(
+  curve: Curve,
+  base: Base,
+  readings: [Reading],
+  goal: Goal,
+  count: Int,
+) -> Bool {
+  every travel in 0..min(count, readings.size) {
+    in_window = goal.trigger - goal.window <= travel <= goal.trigger + goal.window
+    allowed = if in_window { goal.near } else { goal.far }
+    travel - allowed <= curve.travel(base, readings[travel]) <= travel + allowed
+  }
+}
+
+// Runs the scan's own routine on what the sensor reads at each micrometer of travel. So the errors
+// include its rounding, and any stretch where the sensor can't tell one travel from another.
+pub fn measure(curve: Curve, base: Base, readings: [Reading], goal: Goal) -> Errors {
+  claim result.meet(goal) == is_accurate(curve, base, readings, goal, readings.size)
+
+  var errors = Errors {}
+  for travel, reading in readings {
+    invariant errors.meet(goal) == is_accurate(curve, base, readings, goal, travel)
+
+    error = (travel - curve.travel(base, reading)).abs()
+    if goal.is_near(travel) {
+      errors.near = max(errors.near, error)
+    } else {
+      errors.far = max(errors.far, error)
+    }
+  }
+
+  errors
+}
