@@ -1,0 +1,140 @@
+// Reads the user's two CSV files: the sweeps, and the keys that have a trigger of their own.
+import csv
+import ./accuracy { Goal, Tolerance }
+import ./curve { Micrometers, Reading }
+import ./keyboard { max_keys }
+import ./millimeters
+import ./sweep { Sample, Sweep }
+
+// What's wrong with a file, in words for the user.
+pub data Mistake { message: Text }
+
+// One key, and the accuracy that's asked of it.
+pub data Calibration { name: Text, sweep: Sweep, goal: Goal }
+
+// What every key is asked for, unless it says otherwise. With no trigger, it's halfway down.
+pub data Defaults { trigger: Micrometers?, window: Micrometers, near: Tolerance, far: Tolerance }
+
+pub data Trigger { travel: Micrometers, tolerance: Tolerance? }
+
+// Returns each key's sweep, in the order in which the keys first appear.
+pub fn read_sweeps(text: Str) -> Map<Text, Sweep> fails Mistake {
+  var samples = Map<Text, List<Sample>>()
+  each_row(text, ["key", "travel_mm", "reading"], row => {
+    sample = Sample { travel: length_in(row, "travel_mm"), reading: reading_in(row) }
+    samples.get_or_insert(name_in(row), []).push(sample)
+  })
+
+  if samples.is_empty() { fail Mistake { message: "there are no samples" } }
+  if samples.size > max_keys {
+    fail Mistake { message: "a block can't hold over {max_keys} keys" }
+  }
+
+  // Every flawed key is named, so that they can all be swept again in one go.
+  var sweeps = Map<Text, Sweep>(), flaws = List<Text>()
+  for name, own_samples in samples {
+    sweeps[name] = Sweep(own_samples) catch flaw {
+      flaws.push("key {name} {flaw.message}")
+      continue
+    }
+  }
+
+  if not flaws.is_empty() { fail Mistake { message: flaws.join("; ") } }
+  sweeps
+}
+
+pub fn read_triggers(text: Str) -> Map<Text, Trigger> fails Mistake {
+  var triggers = Map<Text, Trigger>()
+  each_row(text, ["key", "trigger_mm"], row => {
+    // A misspelled column would otherwise leave its keys with the default tolerance, unnoticed.
+    if row.names.first_where(name => name is not ("key" | "trigger_mm" | "tolerance_mm"))
+        is some(name) {
+      fail Mistake { message: "the column {name} isn't key, trigger_mm or tolerance_mm" }
+    }
+
+    name = name_in(row)
+    if triggers.has(name) { fail at_line(row, "key {name} is listed twice") }
+    triggers[name] = Trigger { travel: length_in(row, "trigger_mm"), tolerance: tolerance_in(row) }
+  })
+
+  triggers
+}
+
+// Gives each key its goal.
+pub fn combine(
+  sweeps: Map<Text, Sweep>,
+  triggers: Map<Text, Trigger>,
+  defaults: Defaults,
+) -> List<Calibration> fails Mistake {
+  for name, _ in triggers {
+    if not sweeps.has(name) {
+      fail Mistake { message: "key {name} has a trigger but no sweep" }
+    }
+  }
+
+  sweeps.map((name, sweep) => {
+    own = triggers.get(name)
+    trigger = own?.travel else defaults.trigger else sweep.depth() / 2
+    if trigger > sweep.depth() {
+      depth = millimeters.text(sweep.depth())
+      fail Mistake { message: "key {name} only travels {depth} mm, which is short of its trigger" }
+    }
+
+    near = own?.tolerance else defaults.near
+    goal = Goal { trigger, window: defaults.window, near, far: max(near, defaults.far) }
+    Calibration { name, sweep, goal }
+  })
+}
+
+fn each_row(text: Str, columns: [Str], handle: fn(csv.Reader) fails Mistake) fails Mistake {
+  {
+    var reader = csv.named_reader(text, ',')
+    reader.rename_columns(name => name.trim().lower_ascii())
+    for column in columns {
+      if reader.names.all(name => name != column) {
+        fail Mistake { message: "the first line doesn't name the column {column}" }
+      }
+    }
+
+    while reader.next() { handle(reader) }
+  } catch csv.ParseError(error) {
+    fail Mistake { message: "{error}" }
+  }
+}
+
+// A column that isn't there counts as blank.
+fn cell(row: csv.Reader, column: Str) -> Str {
+  from row
+
+  (row.get(column) else "").trim()
+}
+
+fn name_in(row: csv.Reader) -> Text {
+  name = cell(row, "key")
+  if name.is_empty() { fail at_line(row, "the key has no name") }
+  name
+}
+
+fn length_in(row: csv.Reader, column: Str) -> Micrometers {
+  millimeters.parse(cell(row, column))
+    else fail at_line(row, "{column} must be a number from 0 to 65.535")
+}
+
+fn reading_in(row: csv.Reader) -> Reading {
+  if cell(row, "reading").to_int() is some(number) and Reading.of(number) is some(reading) {
+    return reading
+  }
+
+  fail at_line(row, "reading must be a whole number from 0 to 65535")
+}
+
+fn tolerance_in(row: csv.Reader) -> Tolerance? {
+  if cell(row, "tolerance_mm").is_empty() { return none }
+  tolerance = Tolerance.of(length_in(row, "tolerance_mm"))
+    else fail at_line(row, "tolerance_mm must be at least 0.001")
+  tolerance
+}
+
+fn at_line(row: csv.Reader, problem: Str) -> Mistake {
+  Mistake { message: "line {row.line}: {problem}" }
+}

@@ -1,0 +1,73 @@
+const header = "key,travel_mm,reading\n"
+const two_keys = "{header}W,0,100\nA,4,900\nW,3.5,800\nA,0,200\n"
+const defaults = Defaults { trigger: none, window: 250, near: 20, far: 100 }
+
+fn goals(triggers: Str, asked: Defaults = defaults) -> List<Goal> {
+  combine(read_sweeps(two_keys), read_triggers(triggers), asked).map(key => key.goal)
+}
+
+fn mistake_in(action: fn() fails Mistake) -> Text {
+  action() catch mistake { return mistake.message }
+  "none"
+}
+
+fn sweeps_mistake(text: Str) -> Text {
+  mistake_in(() => { _ = read_sweeps(text) })
+}
+
+fn triggers_mistake(text: Str) -> Text {
+  mistake_in(() => { _ = goals(text) })
+}
+
+test "keys keep the order in which they first appear" {
+  keys = read_sweeps(two_keys).map((name, sweep) => (name, sweep.span.rest, sweep.depth()))
+  expect "{keys}" == `[("W", 100, 3500), ("A", 200, 4000)]`
+}
+
+test "columns may be in any order, with extra ones, spaces, quotes and CR LF" {
+  text = "Reading, pass ,Key,travel_mm\r\n 5 ,1,\",\",0\r\n\r\n9,1,\",\", 1.0\r\n"
+  expect read_sweeps(text).keys() == [","]
+}
+
+test "a mistake in the sweeps says where it is" {
+  expect sweeps_mistake(header) == "there are no samples"
+  expect sweeps_mistake("key,reading\n") == "the first line doesn't name the column travel_mm"
+  expect sweeps_mistake("") == "the first line doesn't name the column key"
+  expect sweeps_mistake("{header} ,0,1") == "line 2: the key has no name"
+  expect sweeps_mistake("{header}W,-1,1") == "line 2: travel_mm must be a number from 0 to 65.535"
+  expect sweeps_mistake("{header}W,0,1\nW,1,{each("65536", "-1", "1.5", "")}")
+    == "line 3: reading must be a whole number from 0 to 65535"
+  expect sweeps_mistake("{header}W,0").contains("line 2")
+}
+
+test "every key whose sweep can't be used is named" {
+  expect sweeps_mistake("{two_keys}B,0,9\nB,4,2\nC,1,5\n")
+    == "key B reads no higher when it's fully pressed than at rest; key C has no sample at 0 mm"
+}
+
+test "a key's own trigger and tolerance come before the defaults" {
+  plain = Goal { trigger: 2000, window: 250, near: 20, far: 100 }
+  expect goals("key,trigger_mm\n") == [Goal { ..plain, trigger: 1750 }, plain]
+  expect goals("key,trigger_mm\nA,0.4", Defaults { ..defaults, trigger: 1200 })
+    == [Goal { ..plain, trigger: 1200 }, Goal { ..plain, trigger: 400 }]
+  expect goals("key,trigger_mm,tolerance_mm\nA,2,0.2\nW,1,")
+    == [Goal { ..plain, trigger: 1000 }, Goal { ..plain, near: 200, far: 200 }]
+}
+
+test "a trigger that can't apply is refused" {
+  expect triggers_mistake("key,trigger_mm\nQ,1") == "key Q has a trigger but no sweep"
+  expect triggers_mistake("key,trigger_mm\nW,1\nW,2") == "line 3: key W is listed twice"
+  expect triggers_mistake("key,trigger_mm\nW,3.6")
+    == "key W only travels 3.500 mm, which is short of its trigger"
+  expect triggers_mistake("key,trigger_mm,tolerance_mm\nW,1,0")
+    == "line 2: tolerance_mm must be at least 0.001"
+  expect triggers_mistake("key,trigger_mm,tolerance\nW,1,0.01")
+    == "the column tolerance isn't key, trigger_mm or tolerance_mm"
+}
+
+test "damaged text is read or refused, without a crash" (position: u8, new_byte: u8?) {
+  var bytes = copy two_keys.bytes
+  index = Int(position) % bytes.size
+  if new_byte is some(byte) { bytes[index] = byte } else { bytes.truncate(index) }
+  _ = sweeps_mistake(bytes.utf8_lossy())
+}
