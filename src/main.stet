@@ -4,16 +4,27 @@ import io
 import system
 import ./block
 import ./curve { Reading }
-import ./keyboard { Keyboard }
+import ./keyboard { Keyboard, max_keys }
 import ./millimeters
 import ./report
+import ./sample
 
 // Fits analog keys' calibration curves into a small block of settings memory.
 type Command =
   | show(block: cli.File)                                   // list what a block holds
   | decode(block: cli.File, key: Size, readings: Readings)  // turn one key's readings into mm
+  | sample(Sample)                                          // print made-up sweeps, to try it out
 
 type Readings = List<Reading> where it.size > 0
+
+data Sample {
+  keys: KeyCount = 100,  // how many keys
+  noise: Noise = 1.5,    // the sensor's standard deviation, in counts
+  seed: Int = 1,         // another seed gives another keyboard
+}
+
+type KeyCount = Int where 1 <= it <= max_keys
+type Noise = F64 where 0.0 <= it <= 4095.0
 
 Command is cli.Cli
 
@@ -38,6 +49,7 @@ fn run(command: Command) -> u8 {
   match command {
     :show(file) => io.write_stdout(report.contents(load_block(file)))
     :decode(file, key, readings) => io.write_stdout(decode(load_block(file), key, readings))
+    :sample(asked) => io.write_stdout(sample.sweeps(asked.keys, asked.seed, asked.noise))
   }
 
   0
