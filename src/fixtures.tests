@@ -2,6 +2,7 @@
 import arrays
 import ./curve { Base, Span, full_position, last_knot }
 import ./keyboard { Correction, Key }
+import ./sweep { Sample, Sweep }
 
 pub fn straight_base() -> Base {
   Base.of(arrays.filled_by(knot => u16(knot * full_position / last_knot))) else panic("it rises")
@@ -12,4 +13,15 @@ pub fn span_of(rest: u16, pressed: u16) -> Span { Span.of(rest, pressed) else pa
 // A key with one count for each micrometer of its 3.1 mm, so that its knots are 100 counts apart.
 pub fn simple_key(corrections: [Correction], base: Size = 0) -> Key? {
   Key.of(span_of(1000, 4100), 3100, base, corrections)
+}
+
+// A noiseless sweep over 3.1 mm, with a sample every 10 micrometers. `shape` gives how far the
+// reading has risen at each share of the travel, both from 0 to 1.
+pub fn sweep_of(shape: fn(F64) -> F64, rest: Int = 1000, swing: Int = 3100) -> Sweep {
+  samples = List.filled_by(311, stop => {
+    risen = (F64(swing) * shape(F64(stop) / 310.0)).round().to_int() else panic("it's finite")
+    Sample { travel: u16(10 * stop), reading: u16(rest + risen) }
+  })
+
+  Sweep(samples) catch _ { panic("the shape rises") }
 }

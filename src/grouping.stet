@@ -1,0 +1,102 @@
+// Finds a few base curves that the keys' shapes gather around, by k-means.
+import arrays
+import ./curve { Base, Knots, full_position, knot_count, last_knot }
+import ./sweep { Sweep, parts_per_count }
+
+// These only limit the search. It settles long before either on a real keyboard.
+const max_rounds = 50
+const max_candidates = 128
+
+// A sweep without its offset and scale: how far its reading has risen at each knot, from 0 to 1.
+type Shape = [F64; knot_count]
+
+// Returns a set of one base, then a set of two, and so on up to `most`. It stops sooner if every
+// key already has a base of exactly its shape.
+pub fn base_sets(sweeps: [Sweep], most: Size) -> List<List<Base>> {
+  require sweeps.size > 0
+
+  shapes = sweeps.map(sweep => shape_of(sweep))
+  var sets = List<List<Base>>(), centers: List<Shape> = [shapes[0]]
+  loop {
+    settle(edit centers, shapes)
+    sets.push(centers.map(center => base_of(center)))
+    if sets.size >= most { return sets }
+    centers.push(most_useful_center(centers, shapes) else return sets)
+  }
+}
+
+fn shape_of(sweep: Sweep) -> Shape {
+  means = sweep.mean_by_travel()
+  swing = F64(Int(sweep.span.pressed - sweep.span.rest) * parts_per_count)
+  arrays.filled_by(knot => {
+    travel = (knot * sweep.depth() + last_knot / 2) / last_knot
+    F64(means[travel] - means[0]) / swing
+  })
+}
+
+// A base has to rise at every knot, so a flat stretch is tilted by one position for each.
+fn base_of(shape: Shape) -> Base {
+  var positions: Knots = [0; knot_count]
+  for knot in 1..last_knot {
+    lowest = Int(positions[knot - 1]) + 1
+    highest = full_position - (last_knot - knot)
+    positions[knot] =
+      u16((shape[knot] * F64(full_position)).round().to_int_clamped(lowest, highest))
+  }
+
+  positions[last_knot] = full_position
+  Base.of(positions) else panic("the positions were made to rise")
+}
+
+fn distance(a: Shape, b: Shape) -> F64 {
+  var total = 0.0
+  for knot in 0..knot_count { total += (a[knot] - b[knot]).powi(2) }
+  total
+}
+
+fn nearest(centers: [Shape], shape: Shape) -> Size {
+  centers.find_min_by(center => distance(center, shape)) else panic("there's always a center")
+}
+
+// Moves each center to the mean of the shapes that are nearest to it, until none changes sides.
+fn settle(edit centers: List<Shape>, shapes: [Shape]) {
+  var previous = List<Size>()
+  for _ in 0..max_rounds {
+    groups = shapes.map(shape => nearest(centers, shape))
+    if groups == previous { return }
+
+    var totals = List.filled(centers.size, [0.0; knot_count]), counts = List.filled(centers.size, 0)
+    for index, group in groups {
+      counts[group] += 1
+      for knot in 0..knot_count { totals[group][knot] += shapes[index][knot] }
+    }
+
+    for group, count in counts {
+      if count > 0 {
+        centers[group] = arrays.map(totals[group], total => total / F64(count))
+      }
+    }
+
+    previous = groups
+  }
+}
+
+// Returns the shape that would bring the others closest if it became a center, or none if no shape
+// would help. On a large board, it tries an even spread of them, and the one that's worst served.
+fn most_useful_center(centers: [Shape], shapes: [Shape]) -> Shape? {
+  distances = shapes.map(shape => distance(centers[nearest(centers, shape)], shape))
+  var candidates: List<Int> = [try distances.find_max_by(it => it)]
+  for index in 0..shapes.size by shapes.size.ceil_div(max_candidates) { candidates.push(index) }
+
+  var best: Shape? = none, best_gain = 1.0 / F64(full_position).powi(2)
+  for candidate in candidates {
+    var gain = 0.0
+    for index, shape in shapes {
+      gain += max(distances[index] - distance(shapes[candidate], shape), 0.0)
+    }
+
+    if gain > best_gain { (best, best_gain) = (shapes[candidate], gain) }
+  }
+
+  best
+}

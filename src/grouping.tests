@@ -1,0 +1,35 @@
+import ./fixtures { sweep_of }
+
+fn follows(base: Base, shape: fn(F64) -> F64) -> Bool {
+  for knot, position in base.positions {
+    if (F64(position) / 65535.0 - shape(F64(knot) / 31.0)).abs() > 0.001 { return false }
+  }
+
+  true
+}
+
+test "keys of two shapes get those two bases, whatever their offsets and scales" {
+  var sweeps = List<Sweep>()
+  for key in 0..6 {
+    sweeps.push(sweep_of(x => x.powi(1 + key % 2), rest: 500 * key, swing: 2000 + 700 * key))
+  }
+
+  [[only], pair] = base_sets(sweeps, 2) else panic("it makes a set of each size")
+  expect follows(only, x => (x + x * x) / 2.0)
+  expect pair.any(base => follows(base, x => x)) and pair.any(base => follows(base, x => x * x))
+}
+
+test "identical keys need only one base" {
+  expect base_sets(List.filled(5, sweep_of(x => x * x)), 8).size == 1
+}
+
+test "one odd key among hundreds gets a base of its own" {
+  var sweeps = List.filled(300, sweep_of(x => x))
+  sweeps[100] = sweep_of(x => x * x)
+  expect base_sets(sweeps, 8)[1].any(base => follows(base, x => x * x))
+}
+
+test "a sensor that only steps still gives a base" {
+  at = each(0.001, 0.5, 0.999)
+  expect base_sets([sweep_of(x => if x < at { 0.0 } else { 1.0 })], 8).size == 1
+}
