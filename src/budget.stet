@@ -1,0 +1,70 @@
+// Shares out the corrections that fit in memory.
+
+// How a key would do with some number of corrections.
+pub data Outcome { cost: F64, meets_tolerance: Bool }
+
+// A key's outcomes with no corrections, with one, and so on.
+pub type Outcomes = List<Outcome> where it.size > 0
+
+// Taking a key up to `count` corrections, and the cost that each added one would save.
+data Upgrade { key: Size, count: Size, gain_each: F64 }
+
+// The fewest corrections with which a key meets its tolerance, if any number does.
+pub fn fewest_needed(outcomes: [Outcome]) -> Size? {
+  outcomes.find_where(outcome => outcome.meets_tolerance).map(count => Size(count))
+}
+
+// Returns how many corrections each key gets.
+pub fn share_out(keys: [Outcomes], spare: Size) -> List<Size> {
+  var counts = List.filled(keys.size, Size(0)), left = spare
+
+  // Serving the least needy first brings the most keys within tolerance.
+  var needs = List<(Size, Size)>()
+  for key, outcomes in keys {
+    if fewest_needed(outcomes) is some(count) { needs.push((count, key)) }
+  }
+
+  for (count, key) in needs.sorted() {
+    if count > left { break }
+    counts[key] = count
+    left -= count
+  }
+
+  // What's left goes wherever it saves the most.
+  var upgrades = Heap<Upgrade>()
+  for key, outcomes in keys {
+    if best_upgrade(key, outcomes, counts[key], left) is some(first) {
+      upgrades.push(first, is_better)
+    }
+  }
+
+  while upgrades.pop(is_better) is some(upgrade) {
+    key = upgrade.key
+    added = upgrade.count - counts[key]
+    if added <= left {
+      counts[key] = upgrade.count
+      left -= added
+    }
+
+    if best_upgrade(key, keys[key], counts[key], left) is some(next) {
+      upgrades.push(next, is_better)
+    }
+  }
+
+  counts
+}
+
+// An upgrade never takes a key out of tolerance, even to lower its cost.
+fn best_upgrade(key: Size, outcomes: [Outcome], count: Size, left: Size) -> Upgrade? {
+  now = outcomes[count]
+  var best: Upgrade? = none
+  for larger in count + 1..min(outcomes.size, count + left + 1) {
+    if now.meets_tolerance and not outcomes[larger].meets_tolerance { continue }
+    gain_each = (now.cost - outcomes[larger].cost) / F64(larger - count)
+    if gain_each > (best?.gain_each else 0.0) { best = Upgrade { key, count: larger, gain_each } }
+  }
+
+  best
+}
+
+fn is_better(a: Upgrade, b: Upgrade) -> Bool { (-a.gain_each, a.key) < (-b.gain_each, b.key) }
