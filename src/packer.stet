@@ -1,0 +1,119 @@
+// Puts the steps together. It tries each number of bases, since a base takes as much memory as 28
+// corrections, and keeps the plan in which the fewest keys miss their tolerance.
+import parallel
+import ./accuracy { Errors, is_accurate, measure }
+import ./block
+import ./budget { Outcome, Outcomes }
+import ./calibration { Calibration }
+import ./curve { Base, last_knot }
+import ./fitting { Target }
+import ./grouping
+import ./keyboard { Correction, Key, Keyboard, max_bases, max_keys }
+
+// Not even one base and the keys' offsets and scales would fit.
+pub data TooSmall { bytes_needed: Size }
+
+pub data Packed {
+  bytes: List<u8>,
+  keyboard: Keyboard,  // what those bytes load as
+  errors: List<Errors>,  // each key's, on that keyboard
+  needs: List<Size?>,  // the fewest corrections that each key was found to meet its tolerance with
+}
+
+// What one key could do with a set of bases. Both lists are indexed by the number of corrections.
+data Choices { base: Size, corrections: List<List<Correction>>, outcomes: Outcomes }
+
+data Plan { keyboard: Keyboard, needs: List<Size?>, misses: Size, cost: F64 }
+
+pub fn pack(keys: [Calibration], limit: Size) -> Packed fails TooSmall {
+  require 1 <= keys.size <= max_keys
+  claim if succeeds { result.bytes.size <= limit }
+  claim if succeeds { block.load(result.bytes) == result.keyboard }
+  claim if succeeds { are_true(result.errors, result.keyboard, keys) }
+
+  base_sets = grouping.base_sets(keys.map(key => key.sweep), max_bases)
+  plans = base_sets.filter_map(bases => plan_with(bases, keys, limit))
+  best = plans.min_by(plan => (plan.misses, plan.cost))
+    else fail TooSmall { bytes_needed: block.encode(uncorrected(base_sets[0], keys)).size }
+
+  // The errors are measured on the bytes themselves, as firmware would load them.
+  bytes = block.encode(best.keyboard)
+  if bytes.size > limit { panic("the budget kept to the limit") }
+  keyboard = block.load(bytes) catch _ { panic("a block that was just made loads") }
+  errors = measure_all(keyboard, keys)
+  Packed { bytes, keyboard, errors, needs: best.needs }
+}
+
+// Each key's errors meet its goal exactly when the keyboard decodes that key accurately.
+spec fn are_true(errors: [Errors], keyboard: Keyboard, keys: [Calibration]) -> Bool {
+  errors.size == keys.size and keyboard.keys.size == keys.size and every index in 0..keys.size {
+    errors[index].meet(keys[index].goal) == is_accurate_on(keyboard, index, keys[index])
+  }
+}
+
+fn measure_all(keyboard: Keyboard, keys: [Calibration]) -> List<Errors> {
+  require keyboard.keys.size == keys.size
+  claim are_true(result, keyboard, keys)
+
+  List.filled_by(keys.size, index => {
+    key = keyboard.keys[index]
+    measure(
+      key.curve,
+      keyboard.bases[key.base],
+      keys[index].sweep.reading_by_travel(),
+      keys[index].goal,
+    )
+  })
+}
+
+spec fn is_accurate_on(keyboard: Keyboard, index: Int, calibration: Calibration) -> Bool {
+  if not (0 <= index < keyboard.keys.size) { return false }
+  key = keyboard.keys[index]
+  readings = calibration.sweep.reading_by_travel()
+  is_accurate(key.curve, keyboard.bases[key.base], readings, calibration.goal, readings.size)
+}
+
+// Returns none if the bases leave no room for the keys.
+fn plan_with(bases: [Base], keys: [Calibration], limit: Size) -> Plan? {
+  spare = try block.spare_corrections(uncorrected(bases, keys), limit)
+  choices = parallel.map(keys, key => choices_for(key, bases))
+  counts = budget.share_out(choices.map(it => it.outcomes), spare)
+
+  var chosen = List<Key>(), misses = 0, cost = 0.0
+  for index, count in counts {
+    own = choices[index]
+    chosen.push(key_from(keys[index], own.base, own.corrections[count]))
+    misses += Int(not own.outcomes[count].meets_tolerance)
+    cost += own.outcomes[count].cost
+  }
+
+  needs = choices.map(it => budget.fewest_needed(it.outcomes))
+  Plan { keyboard: keyboard_from(bases, chosen), needs, misses, cost }
+}
+
+// A key joins the base that suits it best before any correction, which favors its trigger.
+fn choices_for(key: Calibration, bases: [Base]) -> Choices {
+  readings = key.sweep.reading_by_travel()
+  targets = bases.map(base => Target(key.sweep.span, readings, base, key.goal))
+  base = targets.find_min_by(target => target.uncorrected_cost()) else panic("there's a base")
+  fits = targets[base].fits(last_knot - 1)
+  outcomes = fits.map(fit => {
+    errors = measure(key_from(key, base, fit.corrections).curve, bases[base], readings, key.goal)
+    Outcome { cost: fit.cost, meets_tolerance: errors.meet(key.goal) }
+  })
+
+  Choices { base, corrections: fits.map(fit => fit.corrections), outcomes }
+}
+
+// The smallest keyboard with these bases. Which of them a key uses doesn't change its size.
+fn uncorrected(bases: [Base], keys: [Calibration]) -> Keyboard {
+  keyboard_from(bases, keys.map(key => key_from(key, 0, [])))
+}
+
+fn key_from(key: Calibration, base: Size, corrections: [Correction]) -> Key {
+  Key.of(key.sweep.span, key.sweep.depth(), base, corrections) else panic("a fit never falls")
+}
+
+fn keyboard_from(bases: [Base], take keys: List<Key>) -> Keyboard {
+  Keyboard.of(bases, keys) else panic("the counts are in range, and each key has a base")
+}

@@ -1,0 +1,84 @@
+import ./accuracy { Goal }
+import ./calibration { Defaults }
+import ./fixtures { sweep_of }
+import ./sample
+import ./sweep { Sample, Sweep }
+
+const goal = Goal { trigger: 1500, window: 250, near: 20, far: 100 }
+
+fn sample_keys(count: Size) -> List<Calibration> {
+  defaults = Defaults { trigger: none, window: 250, near: 20, far: 100 }
+  calibration.combine(calibration.read_sweeps(sample.sweeps(count, 1, 1.5)), Map(), defaults)
+}
+
+fn misses(packed: Packed, keys: [Calibration]) -> List<Int> {
+  List.filled_by(keys.size, index => index).filter(it => not packed.errors[it].meet(keys[it].goal))
+}
+
+test "more memory brings more keys within tolerance, until all are" {
+  keys = sample_keys(12)
+  counts = [110, 125, 200].map(limit => misses(pack(keys, limit), keys).size)
+  expect counts[0] > counts[1] > counts[2] and counts[2] == 0
+}
+
+test "a limit that's too small says the least that would do" {
+  keys = sample_keys(3)
+  needed = pack(keys, 0).bytes.size catch e { e.bytes_needed }
+  expect pack(keys, needed - 1) fails TooSmall { .. }
+  expect pack(keys, needed).bytes.size == needed
+}
+
+test "two shapes share two bases once that's cheaper than correcting them" {
+  keys = List.filled_by(30, index => {
+    Calibration { name: "", sweep: sweep_of(x => (x + x.powi(1 + 2 * (index % 2))) / 2.0), goal }
+  })
+
+  packed = pack(keys, 150)
+  expect packed.keyboard.bases.size == 2 and misses(packed, keys).is_empty()
+}
+
+test "a sensor that's blind at its trigger misses, with any amount of memory" {
+  blind = sweep_of(x => if 0.45 < x < 0.52 { 0.45 } else { x })
+  keys = [sweep_of(x => x), blind].map(sweep => Calibration { name: "", sweep, goal })
+  packed = pack(keys, 100_000)
+  expect misses(packed, keys) == [1] and packed.needs == [0, none]
+}
+
+test "a sensor that saturates far from its trigger is still precise there" {
+  sweep = sweep_of(x => min(1.25 * x, 1.0))
+  keys = [sweep_of(x => x), sweep].map(it => Calibration { name: "", sweep: it, goal })
+  errors = pack(keys, 120).errors[1]
+  expect errors.far > goal.far and errors.near <= goal.near
+}
+
+data DrawnKey { stops: List<(u8, u16)>, goal: Goal }
+
+test "any keys keep every rule" (drawn: [DrawnKey; 3], extra_bytes: u8) {
+  keys = drawn.filter_map(key => {
+    samples = key.stops.map(((travel, reading)) => Sample { travel, reading })
+    sweep = Sweep(samples + [Sample { travel: 0, reading: 0 }]) catch _ { return none }
+    Calibration { name: "", sweep, goal: key.goal }
+  })
+
+  if keys.is_empty() { return }
+  limit = 95 + Int(extra_bytes)
+  packed = pack(keys, limit)
+  keyboard = block.load(packed.bytes)
+  expect packed.bytes.size <= limit
+  for index, key in keys {
+    expect keyboard.travel(index, key.sweep.span.rest) == 0
+    expect keyboard.travel(index, key.sweep.span.pressed) == key.sweep.depth()
+    var is_within = true
+    for travel, reading in key.sweep.reading_by_travel() {
+      allowed = if (travel - key.goal.trigger).abs() > key.goal.window {
+        key.goal.far
+      } else {
+        key.goal.near
+      }
+
+      if (travel - keyboard.travel(index, reading)).abs() > allowed { is_within = false }
+    }
+
+    expect packed.errors[index].meet(key.goal) == is_within
+  }
+}
