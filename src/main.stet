@@ -3,19 +3,35 @@ import cli
 import io
 import system
 import ./block
+import ./calibration { Calibration, Mistake }
 import ./curve { Reading }
 import ./keyboard { Keyboard, max_keys }
-import ./millimeters
+import ./millimeters { Length }
+import ./packer
 import ./report
 import ./sample
 
 // Fits analog keys' calibration curves into a small block of settings memory.
 type Command =
+  // fit the sweeps in a CSV file into a block, and report on each key
+  | pack(sweeps: cli.File, Pack)
   | show(block: cli.File)                                   // list what a block holds
   | decode(block: cli.File, key: Size, readings: Readings)  // turn one key's readings into mm
   | sample(Sample)                                          // print made-up sweeps, to try it out
 
 type Readings = List<Reading> where it.size > 0
+
+data Pack {
+  out: cli.File,  // where to write the block
+  limit: Size = 1024,  // the most that the block may take
+  triggers: cli.File?,  // a CSV file of the keys that have their own trigger or tolerance
+  trigger: Length?,  // the other keys' trigger point (halfway down by default)
+  window: Length = Length { micrometers: 250 },  // how far from the trigger counts as near it
+  tolerance: Length = Length { micrometers: 20 },  // the error that's allowed near the trigger
+  far_tolerance: Length = Length { micrometers: 100 },  // the error that's allowed elsewhere
+}
+  where tolerance.micrometers > 0 and far_tolerance.micrometers > 0,
+    "a tolerance must be at least 0.001"
 
 data Sample {
   keys: KeyCount = 100,  // how many keys
@@ -28,8 +44,59 @@ type Noise = F64 where 0.0 <= it <= 4095.0
 
 Command is cli.Cli
 
+Pack is cli.Cli {
+  out as "-o --out BLOCK",
+  limit as "--limit BYTES",
+  trigger as "--trigger MM",
+  window as "--window MM",
+  tolerance as "--tolerance MM",
+  far_tolerance as "--far-tolerance MM"
+}
+
 // Why a command couldn't do its job, in words for the user.
 type Refusal { message: Text }
+
+fn read_csv<T: Owned>(file: cli.File, out: cli.File, parse: fn(Str) -> T fails Mistake) -> T {
+  if io.is_same_file(file.path(), out.path()) {
+    fail Refusal { message: "the block would overwrite {file.text()}" }
+  }
+
+  parse(io.read_text(file.path())) catch Mistake(mistake) {
+    fail Refusal { message: "{file.text()}: {mistake.message}" }
+  }
+}
+
+fn read_keys(sweeps_file: cli.File, options: Pack) -> List<Calibration> {
+  sweeps = read_csv(sweeps_file, options.out, text => calibration.read_sweeps(text))
+  var triggers = Map<Text, calibration.Trigger>()
+  if options.triggers is some(file) {
+    triggers = read_csv(file, options.out, text => calibration.read_triggers(text))
+  }
+
+  defaults = calibration.Defaults {
+    trigger: options.trigger?.micrometers,
+    window: options.window.micrometers,
+    near: options.tolerance.micrometers,
+    far: options.far_tolerance.micrometers,
+  }
+
+  calibration.combine(sweeps, triggers, defaults) catch mistake {
+    fail Refusal { message: mistake.message }
+  }
+}
+
+// Returns the exit code, which is 1 if the block was written but some keys miss their tolerance.
+fn pack(sweeps_file: cli.File, options: Pack) -> u8 {
+  keys = read_keys(sweeps_file, options)
+  packed = packer.pack(keys, options.limit) catch e {
+    fail Refusal { message: "these keys need a limit of at least {e.bytes_needed} bytes" }
+  }
+
+  missed = packed.missed(keys)
+  io.save(options.out.path(), packed.bytes)
+  io.write_stdout(report.packing(packed, keys, missed, options.limit))
+  if missed.is_empty() { 0 } else { 1 }
+}
 
 fn load_block(file: cli.File) -> Keyboard {
   block.load(io.read(file.path())) catch block.Damage(damage) {
@@ -47,6 +114,7 @@ fn decode(keyboard: Keyboard, key: Size, readings: [Reading]) -> Text {
 
 fn run(command: Command) -> u8 {
   match command {
+    :pack(file, options) => return pack(file, options)
     :show(file) => io.write_stdout(report.contents(load_block(file)))
     :decode(file, key, readings) => io.write_stdout(decode(load_block(file), key, readings))
     :sample(asked) => io.write_stdout(sample.sweeps(asked.keys, asked.seed, asked.noise))

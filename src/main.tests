@@ -1,5 +1,7 @@
 // These tests run the real main on a simulated machine.
-import server/scenarios { CommandResult, run_command, write_file }
+import server/scenarios {
+  CommandResult, check_all_or_nothing, read_file, read_file_bytes, run_command, write_file,
+}
 import ./fixtures { simple_key, straight_base }
 import ./keyboard { Correction }
 
@@ -42,5 +44,95 @@ test "a missing or damaged block is refused" with scenarios {
     write_file("short", small_block()[..20])
     expect run_command("show short") == refusal("short: the block is cut short")
     expect run_command("show x") == refusal("\"x\": no such file or folder")
+  })
+}
+
+// W and A are straight. B is bent, and D's sensor is blind from 1.4 to 1.6 mm.
+const sweeps = """
+  key,travel_mm,reading
+  W,0,1000
+  W,3.1,4100
+  A,0,900
+  A,3.1,7100
+
+  """
+
+const bent = "B,0,1000\nB,1.5,2000\nB,3.1,4100\n"
+const blind = "D,0,1000\nD,1.4,2500\nD,1.6,2500\nD,3.1,4100\n"
+
+fn misses_in(result: CommandResult) -> Text {
+  result.stdout.cut_text("1 key misses its tolerance:\n").1 else panic("just one key misses")
+}
+
+test "pack writes a block that decodes, and reports on each key" with scenarios {
+  with_tool(() => {
+    write_file("sweeps", sweeps)
+    write_file("own", "key,trigger_mm,tolerance_mm\nA,0.4,0.01\n")
+    expected = """
+      key  name  base  corrections  trigger  near error  allowed  far error  allowed
+        0  W        0            0    1.200       0.000    0.030      0.000    0.200
+        1  A        0            0    0.400       0.000    0.010      0.000    0.200
+
+      Packed 2 keys into 81 of 1024 bytes, with 1 base and 0 corrections.
+      Every key meets its tolerance.
+
+      """
+    options = "--triggers own --trigger 1.2 --tolerance 0.03 --far-tolerance 0.2"
+    expect run_command("pack sweeps -o block {options}") == CommandResult { stdout: expected }
+    expect read_file_bytes("block")?.size == 81
+    expect run_command("decode block 1 900 2900 7100").stdout
+      == "900 0.000\n2900 1.000\n7100 3.100\n"
+  })
+}
+
+test "a key that's short of memory is named, and the block is still written" with scenarios {
+  with_tool(() => {
+    write_file("sweeps", sweeps + bent)
+    result = run_command("pack sweeps -o block --limit 88")
+    expect result.exit_code == 1
+      and misses_in(result)
+        == "  B is off by 0.375 mm near its trigger and 0.325 mm far from its trigger. "
+          + "It needs 2 corrections, and memory left it 0.\n"
+    expect run_command("decode block 2 1000 4100").stdout == "1000 0.000\n4100 3.100\n"
+    expect run_command("pack sweeps -o block --limit 100").exit_code == 0
+  })
+}
+
+test "a key that no memory would mend is told apart" with scenarios {
+  with_tool(() => {
+    write_file("sweeps", sweeps + blind)
+    result = run_command("pack sweeps -o block")
+    expect result.exit_code == 1
+      and misses_in(result)
+        == "  D is off by 0.100 mm near its trigger. "
+          + "No corrections were found that mend it, so check its sweep.\n"
+  })
+}
+
+test "when pack refuses, it leaves the old block and its inputs alone" with scenarios {
+  with_tool(() => {
+    write_file("sweeps", sweeps)
+    write_file("bad", sweeps + "Q,0,x\n")
+    write_file("block", "old")
+    expect run_command("pack sweeps -o block --limit 80")
+      == refusal("these keys need a limit of at least 81 bytes")
+    expect run_command("pack bad -o block")
+      == refusal("bad: line 6: reading must be a whole number from 0 to 65535")
+    expect run_command("pack sweeps -o block --trigger 3.2")
+      == refusal("key W only travels 3.100 mm, which is short of its trigger")
+    expect run_command("pack sweeps -o block --tolerance 0")
+      == refusal("a tolerance must be at least 0.001 (see --help)")
+    expect run_command("pack sweeps -o ./sweeps") == refusal("the block would overwrite sweeps")
+    expect run_command("pack sweeps -o block --triggers block")
+      == refusal("the block would overwrite block")
+    expect read_file("block") == "old" and read_file("sweeps") == sweeps
+  })
+}
+
+test "whatever fails, the block is the old one or the new one" with scenarios {
+  with_tool(() => {
+    write_file("sweeps", sweeps)
+    write_file("block", small_block())
+    check_all_or_nothing("pack sweeps -o block", reads: ["show block"])
   })
 }

@@ -9,6 +9,19 @@ pub fn parse(written: Str) -> Micrometers? {
   Micrometers.of(try (value * 1000.0).round().to_int())
 }
 
+// A length on the command line.
+pub data Length { micrometers: Micrometers }
+
+pub Length is FromText {
+  misfit = "must be millimeters, from 0 to 65.535"
+
+  fn read(written: Str) -> Length? { Length { micrometers: try parse(written) } }
+}
+
+pub Length is Shown {
+  fn text(self) -> Text { text(@micrometers) }
+}
+
 test "what's printed reads back the same" (micrometers: Micrometers) {
   expect parse(text(micrometers)) == micrometers
 }

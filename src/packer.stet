@@ -44,6 +44,16 @@ pub fn pack(keys: [Calibration], limit: Size) -> Packed fails TooSmall {
   Packed { bytes, keyboard, errors, needs: best.needs }
 }
 
+// The keys that the report has to name.
+pub fn Packed.missed(self, keys: [Calibration]) -> List<Int> {
+  proved require are_true(@errors, @keyboard, keys)
+  claim every index in 0..keys.size {
+    result.has(index) == not is_accurate_on(@keyboard, index, keys[index])
+  }
+
+  List.filled_by(keys.size, index => index).filter(it => not @errors[it].meet(keys[it].goal))
+}
+
 // Each key's errors meet its goal exactly when the keyboard decodes that key accurately.
 spec fn are_true(errors: [Errors], keyboard: Keyboard, keys: [Calibration]) -> Bool {
   errors.size == keys.size and keyboard.keys.size == keys.size and every index in 0..keys.size {

@@ -11,13 +11,9 @@ fn sample_keys(count: Size) -> List<Calibration> {
   calibration.combine(calibration.read_sweeps(sample.sweeps(count, 1, 1.5)), Map(), defaults)
 }
 
-fn misses(packed: Packed, keys: [Calibration]) -> List<Int> {
-  List.filled_by(keys.size, index => index).filter(it => not packed.errors[it].meet(keys[it].goal))
-}
-
 test "more memory brings more keys within tolerance, until all are" {
   keys = sample_keys(12)
-  counts = [110, 125, 200].map(limit => misses(pack(keys, limit), keys).size)
+  counts = [110, 125, 200].map(limit => pack(keys, limit).missed(keys).size)
   expect counts[0] > counts[1] > counts[2] and counts[2] == 0
 }
 
@@ -34,14 +30,14 @@ test "two shapes share two bases once that's cheaper than correcting them" {
   })
 
   packed = pack(keys, 150)
-  expect packed.keyboard.bases.size == 2 and misses(packed, keys).is_empty()
+  expect packed.keyboard.bases.size == 2 and packed.missed(keys).is_empty()
 }
 
 test "a sensor that's blind at its trigger misses, with any amount of memory" {
   blind = sweep_of(x => if 0.45 < x < 0.52 { 0.45 } else { x })
   keys = [sweep_of(x => x), blind].map(sweep => Calibration { name: "", sweep, goal })
   packed = pack(keys, 100_000)
-  expect misses(packed, keys) == [1] and packed.needs == [0, none]
+  expect packed.missed(keys) == [1] and packed.needs == [0, none]
 }
 
 test "a sensor that saturates far from its trigger is still precise there" {
@@ -80,5 +76,6 @@ test "any keys keep every rule" (drawn: [DrawnKey; 3], extra_bytes: u8) {
     }
 
     expect packed.errors[index].meet(key.goal) == is_within
+    expect packed.missed(keys).has(index) != is_within
   }
 }

@@ -1,8 +1,81 @@
 // The text that the commands print.
+import printf
 import unicode
+import ./accuracy { Errors, Goal }
+import ./calibration { Calibration }
 import ./curve { last_knot }
 import ./keyboard { Key, Keyboard }
 import ./millimeters
+import ./packer { Packed }
+
+// A row for each key, then the totals, and then each key in `missed`, with the reason.
+pub fn packing(packed: Packed, keys: [Calibration], missed: [Int], limit: Size) -> Text {
+  bases = packed.keyboard.bases.size.with_noun("base", "bases")
+  corrections = corrections_text(packed.keyboard.keys.sum(key => key.corrections.size))
+  var text = "{key_table(packed, keys)}\n"
+  text.add(
+    "Packed {keys.size.with_noun("key", "keys")} into {packed.bytes.size} of {limit} bytes, "
+  )
+  text.add("with {bases} and {corrections}.\n")
+  if missed.is_empty() { return text + "Every key meets its tolerance.\n" }
+
+  text.add("{missed.size.with_noun("key misses its", "keys miss their")} tolerance:\n")
+  for index in missed {
+    name = printf.replace_control_chars(keys[index].name)
+    has = packed.keyboard.keys[index].corrections.size
+    remedy = if packed.needs[index] is some(count) {
+      "It needs {corrections_text(count)}, and memory left it {has}."
+    } else {
+      "No corrections were found that mend it, so check its sweep."
+    }
+
+    text.add("  {name} is off by {excesses(packed.errors[index], keys[index].goal)}. {remedy}\n")
+  }
+
+  text
+}
+
+fn key_table(packed: Packed, keys: [Calibration]) -> Text {
+  var rows: List<List<Text>> = [
+    [
+      "key", "name", "base", "corrections", "trigger", "near error", "allowed", "far error",
+      "allowed",
+    ],
+  ]
+  for index, key in packed.keyboard.keys {
+    (goal, errors) = (keys[index].goal, packed.errors[index])
+    lengths: List<Size> = [goal.trigger, errors.near, goal.near, errors.far, goal.far]
+    labels: List<Text> = ["{index}", keys[index].name, "{key.base}", "{key.corrections.size}"]
+    rows.push(labels + lengths.map(length => millimeters.text(length)))
+  }
+
+  unicode.format_table(rows, [
+    :right,
+    :left,
+    :right,
+    :right,
+    :right,
+    :right,
+    :right,
+    :right,
+    :right,
+  ])
+}
+
+fn excesses(errors: Errors, goal: Goal) -> Text {
+  var parts = List<Text>()
+  if errors.near > goal.near {
+    parts.push("{millimeters.text(errors.near)} mm near its trigger")
+  }
+
+  if errors.far > goal.far {
+    parts.push("{millimeters.text(errors.far)} mm far from its trigger")
+  }
+
+  parts.join(" and ")
+}
+
+fn corrections_text(count: Int) -> Text { count.with_noun("correction", "corrections") }
 
 // Lists what a block holds for each key.
 pub fn contents(keyboard: Keyboard) -> Text {
