@@ -7,6 +7,9 @@ import ./sweep { Sweep, parts_per_count }
 const max_rounds = 50
 const max_candidates = 128
 
+// Distances are squared, so an outlier is five times as far out as the usual shape.
+const outlier_ratio = 25.0
+
 // A sweep without its offset and scale: how far its reading has risen at each knot, from 0 to 1.
 type Shape = [F64; knot_count]
 
@@ -58,27 +61,35 @@ fn nearest(centers: [Shape], shape: Shape) -> Size {
   centers.find_min_by(center => distance(center, shape)) else panic("there's always a center")
 }
 
-// Moves each center to the mean of the shapes that are nearest to it, until none changes sides.
+// Moves each center to the middle of the shapes that are nearest to it, until none changes sides.
 fn settle(edit centers: List<Shape>, shapes: [Shape]) {
   var previous = List<Size>()
   for _ in 0..max_rounds {
     groups = shapes.map(shape => nearest(centers, shape))
     if groups == previous { return }
 
-    var totals = List.filled(centers.size, [0.0; knot_count]), counts = List.filled(centers.size, 0)
-    for index, group in groups {
-      counts[group] += 1
-      for knot in 0..knot_count { totals[group][knot] += shapes[index][knot] }
-    }
-
-    for group, count in counts {
-      if count > 0 {
-        centers[group] = arrays.map(totals[group], total => total / F64(count))
-      }
+    var members = List.filled(centers.size, List<Shape>())
+    for index, group in groups { members[group].push(shapes[index]) }
+    for group, own in members {
+      if not own.is_empty() { centers[group] = center_of(own) }
     }
 
     previous = groups
   }
+}
+
+// The mean of the shapes, without any that are far from the rest. One faulty key would otherwise
+// bend the base that all the others use. Their median is too jagged to be the base itself.
+fn center_of(shapes: [Shape]) -> Shape {
+  middle: Shape = arrays.filled_by(knot => median(shapes.map(shape => shape[knot])))
+  usual_distance = median(shapes.map(shape => distance(shape, middle)))
+  kept = shapes.filter(shape => distance(shape, middle) <= outlier_ratio * usual_distance)
+  arrays.filled_by(knot => kept.sum(shape => shape[knot]) / F64(kept.size))
+}
+
+fn median(values: [F64]) -> F64 {
+  in_order = values.sorted_by(value => value)
+  (in_order[(values.size - 1) / 2] + in_order[values.size / 2]) / 2.0
 }
 
 // Returns the shape that would bring the others closest if it became a center, or none if no shape

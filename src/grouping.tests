@@ -33,3 +33,9 @@ test "a sensor that only steps still gives a base" {
   at = each(0.001, 0.5, 0.999)
   expect base_sets([sweep_of(x => if x < at { 0.0 } else { 1.0 })], 8).size == 1
 }
+
+test "a faulty key doesn't bend the base of the healthy ones" {
+  var sweeps = List.filled_by(9, key => sweep_of(x => x, swing: 2000 + 100 * key))
+  sweeps.push(sweep_of(x => min(2.0 * x, 1.0)))
+  expect follows(base_sets(sweeps, 1)[0][0], x => x)
+}

@@ -88,13 +88,13 @@ test "pack writes a block that decodes, and reports on each key" with scenarios 
 test "a key that's short of memory is named, and the block is still written" with scenarios {
   with_tool(() => {
     write_file("sweeps", sweeps + bent)
-    result = run_command("pack sweeps -o block --limit 88")
+    result = run_command("pack sweeps -o block --limit 84")
     expect result.exit_code == 1
       and misses_in(result)
-        == "  B is off by 0.375 mm near its trigger and 0.325 mm far from its trigger. "
-          + "It needs 2 corrections, and memory left it 0.\n"
+        == "  B is off by 0.500 mm near its trigger and 0.433 mm far from its trigger. "
+          + "It needs 1 correction, and memory left it 0.\n"
     expect run_command("decode block 2 1000 4100").stdout == "1000 0.000\n4100 3.100\n"
-    expect run_command("pack sweeps -o block --limit 100").exit_code == 0
+    expect run_command("pack sweeps -o block --limit 88").exit_code == 0
   })
 }
 
