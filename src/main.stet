@@ -2,6 +2,7 @@
 import cli
 import io
 import system
+import ./bench
 import ./block
 import ./calibration { Calibration, Mistake }
 import ./curve { Reading }
@@ -15,9 +16,10 @@ import ./sample
 type Command =
   // fit the sweeps in a CSV file into a block, and report on each key
   | pack(sweeps: cli.File, Pack)
-  | show(block: cli.File)                                   // list what a block holds
+  | show(block: cli.File)  // list what a block holds
   | decode(block: cli.File, key: Size, readings: Readings)  // turn one key's readings into mm
-  | sample(Sample)                                          // print made-up sweeps, to try it out
+  | bench(block: cli.File)  // time a scan of all the keys in a block
+  | sample(Sample)  // print made-up sweeps, to try it out
 
 type Readings = List<Reading> where it.size > 0
 
@@ -117,6 +119,7 @@ fn run(command: Command) -> u8 {
     :pack(file, options) => return pack(file, options)
     :show(file) => io.write_stdout(report.contents(load_block(file)))
     :decode(file, key, readings) => io.write_stdout(decode(load_block(file), key, readings))
+    :bench(file) => io.write_stdout(bench.time_scans(load_block(file)))
     :sample(asked) => io.write_stdout(sample.sweeps(asked.keys, asked.seed, asked.noise))
   }
 
