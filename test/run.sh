@@ -18,6 +18,32 @@ expect_text() {
   grep -qF -- "$2" "$1" || { echo "expected '$2' in $1, but got: $(cat "$1")"; exit 1; }
 }
 
+# A hundred keys fit in 512 bytes.
+"$PROGRAM" sample > sweeps.csv
+expect_exit 0 "$PROGRAM" pack sweeps.csv -o block --limit 512
+expect_text out 'Every key meets its tolerance.'
+[ "$(wc -c < block)" -le 512 ]
+
+expect_exit 0 "$PROGRAM" bench block
+expect_text out 'keys/s'
+
+# The most keys that a block can hold, and one more.
+many_keys() {
+  echo key,travel_mm,reading
+  seq "$1" | awk '{ print $1 ",0," $1 % 100; print $1 ",4," 65535 - $1 % 1000 }'
+}
+
+many_keys 65535 > most.csv
+expect_exit 0 "$PROGRAM" pack most.csv -o block --limit 200000
+expect_exit 0 "$PROGRAM" decode block 65534 35 65000
+printf '35 0.000\n65000 4.000\n' | diff - out
+expect_exit 0 "$PROGRAM" show block
+[ "$(wc -l < out)" -eq 65536 ]
+
+many_keys 65536 > too_many.csv
+expect_exit 2 "$PROGRAM" pack too_many.csv -o block --limit 200000
+expect_text err "a block can't hold over 65535 keys"
+
 expect_exit 2 "$PROGRAM" show missing
 expect_text err 'no such file or folder'
 
