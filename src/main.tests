@@ -105,7 +105,7 @@ test "a key that no memory would mend is told apart" with scenarios {
     expect result.exit_code == 1
       and misses_in(result)
         == "  D is off by 0.100 mm near its trigger. "
-          + "No corrections were found that mend it, so check its sweep.\n"
+          + "No corrections were found that mend it, so check its sweep and its tolerance.\n"
   })
 }
 

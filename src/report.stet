@@ -26,7 +26,7 @@ pub fn packing(packed: Packed, keys: [Calibration], missed: [Int], limit: Size) 
     remedy = if packed.needs[index] is some(count) {
       "It needs {corrections_text(count)}, and memory left it {has}."
     } else {
-      "No corrections were found that mend it, so check its sweep."
+      "No corrections were found that mend it, so check its sweep and its tolerance."
     }
 
     text.add("  {name} is off by {excesses(packed.errors[index], keys[index].goal)}. {remedy}\n")
