@@ -14,3 +14,13 @@ SPEC.md is a short brief. These are the readings of it that the owner may want t
 4. The block is never larger than the memory limit.
 5. A scan never crashes, allocates or hangs, whatever the sensors read, and a damaged block is refused when it's loaded.
 6. However noisy a sweep is, the curve that's made from it never falls.
+
+## Other rules
+- A key's range is from 0 to its own deepest sample. Travel is rounded to a micrometer as it's read, and can't exceed 65.535 mm. A block holds up to 65,535 keys.
+- An error includes what the sensor itself can't resolve. So a key whose sweep is flat or very noisy can miss its tolerance with any amount of memory, and the report says that no corrections mend it.
+- A key's far tolerance is never tighter than its near one.
+- Memory that's left once the tolerances are met goes to precision, mostly near the triggers. Memory that would gain next to nothing is left unused.
+- The number of bases is whichever makes the fewest keys miss, and then the errors smallest. That can be just one.
+- If the limit can't hold one base and each key's offset and scale, nothing is written, and the message gives the smallest limit that can.
+- These are refused too, and leave an existing block alone: a key with no sample at 0 mm or none beyond it, a trigger deeper than its key, a trigger for an unknown key or a second one for a key, an unknown column in the triggers file, and an output that's one of the inputs. Extra columns in the sweeps are ignored.
+- The block holds no names, triggers or tolerances. The same input and options always give the same block.
