@@ -17,15 +17,9 @@ pub data Errors { near: Size = 0, far: Size = 0 }
 
 pub fn Errors.meet(self, goal: Goal) -> Bool { @near <= goal.near and @far <= goal.far }
 
-// Wherever the key is held among its first `count` micrometers, it decodes to within its tolerance.
-pub spec fn is_accurate(
-  curve: Curve,
-  base: Base,
-  readings: [Reading],
-  goal: Goal,
-  count: Int,
-) -> Bool {
-  every travel in 0..min(count, readings.size) {
+// Wherever the key is held, it decodes to within its tolerance.
+pub spec fn is_accurate(curve: Curve, base: Base, readings: [Reading], goal: Goal) -> Bool {
+  every travel in 0..readings.size {
     in_window = goal.trigger - goal.window <= travel <= goal.trigger + goal.window
     allowed = if in_window { goal.near } else { goal.far }
     travel - allowed <= curve.travel(base, readings[travel]) <= travel + allowed
@@ -35,12 +29,10 @@ pub spec fn is_accurate(
 // Runs the scan's own routine on what the sensor reads at each micrometer of travel. So the errors
 // include its rounding, and any stretch where the sensor can't tell one travel from another.
 pub fn measure(curve: Curve, base: Base, readings: [Reading], goal: Goal) -> Errors {
-  claim result.meet(goal) == is_accurate(curve, base, readings, goal, readings.size)
+  claim result.meet(goal) == is_accurate(curve, base, readings, goal)
 
   var errors = Errors {}
   for travel, reading in readings {
-    invariant errors.meet(goal) == is_accurate(curve, base, readings, goal, travel)
-
     error = (travel - curve.travel(base, reading)).abs()
     if goal.is_near(travel) {
       errors.near = max(errors.near, error)

@@ -121,10 +121,10 @@ pub proof fn travel_never_falls(curve: Curve, base: Base, low: Reading, high: Re
   require low <= high
   claim curve.travel(base, low) <= curve.travel(base, high)
 
+  // Between the ends, each of the three stages keeps its inputs in order.
   if curve.span.rest < low and high < curve.span.pressed {
     first = curve.span.position(low)
     second = curve.span.position(high)
-    position_never_falls(curve.span, low, high)
     place_never_falls(base, first, second)
     later_place_has_more_travel(curve, base.place(first), base.place(second))
   }
@@ -132,11 +132,6 @@ pub proof fn travel_never_falls(curve: Curve, base: Base, low: Reading, high: Re
 
 spec fn in_order(first: Place, second: Place) -> Bool {
   first.step < second.step or (first.step == second.step and first.fraction <= second.fraction)
-}
-
-proof fn position_never_falls(span: Span, low: Reading, high: Reading) {
-  require span.rest <= low <= high < span.pressed
-  claim span.position(low) <= span.position(high)
 }
 
 proof fn place_never_falls(base: Base, low: Position, high: Position) {

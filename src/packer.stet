@@ -80,7 +80,7 @@ spec fn is_accurate_on(keyboard: Keyboard, index: Int, calibration: Calibration)
   if not (0 <= index < keyboard.keys.size) { return false }
   key = keyboard.keys[index]
   readings = calibration.sweep.reading_by_travel()
-  is_accurate(key.curve, keyboard.bases[key.base], readings, calibration.goal, readings.size)
+  is_accurate(key.curve, keyboard.bases[key.base], readings, calibration.goal)
 }
 
 // Returns none if the bases leave no room for the keys.

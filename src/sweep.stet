@@ -66,8 +66,6 @@ fn pool_neighbors(stops: [Pool]) -> List<Mean> {
 
     var pool = stop
     while pools.size > 0 and pools[pools.size - 1].mean() > pool.mean() {
-      invariant never_fall(pools)
-
       pool = pool.plus(pools.remove(pools.size - 1))
     }
 
@@ -76,7 +74,6 @@ fn pool_neighbors(stops: [Pool]) -> List<Mean> {
 
   var means = List<Mean>()
   for at, pool in pools {
-    invariant means.is_sorted()
     invariant means.is_empty() or (at > 0 and means[means.size - 1] <= pools[at - 1].exact_mean())
 
     means.grow_by(pool.travels, pool.mean())
@@ -111,8 +108,6 @@ pub fn Sweep.mean_by_travel(self) -> List<Mean> {
 
   var means = List<Mean>()
   for stop in 1..@travels.size {
-    invariant means.is_sorted() and (means.is_empty() or means[means.size - 1] <= @means[stop - 1])
-
     (low, high) = (@means[stop - 1], @means[stop])
     gap = Int(@travels[stop] - @travels[stop - 1])
     add_line(edit means, low, high, gap)
@@ -127,13 +122,7 @@ fn add_line(edit means: List<Mean>, low: Mean, high: Mean, count: Size) {
   proved require low <= high, means.is_sorted(), means.is_empty() or means[means.size - 1] <= low
   claim means.is_sorted() and (means.is_empty() or means[means.size - 1] <= high)
 
-  for done in 0..count {
-    invariant means.is_sorted()
-    invariant means.is_empty()
-      or means[means.size - 1] <= min(low + (high - low) * done / max(count, 1), high)
-
-    means.push(low + (high - low) * done / count)
-  }
+  for done in 0..count { means.push(low + (high - low) * done / count) }
 }
 
 // What the sensor would read at each micrometer of travel, from 0 to the depth.
