@@ -22,5 +22,5 @@ pub fn time_scans(keyboard: Keyboard) -> Text {
     })
   })
 
-  report.text()
+  "{report.text()}\n"
 }
