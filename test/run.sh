@@ -24,6 +24,10 @@ expect_exit 0 "$PROGRAM" pack sweeps.csv -o block --limit 512
 expect_text out 'Every key meets its tolerance.'
 [ "$(wc -c < block)" -le 512 ]
 
+# The work is spread over the cores, but the block is the same every time.
+expect_exit 0 "$PROGRAM" pack sweeps.csv -o again --limit 512
+cmp block again
+
 expect_exit 0 "$PROGRAM" bench block
 expect_text out 'keys/s'
 
