@@ -13,10 +13,12 @@ It pools each key's noisy sweeps into a curve that never falls, and groups the k
     ./keycurve decode block.bin 0 2000 2500 4000          # key 0's travel at three readings
     ./keycurve bench block.bin                            # the time that a scan takes
 
-The report has a row for each key, with its worst errors in millimeters. With `--limit 500`, it ends:
+The report has a row for each key, with its worst errors in millimeters. With `--limit 490`, it ends:
 
-    Packed 100 keys into 500 of 500 bytes, with 1 base and 94 corrections.
-    Every key meets its tolerance.
+    Packed 100 keys into 490 of 490 bytes, with 1 base and 89 corrections.
+    2 keys miss their tolerance:
+      K64 is off by 0.242 mm near its trigger and 0.241 mm far from its trigger. It needs 2 corrections, and memory left it 0.
+      K83 is off by 0.274 mm near its trigger and 0.273 mm far from its trigger. It needs 2 corrections, and memory left it 0.
 
 `pack` exits with 0 if every key meets its tolerance, with 1 if the block was written but some keys don't, and with 2 if it couldn't do its job.
 
