@@ -1,9 +1,9 @@
-import arrays
+import ./fixtures { knots_by }
 
 // Makes any valid base from arbitrary numbers, including one with very narrow or very wide steps.
 fn base_from(numbers: Knots) -> Base {
   in_order = numbers.map(number => min(Int(number), full_position - knot_count)).sorted()
-  var positions: Knots = arrays.filled_by(knot => u16(in_order[knot] + knot))
+  var positions: Knots = knots_by(knot => u16(in_order[knot] + knot))
   (positions[0], positions[last_knot]) = (0, full_position)
   Base.of(positions) else panic("the positions rise")
 }
@@ -29,9 +29,8 @@ fn plain_travel(curve: Curve, base: Base, reading: Int) -> Int {
 }
 
 test "a straight base and evenly spaced travels give a straight line" {
-  base =
-    Base.of(arrays.filled_by(knot => u16(knot * full_position / last_knot))) else panic("valid")
-  curve = curve_from(1000, 4100, arrays.filled_by(knot => u16(knot * 100))) else panic("valid")
+  base = Base.of(knots_by(knot => u16(knot * full_position / last_knot))) else panic("valid")
+  curve = curve_from(1000, 4100, knots_by(knot => u16(knot * 100))) else panic("valid")
   for reading in 1000..=4100 { expect curve.travel(base, u16(reading)) == reading - 1000 }
   expect curve.travel(base, 0) == 0 and curve.travel(base, 65535) == 3100
 }
@@ -64,5 +63,5 @@ test "shapes that could fall are refused" {
 
   span = Span.of(0, 1) else panic("valid")
   expect Curve.of(span, [1; knot_count]) is none
-  expect Curve.of(span, arrays.filled_by(knot => u16(knot % 9))) is none
+  expect Curve.of(span, knots_by(knot => u16(knot % 9))) is none
 }

@@ -1,11 +1,16 @@
 // Values that several modules' tests build on.
-import arrays
-import ./curve { Base, Span, full_position, last_knot }
+import ./curve { Base, Knots, Span, full_position, knot_count, last_knot }
 import ./keyboard { Correction, Key }
 import ./sweep { Sample, Sweep }
 
+pub fn knots_by(value_at: fn(Int) -> u16) -> Knots {
+  var knots: Knots = [0; knot_count]
+  for knot in 0..knot_count { knots[knot] = value_at(knot) }
+  knots
+}
+
 pub fn straight_base() -> Base {
-  Base.of(arrays.filled_by(knot => u16(knot * full_position / last_knot))) else panic("it rises")
+  Base.of(knots_by(knot => u16(knot * full_position / last_knot))) else panic("it rises")
 }
 
 pub fn span_of(rest: u16, pressed: u16) -> Span { Span.of(rest, pressed) else panic("it rises") }

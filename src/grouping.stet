@@ -1,5 +1,4 @@
 // Finds a few base curves that the keys' shapes gather around, by k-means.
-import arrays
 import ./curve { Base, Knots, full_position, knot_count, last_knot }
 import ./sweep { Sweep, parts_per_count }
 
@@ -28,10 +27,16 @@ pub fn base_sets(sweeps: [Sweep], most: Size) -> List<List<Base>> {
   }
 }
 
+fn shape_by(value_at: fn(Int) -> F64) -> Shape {
+  var shape = [0.0; knot_count]
+  for knot in 0..knot_count { shape[knot] = value_at(knot) }
+  shape
+}
+
 fn shape_of(sweep: Sweep) -> Shape {
   means = sweep.mean_by_travel()
   swing = F64(Int(sweep.span.pressed - sweep.span.rest) * parts_per_count)
-  arrays.filled_by(knot => {
+  shape_by(knot => {
     travel = (knot * sweep.depth() + last_knot / 2) / last_knot
     F64(means[travel] - means[0]) / swing
   })
@@ -81,10 +86,10 @@ fn settle(edit centers: List<Shape>, shapes: [Shape]) {
 // The mean of the shapes, without any that are far from the rest. One faulty key would otherwise
 // bend the base that all the others use. Their median is too jagged to be the base itself.
 fn center_of(shapes: [Shape]) -> Shape {
-  middle: Shape = arrays.filled_by(knot => median(shapes.map(shape => shape[knot])))
+  middle = shape_by(knot => median(shapes.map(shape => shape[knot])))
   usual_distance = median(shapes.map(shape => distance(shape, middle)))
   kept = shapes.filter(shape => distance(shape, middle) <= outlier_ratio * usual_distance)
-  arrays.filled_by(knot => kept.sum(shape => shape[knot]) / F64(kept.size))
+  shape_by(knot => kept.sum(shape => shape[knot]) / F64(kept.size))
 }
 
 fn median(values: [F64]) -> F64 {
