@@ -6,8 +6,23 @@ fn two_keys() -> Keyboard {
   Keyboard.of([straight_base(), straight_base()], [first, second]) else panic("valid")
 }
 
+// Packs each (value, width) one bit at a time, and adds the right checksum.
+fn sealed(fields: [(Int, Int)]) -> List<u8> {
+  var bytes = List<u8>(), at = 0
+  for (value, width) in fields {
+    for bit in 0..width {
+      if at % 8 == 0 { bytes.push(0) }
+      bytes[at / 8] |= u8(((value >> bit) & 1) << (at % 8))
+      at += 1
+    }
+  }
+
+  bytes.put_le32(crc.crc32(0, bytes))
+  bytes
+}
+
 // A round trip would pass if both directions shared a mistake, so this follows the format's
-// description one bit at a time.
+// description.
 test "the format, worked by hand" {
   var fields: List<(Int, Int)> = [(0xc1, 8), (2, 16), (1, 3)]
   fields.extend([(1000, 16), (3, 5), (3100, 16), (1, 5), (3100, 16), (0, 5)])
@@ -18,17 +33,7 @@ test "the format, worked by hand" {
   fields.extend([(0, 3), (0, 1), (0, 1), (1, 1), (10, 5), (700, 11), (0, 1)])
   fields.extend([(5, 3), (1, 1), (1, 1), (0, 1)])
 
-  var expected = List<u8>(), at = 0
-  for (value, width) in fields {
-    for bit in 0..width {
-      if at % 8 == 0 { expected.push(0) }
-      expected[at / 8] |= u8(((value >> bit) & 1) << (at % 8))
-      at += 1
-    }
-  }
-
-  expected.put_le32(crc.crc32(0, expected))
-  expect encode(two_keys()) == expected
+  expect encode(two_keys()) == sealed(fields)
 }
 
 data DrawnKey { a: u16, b: u16, depth: u16, base: u8, corrections: List<Correction> }
@@ -77,4 +82,79 @@ test "erased memory is refused, but may follow a block" {
   erased = List.filled(512, u8(0xff))
   expect load(erased) fails :wrong_tag
   expect load(encode(two_keys()) + erased) == two_keys()
+}
+
+// A column's smallest value and its width, and the key's distance from that value.
+data Stored { smallest: Int, width: Int = 0, distance: Int = 0 }
+
+// The fields of a block with three bases and one key, which needn't make sense. The defaults do.
+data Forged {
+  key_count: Int = 1,
+  rest: Stored = Stored { smallest: 1000 },
+  span: Stored = Stored { smallest: 3100 },
+  depth: Stored = Stored { smallest: 3100 },
+  moved_knot: (Int, Int) = (1, 2000),  // a knot of the last base, and its position
+  base: Int = 0,
+  corrections: List<(Int, Int)> = [],  // each one's knot and level
+}
+
+fn load_forged(forged: Forged) -> Keyboard {
+  columns = [forged.rest, forged.span, forged.depth]
+  var fields: List<(Int, Int)> = [(0xc1, 8), (forged.key_count, 16), (2, 3)]
+  for column in columns { fields.extend([(column.smallest, 16), (column.width, 5)]) }
+  for base in 0..3 {
+    for knot in 1..=30 {
+      is_moved = base == 2 and knot == forged.moved_knot.0
+      fields.push((if is_moved { forged.moved_knot.1 } else { 2000 * knot }, 16))
+    }
+  }
+
+  for _ in 0..forged.key_count {
+    for column in columns { fields.push((column.distance, column.width)) }
+    fields.push((forged.base, 2))
+    for (knot, level) in forged.corrections { fields.extend([(1, 1), (knot, 5), (level, 11)]) }
+    fields.push((0, 1))
+  }
+
+  load(sealed(fields))
+}
+
+// In these tests, each value that's refused has a neighbor that loads. So it's that value which is
+// refused, and not some slip in the forging.
+test "a right checksum doesn't excuse an impossible correction" {
+  expect load_forged(Forged { corrections: [(1, 0), (5, 400), (6, 400), (30, 2046)] }) succeeds
+  expect load_forged(Forged { corrections: [(30, 2047)] }) fails :impossible
+  expect load_forged(Forged { corrections: [(5, 400), (6, 399)] }) fails :impossible
+  expect load_forged(Forged { corrections: [(5, 400), (each(4, 5), 400)] }) fails :impossible
+  expect load_forged(Forged { corrections: [each((0, 0), (31, 2046))] }) fails :impossible
+}
+
+test "a right checksum doesn't excuse more corrections than there are knots" {
+  expect load_forged(Forged { corrections: List.filled_by(30, i => (i + 1, i)) }) succeeds
+  too_many = List.filled_by(each(31, 32, 33, 500), i => (i % 30 + 1, i))
+  expect load_forged(Forged { corrections: too_many }) fails :impossible
+}
+
+test "a right checksum doesn't excuse an impossible reading or depth" {
+  highest = Stored { smallest: 65534, width: 16, distance: 1 }
+  expect load_forged(Forged { depth: highest }).keys[0].curve.depth() == 65535
+  expect load_forged(Forged { depth: Stored { ..highest, distance: 2 } }) fails :impossible
+  expect load_forged(Forged { depth: Stored { ..highest, width: each(17, 31) } }) fails :impossible
+
+  expect load_forged(Forged { span: Stored { smallest: each(1, 64535) } }) succeeds
+  expect load_forged(Forged { span: Stored { smallest: each(0, 64536) } }) fails :impossible
+  expect load_forged(Forged { rest: Stored { ..highest, distance: 2 } }) fails :impossible
+}
+
+test "a right checksum doesn't excuse a base that doesn't rise" {
+  expect load_forged(Forged { moved_knot: each((1, 1), (9, 16001), (30, 65534)) }) succeeds
+  expect load_forged(Forged {
+    moved_knot: each((1, 0), (9, 16000), (9, 15999), (30, 65535)),
+  }) fails :impossible
+}
+
+test "a right checksum doesn't excuse a missing base, or no keys" {
+  expect load_forged(Forged { base: 2 }).keys[0].base == 2
+  expect load_forged(Forged { base: 3 }) fails :impossible
+  expect load_forged(Forged { key_count: 0 }) fails :impossible
 }
