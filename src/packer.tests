@@ -33,6 +33,45 @@ test "two shapes share two bases once that's cheaper than correcting them" {
   expect packed.keyboard.bases.size == 2 and packed.missed(keys).is_empty()
 }
 
+// Five straight keys, four that each need a correction, and one that barely responds at first.
+fn keys_with_a_dud() -> List<Calibration> {
+  bends = [0.0, 0.0, 0.0, 0.0, 0.0, 0.02, 0.02, -0.02, -0.02]
+  sweeps = bends.map(bend => sweep_of(x => x + bend * min(x, 1.0 - x))) + [sweep_of(x => x.powi(6))]
+  sweeps.map(sweep => Calibration { name: "", sweep, goal })
+}
+
+// The plan with one base and the plan with two, and the limit that only just holds two.
+fn rival_plans(keys: [Calibration], extra_bytes: Size) -> (Plan, Plan, Size) {
+  [one, two] = grouping.base_sets(keys.map(key => key.sweep), 2) else panic("the shapes differ")
+  limit = block.encode(uncorrected(two, keys)).size + extra_bytes
+  [first, second] =
+    [one, two].filter_map(bases => plan_with(bases, keys, limit)) else panic("both fit")
+  (first, second, limit)
+}
+
+test "the bases are chosen for the fewest misses, even if other bases would cost less" {
+  keys = keys_with_a_dud()
+  (one, two, limit) = rival_plans(keys, extra_bytes: 0)
+
+  // A base for the dud would shrink its huge errors, but take the other keys' corrections.
+  expect two.cost < one.cost and (one.misses, two.misses) == (1, 5)
+  packed = pack(keys, limit)
+  expect packed.keyboard.bases.size == 1 and packed.missed(keys) == [9]
+}
+
+test "between bases with equal misses, the smaller errors win" {
+  keys = keys_with_a_dud()
+  (one, two, limit) = rival_plans(keys, extra_bytes: 20)
+  expect two.cost < one.cost and (one.misses, two.misses) == (1, 1)
+  expect pack(keys, limit).keyboard == two.keyboard
+
+  // Here a second base would only crowd out corrections.
+  similar = sample_keys(12)
+  (cheaper, dearer, room) = rival_plans(similar, extra_bytes: 50)
+  expect cheaper.cost < dearer.cost and (cheaper.misses, dearer.misses) == (0, 0)
+  expect pack(similar, room).keyboard == cheaper.keyboard
+}
+
 test "a sensor that's blind at its trigger misses, with any amount of memory" {
   blind = sweep_of(x => if 0.45 < x < 0.52 { 0.45 } else { x })
   keys = [sweep_of(x => x), blind].map(sweep => Calibration { name: "", sweep, goal })
