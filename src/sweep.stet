@@ -1,4 +1,6 @@
 // Turns a key's noisy calibration samples into a curve that never falls.
+part proofs/sweep
+
 import ./curve { Micrometers, Reading, Span }
 
 // Means of readings are kept in 256ths of a count.
@@ -27,23 +29,65 @@ spec fn always_rise(travels: [Micrometers]) -> Bool {
   }
 }
 
-// Samples that have been merged, and how many distinct travels they cover.
-data Pool { total: Size, samples: Size, travels: Size } where samples >= 1
+// Samples that have been merged.
+data Pool { total: Size, samples: Size } where samples >= 1
 
 fn Pool.mean(self) -> Mean { @total * parts_per_count / @samples }
 
-fn Pool.rounded_mean(self) -> Reading { u16((@total + @samples / 2) / @samples) }
+fn Pool.rounded_mean(self) -> Reading {
+  claim -@samples < 2 * (result * @samples - @total) <= @samples
+
+  u16((@total + @samples / 2) / @samples)
+}
 
 fn Pool.plus(self, other: Pool) -> Pool {
-  Pool {
-    total: @total + other.total,
-    samples: @samples + other.samples,
-    travels: @travels + other.travels,
-  }
+  Pool { total: @total + other.total, samples: @samples + other.samples }
+}
+
+spec fn count_at(samples: [Sample], travel: Int) -> Int { samples.count(it => it.travel == travel) }
+
+spec fn total_at(samples: [Sample], travel: Int) -> Int {
+  samples.sum(it => if it.travel == travel { Int(it.reading) } else { 0 })
+}
+
+spec fn mean_at(samples: [Sample], travel: Int) -> Int {
+  total_at(samples, travel) * parts_per_count / max(count_at(samples, travel), 1)
+}
+
+// The reading is the whole number that's nearest to the mean of the samples at this travel.
+spec fn is_rounded_mean(reading: Int, samples: [Sample], travel: Int) -> Bool {
+  count = count_at(samples, travel)
+  -count < 2 * (reading * count - total_at(samples, travel)) <= count
 }
 
 // The samples may be in any order, and from any number of passes over the key.
 pub fn Sweep.new(samples: [Sample]) -> Sweep fails Flaw {
+  // The ends are those of the samples.
+  claim if succeeds {
+    count_at(samples, result.depth()) > 0
+      and samples.all(sample => sample.travel <= result.depth())
+      and is_rounded_mean(result.span.rest, samples, 0)
+      and is_rounded_mean(result.span.pressed, samples, result.depth())
+  }
+
+  // It has a mean for just the travels that were sampled.
+  claim if succeeds {
+    every travel: Micrometers {
+      result.travels.has(travel) == (count_at(samples, travel) > 0)
+    }
+  }
+
+  // A mean is raised no higher than the samples read at some earlier travel, and lowered no further
+  // than they read at some later one. So a mean that agrees with the others isn't moved.
+  claim if succeeds {
+    every stop in 1..result.travels.size - 1 { result.stays_with(samples, stop) }
+  }
+
+  // A sweep is only refused for the flaw that's named.
+  claim if fails :no_rest { count_at(samples, 0) == 0 }
+  claim if fails :never_moves { samples.all(sample => sample.travel == 0) }
+  claim if fails :doesnt_rise { ends_dont_rise(samples) }
+
   (travels, stops) = gather(samples)
   if travels.first() != 0 { fail Flaw.no_rest }
   if travels.size < 2 { fail Flaw.never_moves }
@@ -52,69 +96,111 @@ pub fn Sweep.new(samples: [Sample]) -> Sweep fails Flaw {
 
   // The two ends stay out of the pools. Otherwise a low neighbor would drag the resting reading
   // down, and a key that nobody is touching would read as slightly pressed.
-  Sweep { span, travels, means: between_ends(span, pool_neighbors(stops[1..last])) }
+  pooled = pool_neighbors(stops[1..last])
+  sweep = Sweep { span, travels, means: between_ends(span, pooled) }
+  prove every stop in 1..last { sweep.stays_with(samples, stop) } by {
+    prove lies_between_neighbors(pooled[stop - 1], stops[1..stops.size - 1], stop - 1)
+    prove are_pools_of(samples, sweep.travels, stops)
+    pooled_stop_stays(sweep, samples, stops, stop, pooled[stop - 1])
+  }
+
+  sweep
+}
+
+spec fn Sweep.stays_with(self, samples: [Sample], stop: Int) -> Bool {
+  opaque
+
+  require 0 <= stop < @travels.size
+
+  mean = @means[stop]
+  isnt_too_high = mean == @means[0]
+    or any earlier in 1..stop + 1 { mean <= mean_at(samples, @travels[earlier]) }
+  isnt_too_low = mean == @means[@means.size - 1]
+    or any later in stop..@travels.size - 1 { mean >= mean_at(samples, @travels[later]) }
+  isnt_too_high and isnt_too_low
+}
+
+spec fn ends_dont_rise(samples: [Sample]) -> Bool {
+  every depth: Micrometers, rest: Reading, pressed: Reading {
+    if samples.all(sample => sample.travel <= depth)
+        and is_rounded_mean(rest, samples, 0)
+        and is_rounded_mean(pressed, samples, depth) {
+      pressed <= rest
+    }
+  }
 }
 
 // Returns each travel that was sampled, from the shallowest, and a pool of its samples.
 fn gather(samples: [Sample]) -> (List<Micrometers>, List<Pool>) {
-  claim result.0.size == result.1.size and every stop in result.1 { stop.travels == 1 }
-  claim always_rise(result.0)
+  claim always_rise(result.0) and are_pools_of(samples, result.0, result.1)
 
+  in_order = samples.sorted_by(sample => sample.travel)
   var travels = List<Micrometers>(), stops = List<Pool>()
-  for sample in samples.sorted_by(sample => sample.travel) {
+  for done, sample in in_order {
+    invariant always_rise(travels) and are_pools_of(in_order[..done], travels, stops)
+    invariant if done == 0 {
+      travels.is_empty()
+    } else {
+      travels.last() == in_order[done - 1].travel
+    }
+
+    alone = Pool { total: sample.reading, samples: 1 }
     if travels.last() == sample.travel {
-      edit stop = stops[stops.size - 1]
-      stop = stop.plus(Pool { total: sample.reading, samples: 1, travels: 0 })
+      stops[stops.size - 1] = stops[stops.size - 1].plus(alone)
     } else {
       travels.push(sample.travel)
-      stops.push(Pool { total: sample.reading, samples: 1, travels: 1 })
+      stops.push(alone)
     }
   }
 
   (travels, stops)
 }
 
+// The stops from `start` up to, but not including, `end`, which share one mean.
+data Run { pool: Pool, start: Size, end: Size } where start < end
+
 // Merges each pool with those before it for as long as they read higher, and returns the mean at
 // each travel. That's the closest curve that never falls, by least squares.
 fn pool_neighbors(stops: [Pool]) -> List<Mean> {
-  claim result.is_sorted() and result.size == stops.sum(stop => stop.travels)
+  claim result.is_sorted() and result.size == stops.size
+  claim every at, mean in result { lies_between_neighbors(mean, stops, at) }
 
-  var pools = List<Pool>()
-  for done, stop in stops {
-    invariant never_fall(pools)
-    invariant pools.sum(it => it.travels) == stops[..done].sum(it => it.travels)
+  var runs = List<Run>()
+  for at, stop in stops {
+    invariant are_runs_of(stops, runs, at)
 
-    var pool = stop
-    while pools.size > 0 and pools[pools.size - 1].mean() > pool.mean() {
-      invariant pools.sum(it => it.travels) + pool.travels
-        == stops[..done + 1].sum(it => it.travels)
+    var run = Run { pool: stop, start: at, end: at + 1 }
+    while runs.size > 0 and runs[runs.size - 1].pool.mean() > run.pool.mean() {
+      invariant run.end == at + 1 and is_run_of(stops, run) and are_runs_of(stops, runs, run.start)
 
-      pool = pool.plus(pools.remove(pools.size - 1))
+      before = runs.remove(runs.size - 1)
+      proof merged_mean_lies_between(run.pool, before.pool)
+      run = Run { pool: run.pool.plus(before.pool), start: before.start, end: run.end }
     }
 
-    pools.push(pool)
+    runs.push(run)
   }
 
   var means = List<Mean>()
-  for at, pool in pools {
-    invariant means.is_empty() or (at > 0 and means[means.size - 1] <= pools[at - 1].exact_mean())
-    invariant means.size == pools[..at].sum(it => it.travels)
+  for done, run in runs {
+    invariant means.size == if done == 0 { 0 } else { runs[done - 1].end }
+    invariant done == 0 or means[means.size - 1] == runs[done - 1].pool.exact_mean()
+    invariant every at, mean in means { lies_between_neighbors(mean, stops, at) }
 
-    means.grow_by(pool.travels, pool.mean())
+    means.grow_by(run.end - run.start, run.pool.mean())
   }
 
   means
 }
 
-spec fn Pool.exact_mean(self) -> Int { @total * parts_per_count / @samples }
-
-spec fn never_fall(pools: [Pool]) -> Bool {
-  every at in 1..pools.size { pools[at - 1].exact_mean() <= pools[at].exact_mean() }
-}
-
 // Adds the two ends, and flattens any part of the curve that strays past them.
 fn between_ends(span: Span, inner: [Mean]) -> List<Mean> {
   claim if inner.is_sorted() { result.is_sorted() }
+  claim result.size == inner.size + 2
+  claim result[0] == span.rest * parts_per_count and result.last() == span.pressed * parts_per_count
+  claim every at in 1..result.size - 1 {
+    result[at] == min(max(inner[at - 1], result[0]), result[result.size - 1])
+  }
 
   low = Int(span.rest) * parts_per_count
   high = Int(span.pressed) * parts_per_count

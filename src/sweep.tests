@@ -35,12 +35,17 @@ test "a sweep without two distinct ends is refused" {
 
 // The textbook formula for the closest rising curve: at i, it's the largest over j <= i of the
 // smallest over k >= i of the mean from j to k.
-test "pooling matches the max-min formula" (readings: List<u16>) {
-  expected = List.filled_by(readings.size, i => {
+test "pooling matches the max-min formula" (drawn: List<(u16, List<u16>)>) {
+  stops = drawn.map(((first, more)) => Pool {
+    total: first + more.sum(it => Int(it)),
+    samples: 1 + more.size,
+  })
+
+  expected = List.filled_by(stops.size, i => {
     lowest_means = List.filled_by(i + 1, j => {
-      means = List.filled_by(readings.size - i, extra => {
-        run = readings[j..i + extra + 1]
-        run.sum(it => Int(it)) * parts_per_count / run.size
+      means = List.filled_by(stops.size - i, extra => {
+        run = stops[j..i + extra + 1]
+        run.sum(it => Int(it.total)) * parts_per_count / run.sum(it => Int(it.samples))
       })
 
       means.min() else panic("not empty")
@@ -49,8 +54,7 @@ test "pooling matches the max-min formula" (readings: List<u16>) {
     lowest_means.max() else panic("not empty")
   })
 
-  pooled = pool_neighbors(readings.map(reading => Pool { total: reading, samples: 1, travels: 1 }))
-  expect pooled.map(mean => Int(mean)) == expected
+  expect pool_neighbors(stops).map(mean => Int(mean)) == expected
 }
 
 test "any samples give a curve that rises from rest to fully pressed" (samples: List<Sample>) {
