@@ -29,6 +29,7 @@ pub data Place { step: Int, fraction: u16 } where 0 <= step < last_knot
 pub type Span { pub readonly rest: Reading, pub readonly pressed: Reading, scale: u32 }
   where rest < pressed
   claim Int(@scale) * (@pressed - @rest) <= full_position << 16
+  claim @scale == (full_position << 16) / (@pressed - @rest)
 
 pub fn Span.of(rest: Reading, pressed: Reading) -> Span? {
   claim (result is not none) == (rest < pressed)
@@ -46,14 +47,22 @@ pub inline fn Span.position(self, reading: Reading) -> Position {
 
 // A shape that several keys share: the position that the sensor has reached at each knot.
 pub type Base { pub readonly positions: Knots, inverse_widths: [u32; knot_count] }
-  claim @positions[0] == 0 and @positions[last_knot] == full_position
-  claim @positions.is_sorted()
+  claim rise_to_full(@positions) and @positions.is_sorted()
   claim every step in 0..last_knot {
-    Int(@inverse_widths[step]) * (@positions[step + 1] - @positions[step]) < 1 << 32
+    width = @positions[step + 1] - @positions[step]
+    Int(@inverse_widths[step]) * width < 1 << 32 and @inverse_widths[step] == 0xffff_ffff / width
   }
+  claim @inverse_widths[last_knot] == 0
 
-// Returns none unless the positions rise at every knot, from 0 to the full position.
+// The positions rise at every knot, from 0 to the full position.
+pub spec fn rise_to_full(positions: Knots) -> Bool {
+  positions[0] == 0
+    and positions[last_knot] == full_position
+    and every step in 0..last_knot { positions[step] < positions[step + 1] }
+}
+
 pub fn Base.of(positions: Knots) -> Base? {
+  claim (result is not none) == rise_to_full(positions)
   claim if result is some(base) { base.positions == positions }
 
   if positions[0] != 0 or positions[last_knot] != full_position { return none }
@@ -87,8 +96,8 @@ pub inline fn Base.place(self, position: Position) -> Place {
 pub type Curve { pub readonly span: Span, pub readonly travels: Knots }
   claim @travels[0] == 0 and @travels.is_sorted()
 
-// Returns none unless the travels start at 0 and never fall.
 pub fn Curve.of(span: Span, travels: Knots) -> Curve? {
+  claim (result is not none) == (travels[0] == 0 and travels.is_sorted())
   claim if result is some(curve) { curve.span == span and curve.travels == travels }
 
   if travels[0] != 0 or not travels.is_sorted() { return none }
@@ -142,4 +151,10 @@ proof fn place_never_falls(base: Base, low: Position, high: Position) {
 proof fn later_place_has_more_travel(curve: Curve, first: Place, second: Place) {
   require in_order(first, second)
   claim curve.travel_at(first) <= curve.travel_at(second)
+}
+
+// A base is settled by its positions, which are all that a block stores for it.
+pub proof fn same_base(a: Base, b: Base) {
+  require a.positions == b.positions
+  claim a == b
 }

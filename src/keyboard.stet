@@ -24,34 +24,94 @@ pub type Key {
   pub readonly base: Size,
   pub readonly corrections: List<Correction>,
 }
+  claim can_be_drawn(@corrections) and @corrections.size < last_knot
+  claim travels_through(@corrections, @curve.depth()) == @curve.travels
 
-// Returns none unless the corrections are at rising knots between the two ends, and never fall.
+// The corrections are at rising knots between the two ends, and never fall.
+pub spec fn can_be_drawn(corrections: [Correction]) -> Bool {
+  every at, next in corrections {
+    0 < next.knot < last_knot
+      and (at == 0
+        or (corrections[at - 1].knot < next.knot and corrections[at - 1].level <= next.level))
+  }
+}
+
 pub fn Key.of(span: Span, depth: Micrometers, base: Size, corrections: [Correction]) -> Key? {
+  claim (result is not none) == can_be_drawn(corrections)
   claim if result is some(key) { key.curve.span == span and key.curve.depth() == depth }
+  claim if result is some(key) { key.base == base and key.corrections == corrections }
+
+  Key { curve: try Curve.of(span, try travels_through(corrections, depth)), base, corrections }
+}
+
+// The travel at each knot, along straight lines from rest through the corrections to fully pressed.
+fn travels_through(corrections: [Correction], depth: Micrometers) -> Knots? {
+  claim (result is not none) == can_be_drawn(corrections)
+  claim if result is some(travels) {
+    travels[0] == 0
+      and travels[last_knot] == depth
+      and travels.is_sorted()
+      and corrections.size < last_knot
+  }
 
   var travels: Knots = [0; knot_count], previous = at_rest
-  for next in corrections {
-    if not draw_line(edit travels, previous, next, depth) { return none }
+  for done, next in corrections {
+    invariant previous == if done == 0 { at_rest } else { corrections[done - 1] }
+    invariant done <= previous.knot < last_knot and can_be_drawn(corrections[..done])
+    invariant is_drawn_up_to(travels, previous, depth)
+
+    if next.knot <= previous.knot or next.knot == last_knot or next.level < previous.level {
+      return none
+    }
+
+    draw_line(edit travels, previous, next, depth)
     previous = next
   }
 
-  if not draw_line(edit travels, previous, fully_pressed, depth) { return none }
-  travels[last_knot] = depth
-  Key { curve: try Curve.of(span, travels), base, corrections }
+  draw_line(edit travels, previous, fully_pressed, depth)
+  travels
 }
 
-// Sets the travel at the knots from `start` up to, but not including, `end`. Returns false if the
-// line would run backward or fall.
-fn draw_line(edit travels: Knots, start: Correction, end: Correction, depth: Micrometers) -> Bool {
-  if end.knot <= start.knot or end.level < start.level { return false }
-  steps = end.knot - start.knot
-  for done in 0..steps {
-    level_times_steps = start.level * steps + (end.level - start.level) * done
-    whole = full_level * steps
-    travels[start.knot + done] = u16((level_times_steps * depth + whole / 2) / whole)
-  }
+// The travels rise from 0 to this correction's share of the depth, to the nearest micrometer.
+spec fn is_drawn_up_to(travels: Knots, end: Correction, depth: Micrometers) -> Bool {
+  travels[0] == 0
+    and travels[end.knot] == (end.level * depth + full_level / 2) / full_level
+    and every knot in 0..end.knot { travels[knot] <= travels[knot + 1] }
+}
 
-  true
+// Sets the travel at the knots after `start`, up to and including `end`.
+fn draw_line(edit travels: Knots, start: Correction, end: Correction, depth: Micrometers) {
+  require start.knot < end.knot, start.level <= end.level
+  proved require is_drawn_up_to(travels, start, depth)
+  claim is_drawn_up_to(travels, end, depth)
+
+  steps = end.knot - start.knot
+  proof rounding_ignores_steps(start.level * depth, steps)
+  proof rounding_ignores_steps(end.level * depth, steps)
+  for done in 1..steps + 1 {
+    invariant travels[0] == 0
+      and every knot in 0..start.knot + done - 1 { travels[knot] <= travels[knot + 1] }
+    invariant travels[start.knot + done - 1] == on_line(start, end, done - 1, depth)
+
+    travels[start.knot + done] = on_line(start, end, done, depth)
+  }
+}
+
+// So two lines agree on the correction that they share, whatever their lengths.
+proof fn rounding_ignores_steps(amount: Size, steps: Size) {
+  require steps > 0
+  claim (amount * steps + full_level * steps / 2) / (full_level * steps)
+    == (amount + full_level / 2) / full_level
+}
+
+// The travel at `done` knots along the line.
+fn on_line(start: Correction, end: Correction, done: Size, depth: Micrometers) -> Micrometers {
+  require start.knot < end.knot, start.level <= end.level, done <= end.knot - start.knot
+
+  steps = end.knot - start.knot
+  level_times_steps = start.level * steps + (end.level - start.level) * done
+  whole = full_level * steps
+  u16((level_times_steps * depth + whole / 2) / whole)
 }
 
 pub type Keyboard { pub readonly bases: List<Base>, pub readonly keys: List<Key> }
@@ -60,6 +120,12 @@ pub type Keyboard { pub readonly bases: List<Base>, pub readonly keys: List<Key>
 
 // Returns none if there are too few or too many of either, or a key's base is missing.
 pub fn Keyboard.of(take bases: List<Base>, take keys: List<Key>) -> Keyboard? {
+  claim (result is not none)
+    == (1 <= bases.size <= max_bases
+      and 1 <= keys.size <= max_keys
+      and every key in keys { key.base < bases.size })
+  claim if result is some(keyboard) { keyboard.bases == bases and keyboard.keys == keys }
+
   if not (1 <= bases.size <= max_bases and 1 <= keys.size <= max_keys) { return none }
   if keys.any(key => key.base >= bases.size) { return none }
   Keyboard { bases, keys }
@@ -93,4 +159,11 @@ pub proof fn no_key_falls(keyboard: Keyboard, index: Size, low: Reading, high: R
 
   key = keyboard.keys[index]
   curve.travel_never_falls(key.curve, keyboard.bases[key.base], low, high)
+}
+
+// A key is settled by what a block stores for it.
+pub proof fn same_key(a: Key, b: Key) {
+  require a.curve.span.rest == b.curve.span.rest, a.curve.span.pressed == b.curve.span.pressed
+  require a.curve.depth() == b.curve.depth(), a.base == b.base, a.corrections == b.corrections
+  claim a == b
 }
