@@ -14,17 +14,30 @@ pub fn fewest_needed(outcomes: [Outcome]) -> Size? {
   outcomes.find_where(outcome => outcome.meets_tolerance).map(count => Size(count))
 }
 
+// Each key has an outcome for its count.
+pub spec fn are_offered(counts: [Size], keys: [Outcomes]) -> Bool {
+  counts.size == keys.size and every key, count in counts { count < keys[key].size }
+}
+
 // Returns how many corrections each key gets.
 pub fn share_out(keys: [Outcomes], spare: Size) -> List<Size> {
+  claim result.sum() <= spare
+  claim are_offered(result, keys)
+  claim never panics
+
   var counts = List.filled(keys.size, Size(0)), left = spare
 
   // Serving the least needy first brings the most keys within tolerance.
   var needs = List<(Size, Size)>()
   for key, outcomes in keys {
+    invariant every need in needs { need.1 < keys.size and need.0 < keys[need.1].size }
+
     if fewest_needed(outcomes) is some(count) { needs.push((count, key)) }
   }
 
   for (count, key) in needs.sorted() {
+    invariant counts.sum() + left <= spare and are_offered(counts, keys)
+
     if count > left { break }
     counts[key] = count
     left -= count
@@ -39,6 +52,9 @@ pub fn share_out(keys: [Outcomes], spare: Size) -> List<Size> {
   }
 
   while upgrades.pop(is_better) is some(upgrade) {
+    invariant counts.sum() + left <= spare and are_offered(counts, keys)
+    invariant every it in upgrades.items() { it.key < keys.size and it.count < keys[it.key].size }
+
     key = upgrade.key
     added = upgrade.count - counts[key]
     if added <= left {
@@ -56,6 +72,9 @@ pub fn share_out(keys: [Outcomes], spare: Size) -> List<Size> {
 
 // An upgrade never takes a key out of tolerance, even to lower its cost.
 fn best_upgrade(key: Size, outcomes: [Outcome], count: Size, left: Size) -> Upgrade? {
+  require count < outcomes.size
+  claim if result is some(upgrade) { upgrade.key == key and count < upgrade.count < outcomes.size }
+
   now = outcomes[count]
   var best: Upgrade? = none
   for larger in count + 1..min(outcomes.size, count + left + 1) {
