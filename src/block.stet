@@ -18,10 +18,13 @@
 // Anything after that is ignored, so a whole page of settings memory can be loaded as it is.
 must not panic
 
+part proofs/block
+
 import crc
 import cursor
 import cursor/low_bits { Reader, Writer }
-import ./curve { Base, Knots, Span, full_position, knot_count, last_knot }
+import ./fields { Width, bits, bits_in, put, written }
+import ./curve { Base, Knots, Micrometers, Span, full_position, knot_count, last_knot }
 import ./keyboard { Correction, Key, Keyboard, full_level }
 
 const tag = 0xc1
@@ -39,55 +42,124 @@ pub table Damage | message: Str {
 
 // A number that every key has. Keys are much alike, so each stores only its distance from the
 // smallest, and a number that they all share takes no room.
-data Column { smallest: u16, width: Int } where 0 <= width <= 16
+data Column { smallest: u16, width: Width }
+
+data Columns { rests: Column, spans: Column, depths: Column }
+
+// The two ends of a key's range.
+pub spec data Ends { span: Span, depth: Micrometers }
+
+pub spec fn ends_of(keyboard: Keyboard) -> List<Ends> {
+  keyboard.keys.map(key => Ends { span: key.curve.span, depth: key.curve.depth() })
+}
+
+// The bytes that a block takes, added up from the format's description.
+pub spec fn size_for(ends: [Ends], base_count: Int, correction_count: Int) -> Int {
+  key_bits = columns_for(ends).key_bits() + bits_for(base_count - 1) + 1
+  bit_count = 90 + 480 * base_count + key_bits * ends.size + 17 * correction_count
+  (bit_count + 7) / 8 + 4
+}
 
 pub fn encode(keyboard: Keyboard) -> List<u8> {
-  var bytes = write_fields(keyboard).finish()
+  claim result.size == size_for(ends_of(keyboard), keyboard.bases.size, keyboard.correction_count())
+
+  var bytes = fields.finish(write_fields(keyboard))
   bytes.put_le32(crc.crc32(0, bytes))
+  proof layout_has_its_size(keyboard, 0)
   bytes
 }
 
 // How many more corrections would fit in `limit` bytes, or none if the keyboard is too large as it
 // is.
 pub fn spare_corrections(keyboard: Keyboard, limit: Size) -> Size? {
+  claim every more: Size {
+    size = size_for(ends_of(keyboard), keyboard.bases.size, keyboard.correction_count() + more)
+    (size <= limit) == (result is some(spare) and more <= spare)
+  }
+
   writer = write_fields(keyboard)
+  prove every more: Size {
+    size_for(ends_of(keyboard), keyboard.bases.size, keyboard.correction_count() + more)
+      == (writer.position() + correction_bits * more + 7) / 8 + checksum_bytes
+  } by {
+    layout_has_its_size(keyboard, more)
+  }
+
   spare_bits = 8 * (limit - checksum_bytes - writer.out.size) - writer.pending
   if spare_bits < 0 { none } else { spare_bits / correction_bits }
 }
 
 fn write_fields(keyboard: Keyboard) -> Writer {
+  claim written(result) == layout(keyboard)
+
   var writer = Writer.new()
-  writer.put(tag, 8)
-  writer.put(keyboard.keys.size, 16)
-  writer.put(keyboard.bases.size - 1, 3)
+  put(edit writer, tag, 8)
+  put(edit writer, keyboard.keys.size, 16)
+  put(edit writer, keyboard.bases.size - 1, 3)
 
-  rests = Column.covering(keyboard.keys.map(key => key.curve.span.rest))
-  spans = Column.covering(keyboard.keys.map(key => key.curve.span.pressed - key.curve.span.rest))
-  depths = Column.covering(keyboard.keys.map(key => key.curve.depth()))
-  for column in [rests, spans, depths] {
-    writer.put(column.smallest, 16)
-    writer.put(column.width, 5)
-  }
-
-  for base in keyboard.bases {
-    for knot in 1..last_knot { writer.put(base.positions[knot], 16) }
-  }
-
-  for key in keyboard.keys {
-    rests.write(edit writer, key.curve.span.rest)
-    spans.write(edit writer, key.curve.span.pressed - key.curve.span.rest)
-    depths.write(edit writer, key.curve.depth())
-    writer.put(key.base, base_bits(keyboard.bases.size))
-    for correction in key.corrections {
-      writer.put(1, 1)
-      writer.put(correction.knot, knot_bits)
-      writer.put(correction.level, level_bits)
-    }
-
-    writer.put(0, 1)
-  }
-
+  columns = Columns.covering(keyboard)
+  columns.write_header(edit writer)
+  write_bases(edit writer, keyboard.bases)
+  write_keys(edit writer, keyboard.keys, columns, base_bits(keyboard.bases.size))
   writer
+}
+
+fn write_bases(edit writer: Writer, bases: [Base]) {
+  claim written(writer) == written(old writer) + bases.flat_map(base_layout)
+
+  for done, base in bases {
+    invariant written(writer) == written(old writer) + bases[..done].flat_map(base_layout)
+
+    write_base(edit writer, base)
+  }
+}
+
+fn write_base(edit writer: Writer, base: Base) {
+  claim written(writer) == written(old writer) + base_layout(base)
+
+  for knot in 1..last_knot {
+    invariant written(writer) == written(old writer) + knots_layout(base, knot)
+
+    put(edit writer, base.positions[knot], 16)
+  }
+}
+
+fn write_keys(edit writer: Writer, keys: [Key], columns: Columns, base_width: Width) {
+  proved require every key in keys { fits(key, columns, base_width) }
+  claim written(writer) == written(old writer) + keys_layout(keys, columns, base_width)
+
+  for done, key in keys {
+    invariant written(writer)
+      == written(old writer) + keys_layout(keys[..done], columns, base_width)
+
+    write_key(edit writer, key, columns, base_width)
+  }
+}
+
+fn write_key(edit writer: Writer, key: Key, columns: Columns, base_width: Width) {
+  proved require fits(key, columns, base_width)
+  claim written(writer) == written(old writer) + key_layout(key, columns, base_width)
+
+  columns.rests.write(edit writer, key.curve.span.rest)
+  columns.spans.write(edit writer, key.curve.span.pressed - key.curve.span.rest)
+  columns.depths.write(edit writer, key.curve.depth())
+  put(edit writer, key.base, base_width)
+  write_corrections(edit writer, key.corrections)
+}
+
+fn write_corrections(edit writer: Writer, corrections: [Correction]) {
+  claim written(writer) == written(old writer) + corrections_layout(corrections)
+
+  for done, correction in corrections {
+    invariant written(writer)
+      == written(old writer) + corrections[..done].flat_map(correction_layout)
+
+    put(edit writer, 1, 1)
+    put(edit writer, correction.knot, knot_bits)
+    put(edit writer, correction.level, level_bits)
+  }
+
+  put(edit writer, 0, 1)
 }
 
 // Checks a block and prepares it for scanning. Firmware does this once, when it starts.
@@ -144,25 +216,66 @@ fn read_corrections(edit reader: Reader) -> List<Correction> {
   corrections
 }
 
-fn base_bits(base_count: Int) -> Int {
+fn base_bits(base_count: Int) -> Width {
   require 1 <= base_count <= keyboard.max_bases
+  claim result == bits_for(base_count - 1) and base_count <= 1 << result
 
-  u64(base_count - 1).bit_width()
+  width_of(u16(base_count - 1))
+}
+
+fn width_of(value: u16) -> Width {
+  claim result == bits_for(value) and value < 1 << result
+
+  u64(value).bit_width()
+}
+
+fn Columns.covering(keyboard: Keyboard) -> Columns {
+  claim result == columns_for(ends_of(keyboard))
+  claim every key in keyboard.keys { result.hold(key) }
+
+  keys = keyboard.keys
+  Columns {
+    rests: Column.covering(keys.map(key => key.curve.span.rest)),
+    spans: Column.covering(keys.map(key => key.curve.span.pressed - key.curve.span.rest)),
+    depths: Column.covering(keys.map(key => key.curve.depth())),
+  }
+}
+
+fn Columns.write_header(self, edit writer: Writer) {
+  claim written(writer) == written(old writer) + @layout()
+
+  @rests.write_header(edit writer)
+  @spans.write_header(edit writer)
+  @depths.write_header(edit writer)
 }
 
 fn Column.covering(values: [u16]) -> Column {
   require values.size > 0
+  claim result == column_for(values) and every value in values { result.holds(value) }
 
   var smallest = values[0], largest = values[0]
-  for value in values {
+  for done, value in values {
+    invariant smallest == lowest(values[..max(done, 1)])
+      and largest == highest(values[..max(done, 1)])
+
     (smallest, largest) = (min(smallest, value), max(largest, value))
   }
 
-  Column { smallest, width: u64(largest - smallest).bit_width() }
+  Column { smallest, width: width_of(largest - smallest) }
+}
+
+fn Column.write_header(self, edit writer: Writer) {
+  claim written(writer) == written(old writer) + @layout()
+
+  put(edit writer, @smallest, 16)
+  put(edit writer, @width, 5)
 }
 
 fn Column.write(self, edit writer: Writer, value: u16) {
-  writer.put(Int(value) - @smallest, @width)
+  proved require @holds(value)
+  claim written(writer) == written(old writer) + @value_layout(value)
+
+  put(edit writer, Int(value) - @smallest, @width)
 }
 
 fn Column.read_header(edit reader: Reader) -> Column {

@@ -131,6 +131,8 @@ pub fn Keyboard.of(take bases: List<Base>, take keys: List<Key>) -> Keyboard? {
   Keyboard { bases, keys }
 }
 
+pub spec fn Keyboard.correction_count(self) -> Int { @keys.sum(key => key.corrections.size) }
+
 pub inline fn Keyboard.travel(self, index: Size, reading: Reading) -> Micrometers {
   require index < @keys.size
   claim if reading <= @keys[index].curve.span.rest { result == 0 }

@@ -1,0 +1,153 @@
+// The block's format as a list of bits, and how long that list is.
+part of block
+
+// The bits that it takes to write a number.
+spec fn bits_for(number: Int) -> Int {
+  decreases number
+  claim result >= 0 and number < 1 << result
+  claim number <= 0 or (result > 0 and number >= 1 << (result - 1))
+
+  if number <= 0 { 0 } else { 1 + bits_for(number / 2) }
+}
+
+spec fn lowest(values: [u16]) -> u16 {
+  claim every value in values { result <= value }
+
+  last = values.last() else return 0xffff
+  min(lowest(values[..values.size - 1]), last)
+}
+
+spec fn highest(values: [u16]) -> u16 {
+  claim every value in values { result >= value }
+
+  last = values.last() else return 0
+  max(highest(values[..values.size - 1]), last)
+}
+
+spec fn column_for(values: [u16]) -> Column {
+  Column { smallest: lowest(values), width: bits_for(highest(values) - lowest(values)) }
+}
+
+spec fn columns_for(ends: [Ends]) -> Columns {
+  opaque
+
+  Columns {
+    rests: column_for(ends.map(it => it.span.rest)),
+    spans: column_for(ends.map(it => u16(it.span.pressed - it.span.rest))),
+    depths: column_for(ends.map(it => it.depth)),
+  }
+}
+
+spec fn Columns.key_bits(self) -> Int { @rests.width + @spans.width + @depths.width }
+
+spec fn Column.holds(self, value: Int) -> Bool { 0 <= value - @smallest < 1 << @width }
+
+spec fn Columns.hold(self, key: Key) -> Bool {
+  @rests.holds(key.curve.span.rest)
+    and @spans.holds(key.curve.span.pressed - key.curve.span.rest)
+    and @depths.holds(key.curve.depth())
+}
+
+spec fn fits(key: Key, columns: Columns, base_width: Width) -> Bool {
+  columns.hold(key) and key.base < 1 << base_width
+}
+
+// All that comes before the padding.
+spec fn layout(keyboard: Keyboard) -> List<Int> {
+  opaque
+
+  columns = columns_for(ends_of(keyboard))
+  bits(tag, 8)
+    + bits(keyboard.keys.size, 16)
+    + bits(keyboard.bases.size - 1, 3)
+    + columns.layout()
+    + keyboard.bases.flat_map(base_layout)
+    + keys_layout(keyboard.keys, columns, bits_for(keyboard.bases.size - 1))
+}
+
+spec fn Columns.layout(self) -> List<Int> { @rests.layout() + @spans.layout() + @depths.layout() }
+
+spec fn Column.layout(self) -> List<Int> { bits(@smallest, 16) + bits(@width, 5) }
+
+spec fn Column.value_layout(self, value: Int) -> List<Int> { bits(value - @smallest, @width) }
+
+spec fn base_layout(base: Base) -> List<Int> {
+  opaque
+
+  claim result.size == 480
+
+  knots_layout(base, last_knot)
+}
+
+// The positions from knot 1 up to, but not including, `end`.
+spec fn knots_layout(base: Base, end: Int) -> List<Int> {
+  require 1 <= end <= last_knot
+  decreases end
+  claim result.size == 16 * (end - 1)
+
+  if end == 1 {
+    []
+  } else {
+    knots_layout(base, end - 1) + bits(base.positions[end - 1], 16)
+  }
+}
+
+spec fn keys_layout(keys: [Key], columns: Columns, base_width: Int) -> List<Int> {
+  keys.flat_map(key => key_layout(key, columns, base_width))
+}
+
+spec fn key_layout(key: Key, columns: Columns, base_width: Int) -> List<Int> {
+  opaque
+
+  columns.rests.value_layout(key.curve.span.rest)
+    + columns.spans.value_layout(key.curve.span.pressed - key.curve.span.rest)
+    + columns.depths.value_layout(key.curve.depth())
+    + bits(key.base, base_width)
+    + corrections_layout(key.corrections)
+}
+
+spec fn corrections_layout(corrections: [Correction]) -> List<Int> {
+  corrections.flat_map(correction_layout) + bits(0, 1)
+}
+
+spec fn correction_layout(correction: Correction) -> List<Int> {
+  claim result.size == correction_bits
+
+  bits(1, 1) + bits(correction.knot, knot_bits) + bits(correction.level, level_bits)
+}
+
+// The sum in `size_for` is right for this keyboard, and for one with `more` corrections.
+proof fn layout_has_its_size(keyboard: Keyboard, more: Int) {
+  claim size_for(ends_of(keyboard), keyboard.bases.size, keyboard.correction_count() + more)
+    == (layout(keyboard).size + correction_bits * more + 7) / 8 + checksum_bytes
+
+  columns = columns_for(ends_of(keyboard))
+  base_width = bits_for(keyboard.bases.size - 1)
+  keys_have_their_size(keyboard.keys, columns, base_width, columns.key_bits() + base_width + 1)
+  prove keyboard.bases.flat_map(base_layout).size == 480 * keyboard.bases.size
+}
+
+proof fn keys_have_their_size(keys: [Key], columns: Columns, base_width: Int, each_key: Int) {
+  require base_width >= 0, each_key == columns.key_bits() + base_width + 1
+  claim keys_layout(keys, columns, base_width).size
+    == each_key * keys.size + correction_bits * keys.sum(key => key.corrections.size)
+
+  if keys.last() is some(last) {
+    others = keys[..keys.size - 1]
+    keys_have_their_size(others, columns, base_width, each_key)
+    corrections_have_their_size(last.corrections)
+    prove key_layout(last, columns, base_width).size
+      == each_key + correction_bits * last.corrections.size
+    prove keys_layout(keys, columns, base_width)
+      == keys_layout(others, columns, base_width) + key_layout(last, columns, base_width)
+    prove each_key * keys.size == each_key * others.size + each_key
+  }
+}
+
+proof fn corrections_have_their_size(corrections: [Correction]) {
+  claim corrections.flat_map(correction_layout).size == correction_bits * corrections.size
+
+  if corrections.size > 0 {
+    corrections_have_their_size(corrections[..corrections.size - 1])
+  }
+}
