@@ -21,11 +21,10 @@ must not panic
 part proofs/block
 
 import crc
-import cursor
-import cursor/low_bits { Reader, Writer }
-import ./fields { Width, bits, bits_in, put, written }
+import cursor/low_bits { Writer }
+import ./fields { Reader, Width, bits, bits_in, put, written }
 import ./curve { Base, Knots, Micrometers, Span, full_position, knot_count, last_knot }
-import ./keyboard { Correction, Key, Keyboard, full_level }
+import ./keyboard { Correction, Key, Keyboard, full_level, max_bases, max_keys }
 
 const tag = 0xc1
 const knot_bits = 5
@@ -46,6 +45,9 @@ data Column { smallest: u16, width: Width }
 
 data Columns { rests: Column, spans: Column, depths: Column }
 
+data Header { key_count: Size, base_count: Size, columns: Columns }
+  where key_count <= max_keys, 1 <= base_count <= max_bases
+
 // The two ends of a key's range.
 pub spec data Ends { span: Span, depth: Micrometers }
 
@@ -60,11 +62,25 @@ pub spec fn size_for(ends: [Ends], base_count: Int, correction_count: Int) -> In
   (bit_count + 7) / 8 + 4
 }
 
+// The bytes begin with this keyboard's fields, and then their checksum.
+pub spec fn starts_with_block(bytes: [u8], keyboard: Keyboard) -> Bool {
+  opaque
+
+  end = (layout(keyboard).size + 7) / 8
+  end + checksum_bytes <= bytes.size
+    and layout(keyboard).is_prefix_of(bits_in(bytes))
+    and bytes.le32(end) == crc.crc32_of(0, bytes[..end])
+}
+
 pub fn encode(keyboard: Keyboard) -> List<u8> {
   claim result.size == size_for(ends_of(keyboard), keyboard.bases.size, keyboard.correction_count())
+  claim starts_with_block(result, keyboard)
 
   var bytes = fields.finish(write_fields(keyboard))
+  spec unsealed = bytes
   bytes.put_le32(crc.crc32(0, bytes))
+  prove bytes[..unsealed.size] == unsealed
+  prove bits_in(unsealed).is_prefix_of(bits_in(bytes))
   proof layout_has_its_size(keyboard, 0)
   bytes
 }
@@ -99,6 +115,8 @@ fn write_fields(keyboard: Keyboard) -> Writer {
 
   columns = Columns.covering(keyboard)
   columns.write_header(edit writer)
+  prove written(writer) == header_for(keyboard).layout()
+  proof every_key_fits(keyboard)
   write_bases(edit writer, keyboard.bases)
   write_keys(edit writer, keyboard.keys, columns, base_bits(keyboard.bases.size))
   writer
@@ -164,60 +182,247 @@ fn write_corrections(edit writer: Writer, corrections: [Correction]) {
 
 // Checks a block and prepares it for scanning. Firmware does this once, when it starts.
 pub fn load(bytes: [u8]) -> Keyboard fails Damage {
-  claim never panics
+  claim every stored: Keyboard {
+    if starts_with_block(bytes, stored) { succeeds and result == stored }
+  }
 
-  var reader = low_bits.reader(bytes)
-  keyboard = read_fields(edit reader) catch cursor.Error(_) { fail Damage.cut_short }
-  _ = reader.align()
-  fields = reader.bytes_read()
-  checksum = bytes.le32(fields.size) else fail Damage.cut_short
-  if checksum != crc.crc32(0, fields) { fail Damage.wrong_checksum }
+  claim never panics
+  claim terminates
+
+  var reader = Reader(bytes)
+  keyboard = read_fields(edit reader)
+  checked = reader.bytes_read()
+  checksum = bytes.le32(checked.size) else fail Damage.cut_short
+  if checksum != crc.crc32(0, checked) { fail Damage.wrong_checksum }
   keyboard
 }
 
-fn read_fields(edit reader: Reader) -> Keyboard {
-  if reader.unsigned(8) != tag { fail Damage.wrong_tag }
-  key_count = reader.unsigned(16)
-  base_count = reader.unsigned(3) + 1
-  rests = Column.read_header(edit reader)
-  spans = Column.read_header(edit reader)
-  depths = Column.read_header(edit reader)
+// Loading undoes encoding, whatever follows the block in memory.
+pub proof fn reads_back(keyboard: Keyboard, memory: [u8]) {
+  claim if encode(keyboard).is_prefix_of(memory) { load(memory) == keyboard }
 
-  var bases = List<Base>(), keys = List<Key>()
-  for _ in 0..base_count { bases.push(read_base(edit reader)) }
-  for _ in 0..key_count {
-    rest = rests.read(edit reader)
-    pressed = rest.checked_add(spans.read(edit reader)) else fail Damage.impossible
-    span = Span.of(rest, pressed) else fail Damage.impossible
-    depth = depths.read(edit reader)
-    base = reader.unsigned(base_bits(base_count))
-    keys.push(Key.of(span, depth, base, read_corrections(edit reader)) else fail Damage.impossible)
+  if encode(keyboard).is_prefix_of(memory) {
+    anything_may_follow(encode(keyboard), memory, keyboard)
+  }
+}
+
+// Each of these readers claims that if a value's bits come next, it returns that value and moves
+// past them.
+fn read_fields(edit reader: Reader) -> Keyboard fails Damage {
+  claim reader.bytes == old reader.bytes
+  claim every stored: Keyboard {
+    if (old reader).is_at(layout(stored)) {
+      succeeds and result == stored and reader.has_passed(old reader, layout(stored))
+    }
   }
 
+  header = read_header(edit reader)
+  prove every stored: Keyboard {
+    if (old reader).is_at(layout(stored)) {
+      header == header_for(stored) and reader.has_passed(old reader, header.layout())
+    }
+  }
+
+  bases = read_bases(edit reader, header.base_count)
+  prove every stored: Keyboard {
+    if (old reader).is_at(layout(stored)) {
+      bases == stored.bases
+        and reader.has_passed(old reader, header.layout() + bases.flat_map(base_layout))
+        and is_at_keys(
+          reader,
+          stored.keys,
+          header.key_count,
+          header.columns,
+          bits_for(header.base_count - 1),
+        )
+    }
+  } by {
+    every_key_fits(stored)
+  }
+
+  keys = read_keys(edit reader, header.key_count, header.columns, base_bits(header.base_count))
   Keyboard.of(bases, keys) else fail Damage.impossible
 }
 
-fn read_base(edit reader: Reader) -> Base {
+fn read_header(edit reader: Reader) -> Header fails Damage {
+  claim reader.bytes == old reader.bytes
+  claim every stored: Header {
+    if (old reader).is_at(stored.layout()) {
+      succeeds and result == stored and reader.has_passed(old reader, stored.layout())
+    }
+  }
+
+  if read(edit reader, 8) != tag { fail Damage.wrong_tag }
+  key_count = read(edit reader, 16)
+  base_count = read(edit reader, 3) + 1
+  Header { key_count, base_count, columns: Columns.read_header(edit reader) }
+}
+
+fn read_bases(edit reader: Reader, count: Size) -> List<Base> fails Damage {
+  claim reader.bytes == old reader.bytes
+  claim every stored: List<Base> {
+    if stored.size == count and (old reader).is_at(stored.flat_map(base_layout)) {
+      succeeds and result == stored and reader.has_passed(old reader, stored.flat_map(base_layout))
+    }
+  }
+
+  var bases = List<Base>()
+  for done in 0..count {
+    invariant every stored: List<Base> {
+      if stored.size == count and (old reader).is_at(stored.flat_map(base_layout)) {
+        bases == stored[..done]
+          and reader.has_passed(old reader, stored[..done].flat_map(base_layout))
+      }
+    }
+
+    bases.push(read_base(edit reader))
+  }
+
+  bases
+}
+
+fn read_base(edit reader: Reader) -> Base fails Damage {
+  claim reader.bytes == old reader.bytes
+  claim every stored: Base {
+    if (old reader).is_at(base_layout(stored)) {
+      succeeds and result == stored and reader.has_passed(old reader, base_layout(stored))
+    }
+  }
+
   var positions: Knots = [0; knot_count]
-  for knot in 1..last_knot { positions[knot] = u16(reader.unsigned(16)) }
+  for knot in 1..last_knot {
+    invariant every stored: Base {
+      if (old reader).is_at(base_layout(stored)) {
+        positions[..knot] == stored.positions[..knot]
+          and reader.has_passed(old reader, knots_layout(stored, knot))
+      }
+    }
+
+    prove every stored: Base {
+      knots_layout(stored, knot + 1).is_prefix_of(base_layout(stored))
+    } by {
+      knots_come_in_order(stored, knot + 1, last_knot)
+    }
+
+    positions[knot] = u16(read(edit reader, 16))
+  }
+
   positions[last_knot] = full_position
   Base.of(positions) else fail Damage.impossible
 }
 
-fn read_corrections(edit reader: Reader) -> List<Correction> {
-  var corrections = List<Correction>()
-  while reader.unsigned(1) == 1 {
-    knot = reader.unsigned(knot_bits)
-    level = reader.unsigned(level_bits)
-    if level > full_level or corrections.size == knot_count { fail Damage.impossible }
-    corrections.push(Correction { knot, level })
+fn read_keys(edit reader: Reader, count: Size, columns: Columns, base_width: Width) -> List<Key>
+    fails Damage {
+  claim reader.bytes == old reader.bytes
+  claim every stored: List<Key> {
+    if is_at_keys(old reader, stored, count, columns, base_width) {
+      succeeds
+        and result == stored
+        and reader.has_passed(old reader, keys_layout(stored, columns, base_width))
+    }
   }
 
-  corrections
+  var keys = List<Key>()
+  for done in 0..count {
+    invariant every stored: List<Key> {
+      if is_at_keys(old reader, stored, count, columns, base_width) {
+        keys == stored[..done]
+          and reader.has_passed(old reader, keys_layout(stored[..done], columns, base_width))
+      }
+    }
+
+    keys.push(read_key(edit reader, columns, base_width))
+  }
+
+  keys
+}
+
+fn read_key(edit reader: Reader, columns: Columns, base_width: Width) -> Key fails Damage {
+  claim reader.bytes == old reader.bytes
+  claim every stored: Key {
+    expected = key_layout(stored, columns, base_width)
+    if fits(stored, columns, base_width) and (old reader).is_at(expected) {
+      succeeds and result == stored and reader.has_passed(old reader, expected)
+    }
+  }
+
+  rest = columns.rests.read(edit reader)
+  pressed = rest.checked_add(columns.spans.read(edit reader)) else fail Damage.impossible
+  span = Span.of(rest, pressed) else fail Damage.impossible
+  depth = columns.depths.read(edit reader)
+  base = read(edit reader, base_width)
+  Key.of(span, depth, base, read_corrections(edit reader)) else fail Damage.impossible
+}
+
+fn read_corrections(edit reader: Reader) -> List<Correction> fails Damage {
+  claim reader.bytes == old reader.bytes
+  claim every stored: List<Correction> {
+    if stored.size <= knot_count and (old reader).is_at(corrections_layout(stored)) {
+      succeeds and result == stored and reader.has_passed(old reader, corrections_layout(stored))
+    }
+  }
+
+  var corrections = List<Correction>()
+  loop {
+    decreases knot_count - corrections.size
+    invariant every stored: List<Correction> {
+      if stored.size <= knot_count and (old reader).is_at(corrections_layout(stored)) {
+        corrections.is_prefix_of(stored)
+          and reader.has_passed(old reader, corrections.flat_map(correction_layout))
+      }
+    }
+
+    prove every stored: List<Correction> {
+      if stored.size <= knot_count and (old reader).is_at(corrections_layout(stored)) {
+        if corrections == stored {
+          reader.is_at(bits(0, 1))
+        } else {
+          corrections.size < stored.size
+            and reader.is_at(correction_layout(stored[corrections.size]))
+        }
+      }
+    }
+
+    next = read_correction(edit reader) else return corrections
+    if corrections.size == knot_count { fail Damage.impossible }
+    corrections.push(next)
+  }
+}
+
+// Returns none at the 0 that ends a key's corrections.
+fn read_correction(edit reader: Reader) -> Correction? fails Damage {
+  claim reader.bytes == old reader.bytes
+  claim if (old reader).is_at(bits(0, 1)) {
+    succeeds and result is none and reader.has_passed(old reader, bits(0, 1))
+  }
+
+  claim every stored: Correction {
+    if (old reader).is_at(correction_layout(stored)) {
+      succeeds and result == stored and reader.has_passed(old reader, correction_layout(stored))
+    }
+  }
+
+  if read(edit reader, 1) == 0 { return none }
+  knot = read(edit reader, knot_bits)
+  level = read(edit reader, level_bits)
+  if level > full_level { fail Damage.impossible }
+  Correction { knot, level }
+}
+
+fn read(edit reader: Reader, width: Width) -> Int fails Damage {
+  claim reader.bytes == old reader.bytes
+  claim if succeeds { 0 <= result < 1 << width }
+  claim every stored in 0..1 << width {
+    if (old reader).is_at(bits(stored, width)) {
+      succeeds and result == stored and reader.has_passed(old reader, bits(stored, width))
+    }
+  }
+
+  reader.next(width) else fail Damage.cut_short
 }
 
 fn base_bits(base_count: Int) -> Width {
-  require 1 <= base_count <= keyboard.max_bases
+  require 1 <= base_count <= max_bases
   claim result == bits_for(base_count - 1) and base_count <= 1 << result
 
   width_of(u16(base_count - 1))
@@ -231,7 +436,6 @@ fn width_of(value: u16) -> Width {
 
 fn Columns.covering(keyboard: Keyboard) -> Columns {
   claim result == columns_for(ends_of(keyboard))
-  claim every key in keyboard.keys { result.hold(key) }
 
   keys = keyboard.keys
   Columns {
@@ -251,7 +455,7 @@ fn Columns.write_header(self, edit writer: Writer) {
 
 fn Column.covering(values: [u16]) -> Column {
   require values.size > 0
-  claim result == column_for(values) and every value in values { result.holds(value) }
+  claim result == column_for(values)
 
   var smallest = values[0], largest = values[0]
   for done, value in values {
@@ -278,13 +482,38 @@ fn Column.write(self, edit writer: Writer, value: u16) {
   put(edit writer, Int(value) - @smallest, @width)
 }
 
-fn Column.read_header(edit reader: Reader) -> Column {
-  smallest = u16(reader.unsigned(16))
-  width = reader.unsigned(5)
-  if width > 16 { fail Damage.impossible }
-  Column { smallest, width }
+fn Columns.read_header(edit reader: Reader) -> Columns fails Damage {
+  claim reader.bytes == old reader.bytes
+  claim every stored: Columns {
+    if (old reader).is_at(stored.layout()) {
+      succeeds and result == stored and reader.has_passed(old reader, stored.layout())
+    }
+  }
+
+  rests = Column.read_header(edit reader)
+  spans = Column.read_header(edit reader)
+  Columns { rests, spans, depths: Column.read_header(edit reader) }
 }
 
-fn Column.read(self, edit reader: Reader) -> u16 {
-  u16.of(reader.unsigned(@width) + @smallest) else fail Damage.impossible
+fn Column.read_header(edit reader: Reader) -> Column fails Damage {
+  claim reader.bytes == old reader.bytes
+  claim every stored: Column {
+    if (old reader).is_at(stored.layout()) {
+      succeeds and result == stored and reader.has_passed(old reader, stored.layout())
+    }
+  }
+
+  smallest = u16(read(edit reader, 16))
+  Column { smallest, width: Width.of(read(edit reader, 5)) else fail Damage.impossible }
+}
+
+fn Column.read(self, edit reader: Reader) -> u16 fails Damage {
+  claim reader.bytes == old reader.bytes
+  claim every stored: u16 {
+    if @holds(stored) and (old reader).is_at(@value_layout(stored)) {
+      succeeds and result == stored and reader.has_passed(old reader, @value_layout(stored))
+    }
+  }
+
+  u16.of(read(edit reader, @width) + @smallest) else fail Damage.impossible
 }

@@ -72,6 +72,8 @@ pub fn Reader.new(bytes: [u8]) -> Reader {
 // The bits that haven't been read yet.
 pub spec fn Reader.rest(self) -> List<Int> { bits_in(@bytes)[@position..] }
 
+pub spec fn Reader.is_at(self, next: [Int]) -> Bool { next.is_prefix_of(@rest()) }
+
 // The reader was at these bits, and has moved on to just after them.
 pub spec fn Reader.has_passed(self, before: Reader, passed: [Int]) -> Bool {
   before.rest() == passed + @rest()
@@ -82,7 +84,7 @@ pub fn Reader.next(edit self, width: Width) -> Int? {
   claim @bytes == old @bytes
   claim if result is some(value) { 0 <= value < 1 << width }
   claim every value in 0..1 << width {
-    if bits(value, width).is_prefix_of((old self).rest()) {
+    if (old self).is_at(bits(value, width)) {
       result == value and @has_passed(old self, bits(value, width))
     }
   }

@@ -52,17 +52,37 @@ spec fn fits(key: Key, columns: Columns, base_width: Width) -> Bool {
   columns.hold(key) and key.base < 1 << base_width
 }
 
+proof fn every_key_fits(keyboard: Keyboard) {
+  claim bits_for(keyboard.bases.size - 1) <= 3
+  claim every key in keyboard.keys {
+    fits(key, columns_for(ends_of(keyboard)), bits_for(keyboard.bases.size - 1))
+  }
+}
+
 // All that comes before the padding.
 spec fn layout(keyboard: Keyboard) -> List<Int> {
   opaque
 
-  columns = columns_for(ends_of(keyboard))
-  bits(tag, 8)
-    + bits(keyboard.keys.size, 16)
-    + bits(keyboard.bases.size - 1, 3)
-    + columns.layout()
+  header = header_for(keyboard)
+  header.layout()
     + keyboard.bases.flat_map(base_layout)
-    + keys_layout(keyboard.keys, columns, bits_for(keyboard.bases.size - 1))
+    + keys_layout(keyboard.keys, header.columns, bits_for(header.base_count - 1))
+}
+
+spec fn header_for(keyboard: Keyboard) -> Header {
+  Header {
+    key_count: keyboard.keys.size,
+    base_count: keyboard.bases.size,
+    columns: columns_for(ends_of(keyboard)),
+  }
+}
+
+spec fn Header.layout(self) -> List<Int> {
+  opaque
+
+  claim result.size == 90
+
+  bits(tag, 8) + bits(@key_count, 16) + bits(@base_count - 1, 3) + @columns.layout()
 }
 
 spec fn Columns.layout(self) -> List<Int> { @rests.layout() + @spans.layout() + @depths.layout() }
@@ -150,4 +170,31 @@ proof fn corrections_have_their_size(corrections: [Correction]) {
   if corrections.size > 0 {
     corrections_have_their_size(corrections[..corrections.size - 1])
   }
+}
+
+spec fn is_at_keys(
+  reader: Reader,
+  keys: [Key],
+  count: Int,
+  columns: Columns,
+  base_width: Width,
+) -> Bool {
+  keys.size == count
+    and (every key in keys { fits(key, columns, base_width) })
+    and reader.is_at(keys_layout(keys, columns, base_width))
+}
+
+proof fn knots_come_in_order(base: Base, end: Int, later_end: Int) {
+  require 1 <= end <= later_end <= last_knot
+  decreases later_end
+  claim knots_layout(base, end).is_prefix_of(knots_layout(base, later_end))
+
+  if end < later_end { knots_come_in_order(base, end, later_end - 1) }
+}
+
+proof fn anything_may_follow(bytes: [u8], memory: [u8], keyboard: Keyboard) {
+  require bytes.is_prefix_of(memory), starts_with_block(bytes, keyboard)
+  claim starts_with_block(memory, keyboard)
+
+  prove bits_in(bytes).is_prefix_of(bits_in(memory))
 }
