@@ -2,7 +2,7 @@
 // is decided by `accuracy.measure`.
 import ./accuracy { Goal }
 import ./curve { Base, Reading, Span, knot_count, last_knot }
-import ./keyboard { Correction, at_rest, full_level, fully_pressed }
+import ./keyboard { Correction, at_rest, can_be_drawn, full_level, fully_pressed }
 
 // An error costs the square of its share of the tolerance, and less away from the trigger. Past
 // `safe_share` it costs far more wherever it is, so that meeting the tolerance comes first.
@@ -26,11 +26,13 @@ data Point { place: F64, level: F64, per_level: F64, weight: F64 }
 
 // The points that a key's corrections should follow. Those from knot k on begin at `starts[k]`.
 pub type Target { points: List<Point>, starts: List<Size> }
+  claim @starts.size == knot_count and @starts.is_sorted() and @starts[last_knot] <= @points.size
 
 // `readings` has what the sensor reads at each micrometer. Only the highest and the lowest error in
 // each short stretch can be the worst, so the rest are left out.
 pub fn Target.new(span: Span, readings: [Reading], base: Base, goal: Goal) -> Target {
   require readings.size >= 2
+  claim never panics
 
   depth = readings.size - 1
   levels_per_micrometer = F64(full_level) / F64(depth)
@@ -54,8 +56,15 @@ pub fn Target.new(span: Span, readings: [Reading], base: Base, goal: Goal) -> Ta
     }
   }
 
-  starts =
-    List.filled_by(knot_count, knot => Size(points.partition_point(it => it.place < F64(knot))))
+  var starts = List<Size>(), start = 0
+  for knot in 0..knot_count {
+    invariant 0 <= start <= points.size and starts.size == knot
+    invariant starts.is_sorted() and every earlier in starts { earlier <= start }
+
+    start += points[start..].partition_point(it => it.place < F64(knot))
+    starts.push(start)
+  }
+
   Target { points, starts }
 }
 
@@ -74,9 +83,14 @@ pub fn Target.uncorrected_cost(self) -> F64 { @line(at_rest, fully_pressed).cost
 // Returns the best fit that it finds with no corrections, then with one, and so on up to `most`. It
 // stops sooner when another wouldn't help.
 pub fn Target.fits(self, most: Size) -> List<Fit> {
+  claim result.size > 0 and are_usable(result)
+  claim never panics
+
   var path: List<Correction> = [at_rest, fully_pressed]
   var fits: List<Fit> = [Fit { corrections: [], cost: @uncorrected_cost() }]
   while fits.size <= most and @add_best(edit path) {
+    invariant is_path(path) and path.size == fits.size + 1 and are_usable(fits)
+
     @polish(edit path)
     var cost = 0.0
     for end in 1..path.size { cost += @line(path[end - 1], path[end]).cost }
@@ -87,10 +101,38 @@ pub fn Target.fits(self, most: Size) -> List<Fit> {
   fits
 }
 
+// A key can take any of these fits, and the one at each index has that many corrections.
+pub spec fn are_usable(fits: [Fit]) -> Bool {
+  every count, fit in fits {
+    fit.corrections.size == count and can_be_drawn(fit.corrections)
+  }
+}
+
+// It runs from rest to fully pressed, by rising knots, and never falls.
+spec fn is_path(path: [Correction]) -> Bool {
+  path.size >= 2
+    and path[0] == at_rest
+    and path[path.size - 1] == fully_pressed
+    and every later in 0..path.size {
+      every earlier in 0..later { leads_to(path[earlier], path[later]) }
+    }
+}
+
+spec fn leads_to(first: Correction, second: Correction) -> Bool {
+  first.knot < second.knot and first.level <= second.level
+}
+
 // Adds the correction that looks best. Returns false if every knot already has one.
 fn Target.add_best(self, edit path: List<Correction>) -> Bool {
+  proved require is_path(path)
+  claim is_path(path) and path.size == old path.size + Int(result)
+
   var best: (Size, Correction)? = none, best_promise = -F64.infinity()
   for end in 1..path.size {
+    invariant if best is some((index, at)) {
+      1 <= index < path.size and leads_to(path[index - 1], at) and leads_to(at, path[index])
+    }
+
     bend = @best_bend(path[end - 1], path[end]) else continue
     cost = @line(path[end - 1], path[end]).cost
 
@@ -107,9 +149,16 @@ fn Target.add_best(self, edit path: List<Correction>) -> Bool {
 
 // Moves each correction in turn to the best spot between its neighbors.
 fn Target.polish(self, edit path: List<Correction>) {
+  proved require is_path(path)
+  claim is_path(path) and path.size == old path.size
+
   for _ in 0..max_polishing_rounds {
+    invariant is_path(path) and path.size == old path.size
+
     var gain = 0.0
     for index in 1..path.size - 1 {
+      invariant is_path(path) and path.size == old path.size
+
       (before, after) = (path[index - 1], path[index + 1])
       cost = @line(before, path[index]).cost + @line(path[index], after).cost
       if @best_bend(before, after) is some(bend) and bend.cost < cost {
@@ -128,11 +177,19 @@ data Bend { at: Correction, cost: F64 }
 // Tries each knot between two corrections, and finds its level by Newton's method. The level stays
 // between theirs, so the path never falls. Returns none if there's no knot between them.
 fn Target.best_bend(self, before: Correction, after: Correction) -> Bend? {
+  proved require leads_to(before, after)
+  claim if result is some(bend) { leads_to(before, bend.at) and leads_to(bend.at, after) }
+
   var best: Bend? = none
   for knot in before.knot + 1..after.knot {
+    invariant if best is some(bend) { leads_to(before, bend.at) and leads_to(bend.at, after) }
+
     rise = (after.level - before.level) * (knot - before.knot) / (after.knot - before.knot)
     var at = Correction { knot, level: before.level + rise }
     for _ in 0..max_newton_steps {
+      invariant at.knot == knot and before.level <= at.level <= after.level
+      invariant if best is some(bend) { leads_to(before, bend.at) and leads_to(bend.at, after) }
+
       (left, right) = (@line(before, at), @line(at, after))
       cost = left.cost + right.cost
       if cost < (best?.cost else F64.infinity()) { best = Bend { at, cost } }
@@ -156,6 +213,8 @@ data Line { cost: F64 = 0.0, start: Pull = Pull {}, end: Pull = Pull {} }
 
 // The cost of a straight line between two corrections, over the points that lie between them.
 inline fn Target.line(self, start: Correction, end: Correction) -> Line {
+  proved require start.knot < end.knot
+
   per_knot = 1.0 / F64(end.knot - start.knot)
   var line = Line {}
   for point in @points[@starts[start.knot]..@starts[end.knot]] {

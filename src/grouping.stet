@@ -16,10 +16,15 @@ type Shape = [F64; knot_count]
 // key already has a base of exactly its shape.
 pub fn base_sets(sweeps: [Sweep], most: Size) -> List<List<Base>> {
   require sweeps.size > 0
+  claim 1 <= result.size <= max(most, 1) and every at, bases in result { bases.size == at + 1 }
+  claim never panics
 
   shapes = sweeps.map(sweep => shape_of(sweep))
   var sets = List<List<Base>>(), centers: List<Shape> = [shapes[0]]
   loop {
+    invariant centers.size == sets.size + 1 and sets.size < max(most, 1)
+    invariant every at, bases in sets { bases.size == at + 1 }
+
     settle(edit centers, shapes)
     sets.push(centers.map(center => base_of(center)))
     if sets.size >= most { return sets }
@@ -44,8 +49,13 @@ fn shape_of(sweep: Sweep) -> Shape {
 
 // A base has to rise at every knot, so a flat stretch is tilted by one position for each.
 fn base_of(shape: Shape) -> Base {
+  claim never panics
+
   var positions: Knots = [0; knot_count]
   for knot in 1..last_knot {
+    invariant positions[0] == 0 and positions[knot - 1] < full_position - (last_knot - knot)
+    invariant every done in 1..knot { positions[done - 1] < positions[done] }
+
     lowest = Int(positions[knot - 1]) + 1
     highest = full_position - (last_knot - knot)
     positions[knot] =
@@ -63,11 +73,17 @@ fn distance(a: Shape, b: Shape) -> F64 {
 }
 
 fn nearest(centers: [Shape], shape: Shape) -> Size {
+  require centers.size > 0
+  claim result < centers.size
+
   centers.find_min_by(center => distance(center, shape)) else panic("there's always a center")
 }
 
 // Moves each center to the middle of the shapes that are nearest to it, until none changes sides.
 fn settle(edit centers: List<Shape>, shapes: [Shape]) {
+  require centers.size > 0
+  claim centers.size == old centers.size
+
   var previous = List<Size>()
   for _ in 0..max_rounds {
     groups = shapes.map(shape => nearest(centers, shape))
@@ -86,6 +102,8 @@ fn settle(edit centers: List<Shape>, shapes: [Shape]) {
 // The mean of the shapes, without any that are far from the rest. One faulty key would otherwise
 // bend the base that all the others use. Their median is too jagged to be the base itself.
 fn center_of(shapes: [Shape]) -> Shape {
+  require shapes.size > 0
+
   middle = shape_by(knot => median(shapes.map(shape => shape[knot])))
   usual_distance = median(shapes.map(shape => distance(shape, middle)))
   kept = shapes.filter(shape => distance(shape, middle) <= outlier_ratio * usual_distance)
@@ -93,6 +111,8 @@ fn center_of(shapes: [Shape]) -> Shape {
 }
 
 fn median(values: [F64]) -> F64 {
+  require values.size > 0
+
   in_order = values.sorted_by(value => value)
   (in_order[(values.size - 1) / 2] + in_order[values.size / 2]) / 2.0
 }
@@ -100,6 +120,8 @@ fn median(values: [F64]) -> F64 {
 // Returns the shape that would bring the others closest if it became a center, or none if no shape
 // would help. On a large board, it tries an even spread of them, and the one that's worst served.
 fn most_useful_center(centers: [Shape], shapes: [Shape]) -> Shape? {
+  require centers.size > 0
+
   distances = shapes.map(shape => distance(centers[nearest(centers, shape)], shape))
   var candidates: List<Int> = [try distances.find_max_by(it => it)]
   for index in 0..shapes.size by shapes.size.ceil_div(max_candidates) { candidates.push(index) }
