@@ -57,9 +57,16 @@ pub spec fn ends_of(keyboard: Keyboard) -> List<Ends> {
 
 // The bytes that a block takes, added up from the format's description.
 pub spec fn size_for(ends: [Ends], base_count: Int, correction_count: Int) -> Int {
+  opaque
+
   key_bits = columns_for(ends).key_bits() + bits_for(base_count - 1) + 1
   bit_count = 90 + 480 * base_count + key_bits * ends.size + 17 * correction_count
   (bit_count + 7) / 8 + 4
+}
+
+pub proof fn more_bases_take_more_room(ends: [Ends], base_count: Int) {
+  require base_count >= 1
+  claim size_for(ends, base_count, 0) >= size_for(ends, 1, 0)
 }
 
 // The bytes begin with this keyboard's fields, and then their checksum.

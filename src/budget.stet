@@ -24,6 +24,7 @@ pub fn share_out(keys: [Outcomes], spare: Size) -> List<Size> {
   claim result.sum() <= spare
   claim are_offered(result, keys)
   claim never panics
+  claim terminates
 
   var counts = List.filled(keys.size, Size(0)), left = spare
 
@@ -52,12 +53,17 @@ pub fn share_out(keys: [Outcomes], spare: Size) -> List<Size> {
   }
 
   while upgrades.pop(is_better) is some(upgrade) {
+    // Each turn spends some memory, or else drops an upgrade that no longer fits.
+    decreases (
+      left,
+      upgrades.items().count(it => not (0 < it.count - (counts.get(it.key) else 0) <= left)),
+    )
     invariant counts.sum() + left <= spare and are_offered(counts, keys)
     invariant every it in upgrades.items() { it.key < keys.size and it.count < keys[it.key].size }
 
     key = upgrade.key
     added = upgrade.count - counts[key]
-    if added <= left {
+    if 0 < added <= left {
       counts[key] = upgrade.count
       left -= added
     }
@@ -74,6 +80,7 @@ pub fn share_out(keys: [Outcomes], spare: Size) -> List<Size> {
 fn best_upgrade(key: Size, outcomes: [Outcome], count: Size, left: Size) -> Upgrade? {
   require count < outcomes.size
   claim if result is some(upgrade) { upgrade.key == key and count < upgrade.count < outcomes.size }
+  claim if result is some(upgrade) { upgrade.count <= count + left }
 
   now = outcomes[count]
   var best: Upgrade? = none

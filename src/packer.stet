@@ -2,13 +2,13 @@
 // corrections, and keeps the plan in which the fewest keys miss their tolerance.
 import parallel
 import ./accuracy { Errors, is_accurate, measure }
-import ./block
+import ./block { Ends }
 import ./budget { Outcome, Outcomes }
 import ./calibration { Calibration }
 import ./curve { Base, last_knot }
 import ./fitting { Target }
 import ./grouping
-import ./keyboard { Correction, Key, Keyboard, max_bases, max_keys }
+import ./keyboard { Correction, Key, Keyboard, can_be_drawn, max_bases, max_keys }
 
 // Not even one base and the keys' offsets and scales would fit.
 pub data TooSmall { bytes_needed: Size }
@@ -27,21 +27,53 @@ data Plan { keyboard: Keyboard, needs: List<Size?>, misses: Size, cost: F64 }
 
 pub fn pack(keys: [Calibration], limit: Size) -> Packed fails TooSmall {
   require 1 <= keys.size <= max_keys
+
+  // It makes a block whenever the limit holds the smallest one, and otherwise gives that size.
+  claim fails == (limit < smallest_size(keys))
+  claim if fails too_small { too_small.bytes_needed == smallest_size(keys) }
+  claim never panics
+  claim terminates
+
   claim if succeeds { result.bytes.size <= limit }
   claim if succeeds { block.load(result.bytes) == result.keyboard }
+  claim if succeeds { keeps_ends(result.keyboard, keys) }
   claim if succeeds { are_true(result.errors, result.keyboard, keys) }
 
   base_sets = grouping.base_sets(keys.map(key => key.sweep), max_bases)
   plans = base_sets.filter_map(bases => plan_with(bases, keys, limit))
+  prove every bases in base_sets {
+    block.size_for(ends_of(keys), bases.size, 0) >= smallest_size(keys)
+  } by {
+    block.more_bases_take_more_room(ends_of(keys), bases.size)
+  }
+
   best = plans.min_by(plan => (plan.misses, plan.cost))
     else fail TooSmall { bytes_needed: block.encode(uncorrected(base_sets[0], keys)).size }
 
   // The errors are measured on the bytes themselves, as firmware would load them.
   bytes = block.encode(best.keyboard)
-  if bytes.size > limit { panic("the budget kept to the limit") }
   keyboard = block.load(bytes) catch _ { panic("a block that was just made loads") }
   errors = measure_all(keyboard, keys)
   Packed { bytes, keyboard, errors, needs: best.needs }
+}
+
+spec fn ends_of(keys: [Calibration]) -> List<Ends> {
+  keys.map(key => Ends { span: key.sweep.span, depth: key.sweep.depth() })
+}
+
+// The size of a block with one base and no corrections.
+spec fn smallest_size(keys: [Calibration]) -> Int { block.size_for(ends_of(keys), 1, 0) }
+
+// Key i has the resting reading, the fully pressed reading and the depth of the i-th sweep, and
+// those two readings decode to exactly the two ends of its range.
+pub spec fn keeps_ends(keyboard: Keyboard, keys: [Calibration]) -> Bool {
+  keyboard.keys.size == keys.size and every index, key in keys {
+    curve = keyboard.keys[index].curve
+    curve.span == key.sweep.span
+      and curve.depth() == key.sweep.depth()
+      and keyboard.travel(index, key.sweep.span.rest) == 0
+      and keyboard.travel(index, key.sweep.span.pressed) == key.sweep.depth()
+  }
 }
 
 // The keys that the report has to name.
@@ -85,12 +117,26 @@ spec fn is_accurate_on(keyboard: Keyboard, index: Int, calibration: Calibration)
 
 // Returns none if the bases leave no room for the keys.
 fn plan_with(bases: [Base], keys: [Calibration], limit: Size) -> Plan? {
+  require 1 <= bases.size <= max_bases, 1 <= keys.size <= max_keys
+  claim (result is none) == (limit < block.size_for(ends_of(keys), bases.size, 0))
+  claim if result is some(plan) {
+    block.ends_of(plan.keyboard) == ends_of(keys)
+      and plan.keyboard.bases == bases
+      and block.size_for(ends_of(keys), bases.size, plan.keyboard.correction_count()) <= limit
+  }
+
+  claim never panics
+
   spare = try block.spare_corrections(uncorrected(bases, keys), limit)
   choices = parallel.map(keys, key => choices_for(key, bases))
   counts = budget.share_out(choices.map(it => it.outcomes), spare)
 
   var chosen = List<Key>(), misses = 0, cost = 0.0
   for index, count in counts {
+    invariant chosen.size == index
+      and chosen.sum(key => key.corrections.size) == counts[..index].sum()
+    invariant every at, key in chosen { is_key_for(key, keys[at]) and key.base < bases.size }
+
     own = choices[index]
     chosen.push(key_from(keys[index], own.base, own.corrections[count]))
     misses += Int(not own.outcomes[count].meets_tolerance)
@@ -103,6 +149,11 @@ fn plan_with(bases: [Base], keys: [Calibration], limit: Size) -> Plan? {
 
 // A key joins the base that suits it best before any correction, which favors its trigger.
 fn choices_for(key: Calibration, bases: [Base]) -> Choices {
+  require bases.size > 0
+  claim result.base < bases.size and result.corrections.size == result.outcomes.size
+  claim every count, own in result.corrections { own.size == count and can_be_drawn(own) }
+  claim never panics
+
   readings = key.sweep.reading_by_travel()
   targets = bases.map(base => Target(key.sweep.span, readings, base, key.goal))
   base = targets.find_min_by(target => target.uncorrected_cost()) else panic("there's a base")
@@ -117,10 +168,23 @@ fn choices_for(key: Calibration, bases: [Base]) -> Choices {
 
 // The smallest keyboard with these bases. Which of them a key uses doesn't change its size.
 fn uncorrected(bases: [Base], keys: [Calibration]) -> Keyboard {
+  require 1 <= bases.size <= max_bases, 1 <= keys.size <= max_keys
+  claim block.ends_of(result) == ends_of(keys) and result.bases == bases
+  claim result.correction_count() == 0
+  claim never panics
+
   keyboard_from(bases, keys.map(key => key_from(key, 0, [])))
 }
 
+spec fn is_key_for(key: Key, calibration: Calibration) -> Bool {
+  key.curve.span == calibration.sweep.span and key.curve.depth() == calibration.sweep.depth()
+}
+
 fn key_from(key: Calibration, base: Size, corrections: [Correction]) -> Key {
+  proved require can_be_drawn(corrections)
+  claim is_key_for(result, key) and result.base == base and result.corrections == corrections
+  claim never panics
+
   Key.of(key.sweep.span, key.sweep.depth(), base, corrections) else panic("a fit never falls")
 }
 
