@@ -39,6 +39,15 @@ pub fn pack(keys: [Calibration], limit: Size) -> Packed fails TooSmall {
   claim if succeeds { keeps_ends(result.keyboard, keys) }
   claim if succeeds { are_true(result.errors, result.keyboard, keys) }
 
+  // No other number of bases that it tries would make fewer keys miss.
+  claim if succeeds {
+    every bases in grouping.base_sets(keys.map(key => key.sweep), max_bases) {
+      if plan_with(bases, keys, limit) is some(plan) {
+        miss_count(result.keyboard, keys) <= miss_count(plan.keyboard, keys)
+      }
+    }
+  }
+
   base_sets = grouping.base_sets(keys.map(key => key.sweep), max_bases)
   plans = base_sets.filter_map(bases => plan_with(bases, keys, limit))
   prove every bases in base_sets {
@@ -47,7 +56,7 @@ pub fn pack(keys: [Calibration], limit: Size) -> Packed fails TooSmall {
     block.more_bases_take_more_room(ends_of(keys), bases.size)
   }
 
-  best = plans.min_by(plan => (plan.misses, plan.cost))
+  best = best_of(plans)
     else fail TooSmall { bytes_needed: block.encode(uncorrected(base_sets[0], keys)).size }
 
   // The errors are measured on the bytes themselves, as firmware would load them.
@@ -55,6 +64,24 @@ pub fn pack(keys: [Calibration], limit: Size) -> Packed fails TooSmall {
   keyboard = block.load(bytes) catch _ { panic("a block that was just made loads") }
   errors = measure_all(keyboard, keys)
   Packed { bytes, keyboard, errors, needs: best.needs }
+}
+
+// The plan with the fewest misses, and among those, with the smallest errors.
+fn best_of(plans: [Plan]) -> Plan? {
+  claim (result is none) == plans.is_empty()
+  claim if result is some(best) {
+    (any plan in plans { identical(plan, best) })
+      and every plan in plans { best.misses <= plan.misses }
+  }
+
+  fewest = try plans.map(plan => plan.misses).min()
+  plans.filter(plan => plan.misses == fewest).min_by(plan => plan.cost)
+}
+
+spec fn miss_count(keyboard: Keyboard, keys: [Calibration]) -> Int {
+  opaque
+
+  range_list(0, keys.size).count(index => not is_accurate_on(keyboard, index, keys[index]))
 }
 
 spec fn ends_of(keys: [Calibration]) -> List<Ends> {
@@ -109,10 +136,20 @@ fn measure_all(keyboard: Keyboard, keys: [Calibration]) -> List<Errors> {
 }
 
 spec fn is_accurate_on(keyboard: Keyboard, index: Int, calibration: Calibration) -> Bool {
-  if not (0 <= index < keyboard.keys.size) { return false }
-  key = keyboard.keys[index]
-  readings = calibration.sweep.reading_by_travel()
-  is_accurate(key.curve, keyboard.bases[key.base], readings, calibration.goal)
+  0 <= index < keyboard.keys.size and serves(keyboard.keys[index], keyboard.bases, calibration)
+}
+
+// The key decodes the whole of this sweep to within its tolerance.
+spec fn serves(key: Key, bases: [Base], calibration: Calibration) -> Bool {
+  opaque
+
+  key.base < bases.size
+    and is_accurate(
+      key.curve,
+      bases[key.base],
+      calibration.sweep.reading_by_travel(),
+      calibration.goal,
+    )
 }
 
 // Returns none if the bases leave no room for the keys.
@@ -125,6 +162,7 @@ fn plan_with(bases: [Base], keys: [Calibration], limit: Size) -> Plan? {
       and block.size_for(ends_of(keys), bases.size, plan.keyboard.correction_count()) <= limit
   }
 
+  claim if result is some(plan) { plan.misses == miss_count(plan.keyboard, keys) }
   claim never panics
 
   spare = try block.spare_corrections(uncorrected(bases, keys), limit)
@@ -136,6 +174,12 @@ fn plan_with(bases: [Base], keys: [Calibration], limit: Size) -> Plan? {
     invariant chosen.size == index
       and chosen.sum(key => key.corrections.size) == counts[..index].sum()
     invariant every at, key in chosen { is_key_for(key, keys[at]) and key.base < bases.size }
+    invariant every at, key in chosen {
+      choices[at].outcomes[counts[at]].meets_tolerance == serves(key, bases, keys[at])
+    }
+
+    invariant misses
+      == range_list(0, index).count(at => not choices[at].outcomes[counts[at]].meets_tolerance)
 
     own = choices[index]
     chosen.push(key_from(keys[index], own.base, own.corrections[count]))
@@ -152,6 +196,11 @@ fn choices_for(key: Calibration, bases: [Base]) -> Choices {
   require bases.size > 0
   claim result.base < bases.size and result.corrections.size == result.outcomes.size
   claim every count, own in result.corrections { own.size == count and can_be_drawn(own) }
+  claim every count, outcome in result.outcomes {
+    outcome.meets_tolerance
+      == serves(key_from(key, result.base, result.corrections[count]), bases, key)
+  }
+
   claim never panics
 
   readings = key.sweep.reading_by_travel()
