@@ -66,6 +66,19 @@ pub fn combine(
   triggers: Map<Text, Trigger>,
   defaults: Defaults,
 ) -> List<Calibration> fails Mistake {
+  claim if succeeds {
+    result.size == sweeps.size and every index, entry in sweeps.entry_list() {
+      key = result[index]
+      key.name == entry.key and key.sweep == entry.value
+    }
+  }
+
+  claim if succeeds {
+    every key in result {
+      key.goal.trigger <= key.sweep.depth() and key.goal.near <= key.goal.far
+    }
+  }
+
   for name, _ in triggers {
     if not sweeps.has(name) {
       fail Mistake { message: "key {name} has a trigger but no sweep" }

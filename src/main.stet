@@ -58,6 +58,9 @@ Pack is cli.Cli {
 // Why a command couldn't do its job, in words for the user.
 type Refusal { message: Text }
 
+// No other command changes a file.
+claim never uses files except [files.read, pack]
+
 fn read_csv<T: Owned>(file: cli.File, out: cli.File, parse: fn(Str) -> T fails Mistake) -> T {
   if io.is_same_file(file.path(), out.path()) {
     fail Refusal { message: "the block would overwrite {file.text()}" }
@@ -89,6 +92,31 @@ fn read_keys(sweeps_file: cli.File, options: Pack) -> List<Calibration> {
 
 // Returns the exit code, which is 1 if the block was written but some keys miss their tolerance.
 fn pack(sweeps_file: cli.File, options: Pack) -> u8 {
+  // The one file that's written is the block, which is within the limit and has each key's ends.
+  claim never uses files except [files.read, io.save]
+  claim io.save.calls.size <= 1
+  claim before io.save(path, saved, _) {
+    path == options.out.path()
+      and saved.size <= options.limit
+      and last read_keys returned keys
+      and block.load(saved) returns keyboard
+      and packer.keeps_ends(keyboard, keys)
+  }
+
+  // The report is given just the keys that miss their tolerance in the block that was written.
+  claim before report.packing(packed, keys, missed, _) {
+    last read_keys returned read
+      and identical(keys, read)
+      and (any io.save(_, saved, _) returned _ { block.load(saved) == packed.keyboard })
+      and packer.are_misses(missed, packed.keyboard, keys)
+  }
+
+  claim if succeeds {
+    any report.packing(_, _, missed, _) returned text {
+      io.printed() == text.bytes and result == Int(not missed.is_empty())
+    }
+  }
+
   keys = read_keys(sweeps_file, options)
   packed = packer.pack(keys, options.limit) catch e {
     fail Refusal { message: "these keys need a limit of at least {e.bytes_needed} bytes" }

@@ -106,11 +106,18 @@ pub spec fn keeps_ends(keyboard: Keyboard, keys: [Calibration]) -> Bool {
 // The keys that the report has to name.
 pub fn Packed.missed(self, keys: [Calibration]) -> List<Int> {
   proved require are_true(@errors, @keyboard, keys)
-  claim every index in 0..keys.size {
-    result.has(index) == not is_accurate_on(@keyboard, index, keys[index])
-  }
+  claim are_misses(result, @keyboard, keys)
 
   List.filled_by(keys.size, index => index).filter(it => not @errors[it].meet(keys[it].goal))
+}
+
+// The list has each key that misses its tolerance, once and in order, and nothing else.
+pub spec fn are_misses(missed: [Int], keyboard: Keyboard, keys: [Calibration]) -> Bool {
+  (every index in 0..keys.size {
+    missed.has(index) == not is_accurate_on(keyboard, index, keys[index])
+  })
+    and (every index in missed { 0 <= index < keys.size })
+    and every at in 1..missed.size { missed[at - 1] < missed[at] }
 }
 
 // Each key's errors meet its goal exactly when the keyboard decodes that key accurately.
