@@ -20,10 +20,15 @@ pub data Trigger { travel: Micrometers, tolerance: Tolerance? }
 // Returns each key's sweep, in the order in which the keys first appear.
 pub fn read_sweeps(text: Str) -> Map<Text, Sweep> fails Mistake {
   var samples = Map<Text, List<Sample>>()
-  each_row(text, ["key", "travel_mm", "reading"], row => {
-    sample = Sample { travel: length_in(row, "travel_mm"), reading: reading_in(row) }
-    samples.get_or_insert(name_in(row), []).push(sample)
-  })
+  each_row(
+    text,
+    ["key", "travel_mm", "reading"],
+    _ => {},
+    row => {
+      sample = Sample { travel: length_in(row, "travel_mm"), reading: reading_in(row) }
+      samples.get_or_insert(name_in(row), []).push(sample)
+    },
+  )
 
   if samples.is_empty() { fail Mistake { message: "there are no samples" } }
   if samples.size > max_keys {
@@ -45,19 +50,20 @@ pub fn read_sweeps(text: Str) -> Map<Text, Sweep> fails Mistake {
 
 pub fn read_triggers(text: Str) -> Map<Text, Trigger> fails Mistake {
   var triggers = Map<Text, Trigger>()
-  each_row(text, ["key", "trigger_mm"], row => {
-    // A misspelled column would otherwise leave its keys with the default tolerance, unnoticed.
-    if row.names.first_where(name => name is not ("key" | "trigger_mm" | "tolerance_mm"))
-        is some(name) {
-      fail Mistake { message: "the column {name} isn't key, trigger_mm or tolerance_mm" }
-    }
-
+  each_row(text, ["key", "trigger_mm"], check_trigger_column, row => {
     name = name_in(row)
     if triggers.has(name) { fail at_line(row, "key {name} is listed twice") }
     triggers[name] = Trigger { travel: length_in(row, "trigger_mm"), tolerance: tolerance_in(row) }
   })
 
   triggers
+}
+
+// A misspelled column would otherwise leave its keys with the default tolerance, unnoticed.
+fn check_trigger_column(name: Str) fails Mistake {
+  if name is not ("key" | "trigger_mm" | "tolerance_mm") {
+    fail Mistake { message: "the column {name} isn't key, trigger_mm or tolerance_mm" }
+  }
 }
 
 // Gives each key its goal.
@@ -99,7 +105,12 @@ pub fn combine(
   })
 }
 
-fn each_row(text: Str, columns: [Str], handle: fn(csv.Reader) fails Mistake) fails Mistake {
+fn each_row(
+  text: Str,
+  columns: [Str],
+  check_column: fn(Str) fails Mistake,
+  handle: fn(csv.Reader) fails Mistake,
+) fails Mistake {
   {
     var reader = csv.named_reader(text, ',')
     reader.rename_columns(name => name.trim().lower_ascii())
@@ -109,6 +120,7 @@ fn each_row(text: Str, columns: [Str], handle: fn(csv.Reader) fails Mistake) fai
       }
     }
 
+    for name in reader.names { check_column(name) }
     while reader.next() { handle(reader) }
   } catch csv.ParseError(error) {
     fail Mistake { message: "{error}" }

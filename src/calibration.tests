@@ -65,6 +65,11 @@ test "a trigger that can't apply is refused" {
     == "the column tolerance isn't key, trigger_mm or tolerance_mm"
 }
 
+test "an unknown column is refused even if the triggers file has no rows" {
+  expect triggers_mistake("key,trigger_mm,tolerance\n")
+    == "the column tolerance isn't key, trigger_mm or tolerance_mm"
+}
+
 test "damaged text is read or refused, without a crash" (position: u8, new_byte: u8?) {
   var bytes = copy two_keys.bytes
   index = Int(position) % bytes.size
