@@ -24,6 +24,30 @@ test "keys keep the order in which they first appear" {
   expect "{keys}" == `[("W", 100, 3500), ("A", 200, 4000)]`
 }
 
+type Name = w | a | s
+
+// The proofs start from each key's samples, so this is what ties those to the file.
+test "each key gets its own samples, however the rows are mixed" (drawn: List<(Name, Sample)>) {
+  var rows = copy drawn
+  for name in Name.all {
+    rows.push((name, Sample { travel: 0, reading: 0 }))
+    rows.push((name, Sample { travel: 0xffff, reading: 0xffff }))
+  }
+
+  var text: Text = header, samples = Map<Text, List<Sample>>()
+  for (name, sample) in rows {
+    text.add("{name.name},{F64(sample.travel) / 1000.0},{sample.reading}\n")
+    samples.get_or_insert(name.name, []).push(sample)
+  }
+
+  expected = samples.map((name, own) => (name, Sweep(own))) catch _ {
+    expect sweeps_mistake(text).ends_with("reads no higher when it's fully pressed than at rest")
+    return
+  }
+
+  expect read_sweeps(text).map((name, sweep) => (name, sweep)) == expected
+}
+
 test "columns may be in any order, with extra ones, spaces, quotes and CR LF" {
   text = "Reading, pass ,Key,travel_mm\r\n 5 ,1,\",\",0\r\n\r\n9,1,\",\", 1.0\r\n"
   expect read_sweeps(text).keys() == [","]

@@ -99,10 +99,15 @@ def check(noise, limit, trigger):
 
         # The routine rounds each knot and its answer to a micrometer, and floors its position.
         assert all(abs(decoded[r] - exact_travel(r)) <= 1.5 for r in set(readings))
-        for travel, reading in enumerate(readings):
-            if abs(decoded[reading] - travel) > (20 if abs(travel - trigger) <= 250 else 100):
-                missed.append(name)
-                break
+
+        errors = [abs(decoded[reading] - travel) for travel, reading in enumerate(readings)]
+        near = max(error for travel, error in enumerate(errors) if abs(travel - trigger) <= 250)
+        far = max(error for travel, error in enumerate(errors) if abs(travel - trigger) > 250)
+        row = report.stdout.splitlines()[1 + index].split()
+        assert row[:2] == [str(index), name]
+        assert [int(mm.replace(".", "")) for mm in row[4:]] == [trigger, near, 20, far, 100]
+        if near > 20 or far > 100:
+            missed.append(name)
 
     assert re.findall(r"^  (\S+) is off by", report.stdout, re.MULTILINE) == missed
     assert report.returncode == (1 if missed else 0)
