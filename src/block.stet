@@ -64,11 +64,6 @@ pub spec fn size_for(ends: [Ends], base_count: Int, correction_count: Int) -> In
   (bit_count + 7) / 8 + 4
 }
 
-pub proof fn more_bases_take_more_room(ends: [Ends], base_count: Int) {
-  require base_count >= 1
-  claim size_for(ends, base_count, 0) >= size_for(ends, 1, 0)
-}
-
 // The bytes begin with this keyboard's fields, and then their checksum.
 pub spec fn starts_with_block(bytes: [u8], keyboard: Keyboard) -> Bool {
   opaque
@@ -86,7 +81,6 @@ pub fn encode(keyboard: Keyboard) -> List<u8> {
   var bytes = fields.finish(write_fields(keyboard))
   spec unsealed = bytes
   bytes.put_le32(crc.crc32(0, bytes))
-  prove bytes[..unsealed.size] == unsealed
   prove bits_in(unsealed).is_prefix_of(bits_in(bytes))
   proof layout_has_its_size(keyboard, 0)
   bytes
@@ -132,33 +126,20 @@ fn write_fields(keyboard: Keyboard) -> Writer {
 fn write_bases(edit writer: Writer, bases: [Base]) {
   claim written(writer) == written(old writer) + bases.flat_map(base_layout)
 
-  for done, base in bases {
-    invariant written(writer) == written(old writer) + bases[..done].flat_map(base_layout)
-
-    write_base(edit writer, base)
-  }
+  for base in bases { write_base(edit writer, base) }
 }
 
 fn write_base(edit writer: Writer, base: Base) {
   claim written(writer) == written(old writer) + base_layout(base)
 
-  for knot in 1..last_knot {
-    invariant written(writer) == written(old writer) + knots_layout(base, knot)
-
-    put(edit writer, base.positions[knot], 16)
-  }
+  for knot in 1..last_knot { put(edit writer, base.positions[knot], 16) }
 }
 
 fn write_keys(edit writer: Writer, keys: [Key], columns: Columns, base_width: Width) {
   proved require every key in keys { fits(key, columns, base_width) }
   claim written(writer) == written(old writer) + keys_layout(keys, columns, base_width)
 
-  for done, key in keys {
-    invariant written(writer)
-      == written(old writer) + keys_layout(keys[..done], columns, base_width)
-
-    write_key(edit writer, key, columns, base_width)
-  }
+  for key in keys { write_key(edit writer, key, columns, base_width) }
 }
 
 fn write_key(edit writer: Writer, key: Key, columns: Columns, base_width: Width) {

@@ -11,12 +11,6 @@ fn read_fields(edit reader: Reader) -> Keyboard fails Damage {
   }
 
   header = read_header(edit reader)
-  prove every stored: Keyboard {
-    if (old reader).is_at(layout(stored)) {
-      header == header_for(stored) and reader.has_passed(old reader, header.layout())
-    }
-  }
-
   bases = read_bases(edit reader, header.base_count)
   prove every stored: Keyboard {
     if (old reader).is_at(layout(stored)) {

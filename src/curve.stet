@@ -152,9 +152,3 @@ proof fn later_place_has_more_travel(curve: Curve, first: Place, second: Place) 
   require in_order(first, second)
   claim curve.travel_at(first) <= curve.travel_at(second)
 }
-
-// A base is settled by its positions, which are all that a block stores for it.
-pub proof fn same_base(a: Base, b: Base) {
-  require a.positions == b.positions
-  claim a == b
-}

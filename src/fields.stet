@@ -46,9 +46,7 @@ pub fn put(edit writer: Writer, value: Int, width: Width) {
 
   spec start = writer.position()
   writer.put(value, width)
-  prove writer.number_at(start, width) == value
   proof written_number_has_its_bits(writer, start, width)
-  prove written(writer)[..start] == written(old writer)
 }
 
 // Returns what was written, with zeros up to a whole byte.

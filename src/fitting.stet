@@ -129,10 +129,6 @@ fn Target.add_best(self, edit path: List<Correction>) -> Bool {
 
   var best: (Size, Correction)? = none, best_promise = -F64.infinity()
   for end in 1..path.size {
-    invariant if best is some((index, at)) {
-      1 <= index < path.size and leads_to(path[index - 1], at) and leads_to(at, path[index])
-    }
-
     bend = @best_bend(path[end - 1], path[end]) else continue
     cost = @line(path[end - 1], path[end]).cost
 
@@ -157,8 +153,6 @@ fn Target.polish(self, edit path: List<Correction>) {
 
     var gain = 0.0
     for index in 1..path.size - 1 {
-      invariant is_path(path) and path.size == old path.size
-
       (before, after) = (path[index - 1], path[index + 1])
       cost = @line(before, path[index]).cost + @line(path[index], after).cost
       if @best_bend(before, after) is some(bend) and bend.cost < cost {
@@ -182,13 +176,10 @@ fn Target.best_bend(self, before: Correction, after: Correction) -> Bend? {
 
   var best: Bend? = none
   for knot in before.knot + 1..after.knot {
-    invariant if best is some(bend) { leads_to(before, bend.at) and leads_to(bend.at, after) }
-
     rise = (after.level - before.level) * (knot - before.knot) / (after.knot - before.knot)
     var at = Correction { knot, level: before.level + rise }
     for _ in 0..max_newton_steps {
       invariant at.knot == knot and before.level <= at.level <= after.level
-      invariant if best is some(bend) { leads_to(before, bend.at) and leads_to(bend.at, after) }
 
       (left, right) = (@line(before, at), @line(at, after))
       cost = left.cost + right.cost

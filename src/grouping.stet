@@ -23,7 +23,6 @@ pub fn base_sets(sweeps: [Sweep], most: Size) -> List<List<Base>> {
   var sets = List<List<Base>>(), centers: List<Shape> = [shapes[0]]
   loop {
     invariant centers.size == sets.size + 1 and sets.size < max(most, 1)
-    invariant every at, bases in sets { bases.size == at + 1 }
 
     settle(edit centers, shapes)
     sets.push(centers.map(center => base_of(center)))

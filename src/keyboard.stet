@@ -58,7 +58,6 @@ fn travels_through(corrections: [Correction], depth: Micrometers) -> Knots? {
   for done, next in corrections {
     invariant previous == if done == 0 { at_rest } else { corrections[done - 1] }
     invariant done <= previous.knot < last_knot and can_be_drawn(corrections[..done])
-    invariant is_drawn_up_to(travels, previous, depth)
 
     if next.knot <= previous.knot or next.knot == last_knot or next.level < previous.level {
       return none
@@ -161,11 +160,4 @@ pub proof fn no_key_falls(keyboard: Keyboard, index: Size, low: Reading, high: R
 
   key = keyboard.keys[index]
   curve.travel_never_falls(key.curve, keyboard.bases[key.base], low, high)
-}
-
-// A key is settled by what a block stores for it.
-pub proof fn same_key(a: Key, b: Key) {
-  require a.curve.span.rest == b.curve.span.rest, a.curve.span.pressed == b.curve.span.pressed
-  require a.curve.depth() == b.curve.depth(), a.base == b.base, a.corrections == b.corrections
-  claim a == b
 }

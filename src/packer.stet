@@ -52,8 +52,6 @@ pub fn pack(keys: [Calibration], limit: Size) -> Packed fails TooSmall {
   plans = base_sets.filter_map(bases => plan_with(bases, keys, limit))
   prove every bases in base_sets {
     block.size_for(ends_of(keys), bases.size, 0) >= smallest_size(keys)
-  } by {
-    block.more_bases_take_more_room(ends_of(keys), bases.size)
   }
 
   best = best_of(plans)

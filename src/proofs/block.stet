@@ -156,11 +156,6 @@ proof fn keys_have_their_size(keys: [Key], columns: Columns, base_width: Int, ea
     others = keys[..keys.size - 1]
     keys_have_their_size(others, columns, base_width, each_key)
     corrections_have_their_size(last.corrections)
-    prove key_layout(last, columns, base_width).size
-      == each_key + correction_bits * last.corrections.size
-    prove keys_layout(keys, columns, base_width)
-      == keys_layout(others, columns, base_width) + key_layout(last, columns, base_width)
-    prove each_key * keys.size == each_key * others.size + each_key
   }
 }
 
@@ -195,6 +190,4 @@ proof fn knots_come_in_order(base: Base, end: Int, later_end: Int) {
 proof fn anything_may_follow(bytes: [u8], memory: [u8], keyboard: Keyboard) {
   require bytes.is_prefix_of(memory), starts_with_block(bytes, keyboard)
   claim starts_with_block(memory, keyboard)
-
-  prove bits_in(bytes).is_prefix_of(bits_in(memory))
 }

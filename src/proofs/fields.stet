@@ -23,10 +23,5 @@ proof fn same_bits_same_value(a: Int, b: Int, width: Int) {
   decreases width
   claim a == b
 
-  if width > 0 {
-    prove bits(a / 2, width - 1) == bits(a, width)[1..]
-    prove bits(b / 2, width - 1) == bits(b, width)[1..]
-    prove bits(a, width)[0] == a % 2 and bits(b, width)[0] == b % 2
-    same_bits_same_value(a / 2, b / 2, width - 1)
-  }
+  if width > 0 { same_bits_same_value(a / 2, b / 2, width - 1) }
 }

@@ -50,9 +50,4 @@ proof fn pooled_stop_stays(sweep: Sweep, samples: [Sample], stops: [Pool], stop:
   require lies_between_neighbors(pooled, stops[1..stops.size - 1], stop - 1)
   require sweep.means[stop] == min(max(pooled, sweep.means[0]), sweep.means[stops.size - 1])
   claim sweep.stays_with(samples, stop)
-
-  inner = stops[1..stops.size - 1]
-  prove every at in 0..inner.size {
-    inner[at].exact_mean() == mean_at(samples, sweep.travels[at + 1])
-  }
 }
