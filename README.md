@@ -34,16 +34,32 @@ By default, the block may take 1,024 bytes and a key triggers halfway down. It m
 The block's format is at the top of src/block.stet. `block.load` checks and unpacks it once, into about 100 bytes of RAM for each key and 200 for each base. After that, `Keyboard.scan` turns readings into micrometers with three 32-bit multiplications and a five-step search for each key (src/curve.stet). A scan of 100 keys takes about 1 µs on an x86-64 server, and packing them takes half a second. Stet has no target for a microcontroller, so the routine would have to be ported to one.
 
 ## What's proved
+The proofs take the claims of Stet's own libraries as given, and don't cover running out of RAM.
+
 For any block that loads, and any readings:
 - A higher reading never decodes to less travel.
-- A reading at or below the key's stored resting reading decodes to exactly 0, and one at or above its stored fully pressed reading to exactly its stored depth. That the block stores the ones from the sweeps is only tested.
-- A scan ends, and never crashes or allocates. No bytes can crash the loader.
+- A reading at or below the key's stored resting reading decodes to exactly 0, and one at or above its stored fully pressed reading to exactly its stored depth.
+- A scan ends, and never crashes or allocates. No bytes can crash or hang the loader.
 
-For any sweeps:
-- A pooled sweep never falls. That it's the closest such curve to the samples is only tested.
-- The list of keys that miss their tolerance has exactly those for which, at some micrometer of the pooled sweep, the packed bytes decode to a travel that's out of tolerance. Reading the tolerances and printing that list are only tested.
+For any samples of a key:
+- Its resting and fully pressed readings are the rounded means of its samples at 0 mm and at its deepest travel. Its sweep is only refused for the flaw that's named.
+- Its pooled sweep never falls, and has a reading for each micrometer from rest to fully pressed. Between two travels that were sampled, it's a straight line, to the nearest count.
+- Pooling raises a mean no higher than some earlier one, and lowers it no further than some later one, except to keep it between the two ends. So a mean that agrees with the others isn't moved. That the result is the closest such curve is only tested.
 
-## What's checked as it runs, or only tested
-- Every `pack` checks that the block is within the limit and loads, before it's written.
-- Tests cover the format's round trip, refusing damaged blocks, the CSV readers, and a crash or a full disk while the block is saved. test/crosscheck.py compares real blocks and reports with a separate implementation.
-- The grouping and the placing of corrections are searches, which are tested but needn't find the best block there is. So a key that's named might have fitted in some other block of that size.
+For any 1 to 65,535 pooled sweeps, and any tolerances and limit:
+- Packing ends without crashing. It makes a block whenever the limit holds one base and each key's offset, scale and depth, and otherwise gives the smallest limit that does.
+- The block that's written is within the limit, and loads. A block loads as just what was encoded, whatever follows it in memory.
+- Key i of that block has the resting reading, the fully pressed reading and the depth of the i-th sweep. So those two readings decode to exactly 0 and that depth.
+- The report is given exactly the keys for which, at some micrometer of the pooled sweep, that block decodes to a travel that's out of tolerance. Once it's printed, the exit code is 0 if there are none, and 1 otherwise.
+- Of the plans that it makes, one for each number of bases, it takes one in which the fewest keys miss. That the smaller errors settle a tie is only tested.
+- No command writes any file but the block that `pack` is told to.
+
+## What's only tested
+- Reading the options and the CSV files, which gives each key its number, its samples and its tolerance.
+- The report's text, with the names and the errors in it, and what `show` and `decode` print.
+- That a damaged block is refused: one that's cut short, has a bit flipped, or holds an impossible value under a right checksum.
+- That the bits are laid out as src/block.stet describes, and that a decoded travel is close to the curve that those describe. test/crosscheck.py compares real blocks and reports with a separate implementation.
+- A crash or a full disk while the block is saved, and that the same input gives the same block.
+- How good the searches are. The corrections that are shared out are proved to fit, but that they bring the most keys within tolerance is only tested. The grouping and the placing of corrections needn't find the best block there is, so a key that's named might have fitted in some other block of that size.
+
+None of the rules above rests on a check at run time. Reading, pooling and printing do keep Stet's guards on sums and indexes, which would stop the command if one failed.

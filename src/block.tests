@@ -158,3 +158,13 @@ test "a right checksum doesn't excuse a missing base, or no keys" {
   expect load_forged(Forged { base: 3 }) fails :impossible
   expect load_forged(Forged { key_count: 0 }) fails :impossible
 }
+
+test "a key with no depth and stray bits in the padding are harmless, and load" {
+  expect load_forged(Forged { depth: Stored { smallest: 0 } }).travel(0, 65535) == 0
+
+  var bytes = encode(two_keys())
+  bytes.truncate(bytes.size - checksum_bytes)
+  bytes[bytes.size - 1] |= 0x80
+  bytes.put_le32(crc.crc32(0, bytes))
+  expect bytes != encode(two_keys()) and load(bytes) == two_keys()
+}
