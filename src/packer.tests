@@ -86,6 +86,18 @@ test "a sensor that saturates far from its trigger is still precise there" {
   expect errors.far > goal.far and errors.near <= goal.near
 }
 
+// Its reading stands still for `width` of its travel, from `start` on, and then rises as before.
+fn stalling_key(start: F64, width: F64) -> Calibration {
+  sweep = sweep_of(x => if x < start { x } else { max(start, x - width) })
+  Calibration { name: "", sweep, goal }
+}
+
+test "spare memory doesn't give up a key's trigger to shrink an error that it can't mend" {
+  keys = [stalling_key(0.58, 0.2)]
+  expect pack(keys, 76).errors[0].near <= goal.near
+  expect pack(keys, 1024).errors[0].near <= goal.near
+}
+
 data DrawnKey { stops: List<(u8, u16)>, goal: Goal }
 
 test "any keys keep every rule" (drawn: [DrawnKey; 3], extra_bytes: u8) {
