@@ -98,6 +98,33 @@ test "spare memory doesn't give up a key's trigger to shrink an error that it ca
   expect pack(keys, 1024).errors[0].near <= goal.near
 }
 
+// How many keys miss their tolerance, and how many of those miss it near the trigger.
+fn shortfall(keys: [Calibration], limit: Size) -> (Int, Int) {
+  errors = pack(keys, limit).errors
+  (errors.count(it => not it.meet(goal)), errors.count(it => it.near > goal.near))
+}
+
+test "more memory never makes more keys miss, or else more of them miss near the trigger" (
+  stall: (u8, u8),
+  second_stall: (u8, u8)?,
+  extra_bytes: u8,
+) {
+  stalls = [some(stall), second_stall].filter_map(it => it)
+  keys = stalls.map(((start, width)) => stalling_key(F64(start) / 256.0, F64(width) / 1024.0))
+  least = pack(keys, 0).bytes.size catch e { e.bytes_needed }
+  limits = [least, least + extra_bytes, 1024]
+  expect limits.map(limit => shortfall(keys, limit)).reversed().is_sorted()
+}
+
+test "wherever else a sensor stalls, a few corrections make it precise at its trigger" {
+  straight = stalling_key(0.0, 0.0)
+  width = each(0.1, 0.2, 0.3)
+  stalling = stalling_key(each(0.3 - width, 0.38 - width, 0.6, 0.65, 0.7), width)
+
+  // A second base wouldn't fit.
+  expect shortfall([straight, straight, stalling], 130).1 == 0
+}
+
 data DrawnKey { stops: List<(u8, u16)>, goal: Goal }
 
 test "any keys keep every rule" (drawn: [DrawnKey; 3], extra_bytes: u8) {
