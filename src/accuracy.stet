@@ -17,6 +17,18 @@ pub data Errors { near: Size = 0, far: Size = 0 }
 
 pub fn Errors.meet(self, goal: Goal) -> Bool { @near <= goal.near and @far <= goal.far }
 
+// How much of its goal a key meets, from the least to the most.
+pub type Grade = off_near_trigger | good_near_trigger | good_everywhere
+
+pub fn Grade.is_below(self, other: Grade) -> Bool { Int(self) < Int(other) }
+
+pub fn Errors.grade(self, goal: Goal) -> Grade {
+  claim (result is :good_everywhere) == @meet(goal)
+
+  if @near > goal.near { return :off_near_trigger }
+  if @far > goal.far { :good_near_trigger } else { :good_everywhere }
+}
+
 // Wherever the key is held, it decodes to within its tolerance.
 pub spec fn is_accurate(curve: Curve, base: Base, readings: [Reading], goal: Goal) -> Bool {
   every travel in 0..readings.size {

@@ -5,7 +5,7 @@ import ./curve { Base, Reading, Span, knot_count, last_knot }
 import ./keyboard { Correction, at_rest, can_be_drawn, full_level, fully_pressed }
 
 // An error costs the square of its share of the tolerance, and less away from the trigger. Past
-// `safe_share` it costs far more wherever it is, so that meeting the tolerance comes first.
+// `safe_share` it costs far more wherever the fit aims to meet the tolerance, so that comes first.
 const far_weight = 0.1
 const safe_share = 0.9
 const excess_weight = 1000.0
@@ -18,11 +18,14 @@ const stretches_per_step = 4
 const max_newton_steps = 8
 const max_polishing_rounds = 4
 
+// Where a fit has to meet the tolerance.
+pub type Aim = everywhere | near_trigger
+
 pub data Fit { corrections: List<Correction>, cost: F64 }
 
 // Where the base puts a reading, in knots, and the level that the key was really at. `per_level` is
 // the share of the tolerance that an error of one level takes.
-data Point { place: F64, level: F64, per_level: F64, weight: F64 }
+data Point { place: F64, level: F64, per_level: F64, weight: F64, excess_weight: F64 }
 
 // The points that a key's corrections should follow. Those from knot k on begin at `starts[k]`.
 pub type Target { points: List<Point>, starts: List<Size> }
@@ -30,7 +33,7 @@ pub type Target { points: List<Point>, starts: List<Size> }
 
 // `readings` has what the sensor reads at each micrometer. Only the highest and the lowest error in
 // each short stretch can be the worst, so the rest are left out.
-pub fn Target.new(span: Span, readings: [Reading], base: Base, goal: Goal) -> Target {
+pub fn Target.new(span: Span, readings: [Reading], base: Base, goal: Goal, aim: Aim) -> Target {
   require readings.size >= 2
   claim never panics
 
@@ -46,6 +49,7 @@ pub fn Target.new(span: Span, readings: [Reading], base: Base, goal: Goal) -> Ta
         level: F64(travel) * levels_per_micrometer,
         per_level: 1.0 / (levels_per_micrometer * F64(goal.tolerance_at(travel))),
         weight: if goal.is_near(travel) { 1.0 } else { far_weight },
+        excess_weight: if goal.is_near(travel) or aim is :everywhere { excess_weight } else { 0.0 },
       })
     }
 
@@ -213,10 +217,11 @@ inline fn Target.line(self, start: Correction, end: Correction) -> Line {
     level = F64(start.level) + along * F64(end.level - start.level)
     share = (level - point.level) * point.per_level
     excess = share - share.clamp(-safe_share, safe_share)
-    line.cost += point.weight * share * share + excess_weight * excess * excess
+    line.cost += point.weight * share * share + point.excess_weight * excess * excess
 
-    slope = (point.weight * share + excess_weight * excess) * point.per_level
-    stiffness = (point.weight + excess_weight * F64(Int(excess != 0.0))) * point.per_level.powi(2)
+    slope = (point.weight * share + point.excess_weight * excess) * point.per_level
+    stiffness =
+      (point.weight + point.excess_weight * F64(Int(excess != 0.0))) * point.per_level.powi(2)
     line.start.add(slope, stiffness, 1.0 - along)
     line.end.add(slope, stiffness, along)
   }

@@ -7,7 +7,7 @@ import ./sweep { Sample, Sweep }
 const goal = Goal { trigger: 1500, window: 200, near: 20, far: 100 }
 
 fn fits_of(sweep: Sweep, asked: Goal, most: Size) -> List<Fit> {
-  Target(sweep.span, sweep.reading_by_travel(), straight_base(), asked).fits(most)
+  Target(sweep.span, sweep.reading_by_travel(), straight_base(), asked, :everywhere).fits(most)
 }
 
 fn errors_of(sweep: Sweep, asked: Goal, fit: Fit) -> Errors {

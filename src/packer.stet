@@ -1,12 +1,12 @@
 // Puts the steps together. It tries each number of bases, since a base takes as much memory as 28
 // corrections, and keeps the plan in which the fewest keys miss their tolerance.
 import parallel
-import ./accuracy { Errors, is_accurate, measure }
+import ./accuracy { Errors, Grade, is_accurate, measure }
 import ./block { Ends }
 import ./budget { Outcome, Outcomes }
 import ./calibration { Calibration }
 import ./curve { Base, last_knot }
-import ./fitting { Target }
+import ./fitting { Aim, Target }
 import ./grouping
 import ./keyboard { Correction, Key, Keyboard, can_be_drawn, max_bases, max_keys }
 
@@ -23,7 +23,7 @@ pub data Packed {
 // What one key could do with a set of bases. Both lists are indexed by the number of corrections.
 data Choices { base: Size, corrections: List<List<Correction>>, outcomes: Outcomes }
 
-data Plan { keyboard: Keyboard, needs: List<Size?>, misses: Size, cost: F64 }
+data Plan { keyboard: Keyboard, needs: List<Size?>, misses: Size, trigger_misses: Size, cost: F64 }
 
 pub fn pack(keys: [Calibration], limit: Size) -> Packed fails TooSmall {
   require 1 <= keys.size <= max_keys
@@ -64,7 +64,7 @@ pub fn pack(keys: [Calibration], limit: Size) -> Packed fails TooSmall {
   Packed { bytes, keyboard, errors, needs: best.needs }
 }
 
-// The plan with the fewest misses, and among those, with the smallest errors.
+// The plan with the fewest misses, then the fewest near a trigger, and then the smallest errors.
 fn best_of(plans: [Plan]) -> Plan? {
   claim (result is none) == plans.is_empty()
   claim if result is some(best) {
@@ -73,7 +73,7 @@ fn best_of(plans: [Plan]) -> Plan? {
   }
 
   fewest = try plans.map(plan => plan.misses).min()
-  plans.filter(plan => plan.misses == fewest).min_by(plan => plan.cost)
+  plans.filter(plan => plan.misses == fewest).min_by(plan => (plan.trigger_misses, plan.cost))
 }
 
 spec fn miss_count(keyboard: Keyboard, keys: [Calibration]) -> Int {
@@ -171,50 +171,81 @@ fn plan_with(bases: [Base], keys: [Calibration], limit: Size) -> Plan? {
   claim never panics
 
   spare = try block.spare_corrections(uncorrected(bases, keys), limit)
-  choices = parallel.map(keys, key => choices_for(key, bases))
+  choices = choices_for_all(keys, bases)
   counts = budget.share_out(choices.map(it => it.outcomes), spare)
 
-  var chosen = List<Key>(), misses = 0, cost = 0.0
+  var chosen = List<Key>(), misses = 0, trigger_misses = 0, cost = 0.0
   for index, count in counts {
     invariant chosen.size == index
       and chosen.sum(key => key.corrections.size) == counts[..index].sum()
     invariant every at, key in chosen { is_key_for(key, keys[at]) and key.base < bases.size }
     invariant every at, key in chosen {
-      choices[at].outcomes[counts[at]].meets_tolerance == serves(key, bases, keys[at])
+      (choices[at].outcomes[counts[at]].grade is :good_everywhere) == serves(key, bases, keys[at])
     }
 
-    invariant misses
-      == range_list(0, index).count(at => not choices[at].outcomes[counts[at]].meets_tolerance)
+    invariant misses == range_list(0, index)
+      .count(at => choices[at].outcomes[counts[at]].grade is not :good_everywhere)
+    invariant 0 <= trigger_misses <= index
 
     own = choices[index]
     chosen.push(key_from(keys[index], own.base, own.corrections[count]))
-    misses += Int(not own.outcomes[count].meets_tolerance)
+    misses += Int(own.outcomes[count].grade is not :good_everywhere)
+    trigger_misses += Int(own.outcomes[count].grade is :off_near_trigger)
     cost += own.outcomes[count].cost
   }
 
-  needs = choices.map(it => budget.fewest_needed(it.outcomes))
-  Plan { keyboard: keyboard_from(bases, chosen), needs, misses, cost }
+  needs = choices.map(it => it.need(:good_everywhere))
+  Plan { keyboard: keyboard_from(bases, chosen), needs, misses, trigger_misses, cost }
 }
 
-// A key joins the base that suits it best before any correction, which favors its trigger.
+// Each choice can be stored, and its outcome is right about whether the key meets its tolerance.
+spec fn are_choices_for(choices: Choices, key: Calibration, bases: [Base]) -> Bool {
+  choices.base < bases.size
+    and choices.corrections.size == choices.outcomes.size
+    and (every count, own in choices.corrections { own.size == count and can_be_drawn(own) })
+    and every count, outcome in choices.outcomes {
+      (outcome.grade is :good_everywhere)
+        == serves(key_from(key, choices.base, choices.corrections[count]), bases, key)
+    }
+}
+
+fn choices_for_all(keys: [Calibration], bases: [Base]) -> List<Choices> {
+  require bases.size > 0
+  claim result.size == keys.size
+  claim every index, choices in result { are_choices_for(choices, keys[index], bases) }
+  claim never panics
+
+  parallel.map(keys, key => choices_for(key, bases))
+}
+
+// A key that can't be mended is fitted again, for its trigger. Its corrections would otherwise give
+// up the trigger to shrink an error elsewhere that stays out of tolerance anyway.
 fn choices_for(key: Calibration, bases: [Base]) -> Choices {
   require bases.size > 0
-  claim result.base < bases.size and result.corrections.size == result.outcomes.size
-  claim every count, own in result.corrections { own.size == count and can_be_drawn(own) }
-  claim every count, outcome in result.outcomes {
-    outcome.meets_tolerance
-      == serves(key_from(key, result.base, result.corrections[count]), bases, key)
-  }
+  claim are_choices_for(result, key, bases)
+  claim never panics
 
+  choices = choices_aimed(:everywhere, key, bases)
+  if choices.need(:good_everywhere) is not none { return choices }
+  for_trigger = choices_aimed(:near_trigger, key, bases)
+  if for_trigger.need(:good_near_trigger) is none { choices } else { for_trigger }
+}
+
+fn Choices.need(self, grade: Grade) -> Size? { budget.fewest_needed(@outcomes, grade) }
+
+// A key joins the base that suits it best before any correction, which favors its trigger.
+fn choices_aimed(aim: Aim, key: Calibration, bases: [Base]) -> Choices {
+  require bases.size > 0
+  claim are_choices_for(result, key, bases)
   claim never panics
 
   readings = key.sweep.reading_by_travel()
-  targets = bases.map(base => Target(key.sweep.span, readings, base, key.goal))
+  targets = bases.map(base => Target(key.sweep.span, readings, base, key.goal, aim))
   base = targets.find_min_by(target => target.uncorrected_cost()) else panic("there's a base")
   fits = targets[base].fits(last_knot - 1)
   outcomes = fits.map(fit => {
     errors = measure(key_from(key, base, fit.corrections).curve, bases[base], readings, key.goal)
-    Outcome { cost: fit.cost, meets_tolerance: errors.meet(key.goal) }
+    Outcome { cost: fit.cost, grade: errors.grade(key.goal) }
   })
 
   Choices { base, corrections: fits.map(fit => fit.corrections), outcomes }
