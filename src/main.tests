@@ -114,8 +114,7 @@ test "a key that another base would mend is told to ask for more memory" with sc
     write_file("sweeps", sweeps + "C,0,1000\nC,1.5,1150\nC,3.1,4100\n")
     expect run_command("pack sweeps -o block --limit 150").exit_code == 0
     expect misses_in(run_command("pack sweeps -o block --limit 130")).cut_text("trigger. ").1
-      == "No corrections were found that mend it with 1 base, but it can be mended with 2, "
-        + "so a larger limit may help.\n"
+      == "It can be mended with 2 bases, but that takes more memory or serves other keys worse.\n"
   })
 }
 

@@ -15,10 +15,16 @@ pub data TooSmall { bytes_needed: Size }
 
 pub data Packed {
   bytes: List<u8>,
-  keyboard: Keyboard,  // what those bytes load as
+  keyboard: Keyboard,    // what those bytes load as
   errors: List<Errors>,  // each key's, on that keyboard
-  needs: List<Size?>,  // the fewest corrections that each key was found to meet its tolerance with
+  needs: List<Need>,     // each key's
 }
+
+// What a key was found to meet its tolerance with.
+pub type Need =
+  | corrections(Size)  // this many, on the bases that were chosen
+  | bases(Size)        // another number of bases, since no corrections would do on these
+  | none_found
 
 // What one key could do with a set of bases. Both lists are indexed by the number of corrections.
 data Choices { base: Size, corrections: List<List<Correction>>, outcomes: Outcomes }
@@ -61,7 +67,23 @@ pub fn pack(keys: [Calibration], limit: Size) -> Packed fails TooSmall {
   bytes = block.encode(best.keyboard)
   keyboard = block.load(bytes) catch _ { panic("a block that was just made loads") }
   errors = measure_all(keyboard, keys)
-  Packed { bytes, keyboard, errors, needs: best.needs }
+  Packed { bytes, keyboard, errors, needs: needs_of(keys, best, base_sets) }
+}
+
+// It looks at every set of bases, even one that the limit has no room for.
+fn needs_of(keys: [Calibration], plan: Plan, base_sets: [List<Base>]) -> List<Need> {
+  proved require plan.needs.size == keys.size, every bases in base_sets { bases.size > 0 }
+  claim result.size == keys.size
+  claim never panics
+
+  parallel.filled_by(keys.size, index => {
+    if plan.needs[index] is some(count) { return Need.corrections(count) }
+    mending = base_sets.first_where(bases => {
+      choices_for(keys[index], bases).need(:good_everywhere) is not none
+    })
+
+    if mending is some(bases) { :bases(bases.size) } else { :none_found }
+  })
 }
 
 // The plan with the fewest misses, then the fewest near a trigger, and then the smallest errors.
@@ -168,6 +190,7 @@ fn plan_with(bases: [Base], keys: [Calibration], limit: Size) -> Plan? {
   }
 
   claim if result is some(plan) { plan.misses == miss_count(plan.keyboard, keys) }
+  claim if result is some(plan) { plan.needs.size == keys.size }
   claim never panics
 
   spare = try block.spare_corrections(uncorrected(bases, keys), limit)

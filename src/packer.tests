@@ -76,7 +76,7 @@ test "a sensor that's blind at its trigger misses, with any amount of memory" {
   blind = sweep_of(x => if 0.45 < x < 0.52 { 0.45 } else { x })
   keys = [sweep_of(x => x), blind].map(sweep => Calibration { name: "", sweep, goal })
   packed = pack(keys, 100_000)
-  expect packed.missed(keys) == [1] and packed.needs == [0, none]
+  expect packed.missed(keys) == [1] and packed.needs == [:corrections(0), :none_found]
 }
 
 test "a sensor that saturates far from its trigger is still precise there" {

@@ -10,7 +10,7 @@ import ./packer { Packed }
 
 // A row for each key, then the totals, and then each key in `missed`, with the reason.
 pub fn packing(packed: Packed, keys: [Calibration], missed: [Int], limit: Size) -> Text {
-  bases = packed.keyboard.bases.size.with_noun("base", "bases")
+  bases = bases_text(packed.keyboard.bases.size)
   corrections = corrections_text(packed.keyboard.keys.sum(key => key.corrections.size))
   var text = "{key_table(packed, keys)}\n"
   text.add(
@@ -23,10 +23,11 @@ pub fn packing(packed: Packed, keys: [Calibration], missed: [Int], limit: Size) 
   for index in missed {
     name = printf.replace_control_chars(keys[index].name)
     has = packed.keyboard.keys[index].corrections.size
-    remedy = if packed.needs[index] is some(count) {
-      "It needs {corrections_text(count)}, and memory left it {has}."
-    } else {
-      "No corrections were found that mend it, so check its sweep and its tolerance."
+    remedy = match packed.needs[index] {
+      :corrections(count) => "It needs {corrections_text(count)}, and memory left it {has}."
+      :bases(count) => "It can be mended with {bases_text(count)}, "
+        + "but that takes more memory or serves other keys worse."
+      :none_found => "No corrections were found that mend it, so check its sweep and its tolerance."
     }
 
     text.add("  {name} is off by {excesses(packed.errors[index], keys[index].goal)}. {remedy}\n")
@@ -74,6 +75,8 @@ fn excesses(errors: Errors, goal: Goal) -> Text {
 
   parts.join(" and ")
 }
+
+fn bases_text(count: Int) -> Text { count.with_noun("base", "bases") }
 
 fn corrections_text(count: Int) -> Text { count.with_noun("correction", "corrections") }
 
