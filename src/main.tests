@@ -118,6 +118,15 @@ test "a key that another base would mend is told to ask for more memory" with sc
   })
 }
 
+test "a far tolerance is kept even if the near one is looser" with scenarios {
+  with_tool(() => {
+    write_file("sweeps", sweeps + bent)
+    result = run_command("pack sweeps -o block --limit 84 --tolerance 0.6 --far-tolerance 0.4")
+    expect result.exit_code == 1
+      and misses_in(result).starts_with("  B is off by 0.433 mm far from its trigger.")
+  })
+}
+
 test "when pack refuses, it leaves the old block and its inputs alone" with scenarios {
   with_tool(() => {
     write_file("sweeps", sweeps)
