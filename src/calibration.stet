@@ -85,6 +85,20 @@ pub fn combine(
     }
   }
 
+  // A key's own settings come before the defaults, and nothing else changes either.
+  claim if succeeds {
+    every key in result {
+      own = triggers.get(key.name)
+      key.goal.trigger == (own?.travel else defaults.trigger else key.sweep.depth() / 2)
+        and key.goal.near == (own?.tolerance else defaults.near)
+        and key.goal.window == defaults.window
+    }
+  }
+
+  claim if succeeds {
+    every key in result { key.goal.far == defaults.far }
+  }
+
   for name, _ in triggers {
     if not sweeps.has(name) {
       fail Mistake { message: "key {name} has a trigger but no sweep" }

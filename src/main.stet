@@ -72,6 +72,21 @@ fn read_csv<T: Owned>(file: cli.File, out: cli.File, parse: fn(Str) -> T fails M
 }
 
 fn read_keys(sweeps_file: cli.File, options: Pack) -> List<Calibration> {
+  // Each key is held to just what the command line asks, apart from what a triggers file can set.
+  claim if succeeds {
+    every key in result {
+      key.goal.window == options.window.micrometers
+        and key.goal.far == options.far_tolerance.micrometers
+    }
+  }
+
+  claim if succeeds and options.triggers is none {
+    every key in result {
+      key.goal.near == options.tolerance.micrometers
+        and key.goal.trigger == (options.trigger?.micrometers else key.sweep.depth() / 2)
+    }
+  }
+
   sweeps = read_csv(sweeps_file, options.out, text => calibration.read_sweeps(text))
   var triggers = Map<Text, calibration.Trigger>()
   if options.triggers is some(file) {
