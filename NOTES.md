@@ -18,7 +18,7 @@ SPEC.md is a short brief. These are the readings of it that the owner may want t
 ## Other rules
 - A key's range is from 0 to its own deepest sample. Travel is rounded to a micrometer as it's read, and can't exceed 65.535 mm. A block holds up to 65,535 keys.
 - An error includes what the sensor itself can't resolve. So a key whose sweep is flat or very noisy can miss its tolerance with any amount of memory, and the report says that no corrections mend it. It says so only if none do with any number of bases, and otherwise gives a number of bases that would do.
-- A key's far tolerance is never tighter than its near one.
+- Without `--far-tolerance`, a key's far tolerance is 0.1 mm, or its near one if that's looser. With it, every key is held to that number, even if it's the tighter of the two.
 - Memory goes first to keys that can meet their whole tolerance, and then to those that can meet it near their trigger. A key's corrections never take it out of tolerance there to shrink an error elsewhere. What's left goes to precision, mostly near the triggers. Memory that would gain next to nothing is left unused.
 - The number of bases is whichever makes the fewest keys miss, then the fewest miss near their trigger, and then the errors smallest. That can be just one.
 - If the limit can't hold one base and each key's offset and scale, nothing is written, and the message gives the smallest limit that can.

@@ -46,6 +46,9 @@ For any samples of a key:
 - Its pooled sweep never falls, and has a reading for each micrometer from rest to fully pressed. Between two travels that were sampled, it's a straight line, to the nearest count.
 - Pooling raises a mean no higher than some earlier one, and lowers it no further than some later one, except to keep it between the two ends. So a mean that agrees with the others isn't moved. That the result is the closest such curve is only tested.
 
+For any options and triggers, once they're read:
+- Each key is held to the trigger, the window and the two tolerances that were asked for it. That `pack` passes on the rows of a triggers file is only tested.
+
 For any 1 to 65,535 pooled sweeps, and any tolerances and limit:
 - Packing ends without crashing. It makes a block whenever the limit holds one base and each key's offset, scale and depth, and otherwise gives the smallest limit that does.
 - The block that's written is within the limit, and loads. A block loads as just what was encoded, whatever follows it in memory.
@@ -55,7 +58,7 @@ For any 1 to 65,535 pooled sweeps, and any tolerances and limit:
 - No command writes any file but the block that `pack` is told to.
 
 ## What's only tested
-- Reading the options and the CSV files, which gives each key its number, its samples and its tolerance.
+- Reading the options and the CSV files, which gives each key its number, its samples and any trigger or tolerance of its own.
 - The report's text, with the names and the errors in it, and what `show` and `decode` print.
 - That a damaged block is refused: one that's cut short, has a bit flipped, or holds an impossible value under a right checksum.
 - That the bits are laid out as src/block.stet describes, and that a decoded travel is close to the curve that those describe. test/crosscheck.py compares real blocks and reports with a separate implementation.

@@ -12,8 +12,11 @@ pub data Mistake { message: Text }
 // One key, and the accuracy that's asked of it.
 pub data Calibration { name: Text, sweep: Sweep, goal: Goal }
 
-// What every key is asked for, unless it says otherwise. With no trigger, it's halfway down.
-pub data Defaults { trigger: Micrometers?, window: Micrometers, near: Tolerance, far: Tolerance }
+const usual_far_tolerance = 100
+
+// What every key is asked for, unless it says otherwise. With no trigger, it's halfway down. With
+// no far tolerance, it's the usual one, or the key's near tolerance if that's looser.
+pub data Defaults { trigger: Micrometers?, window: Micrometers, near: Tolerance, far: Tolerance? }
 
 pub data Trigger { travel: Micrometers, tolerance: Tolerance? }
 
@@ -80,9 +83,7 @@ pub fn combine(
   }
 
   claim if succeeds {
-    every key in result {
-      key.goal.trigger <= key.sweep.depth() and key.goal.near <= key.goal.far
-    }
+    every key in result { key.goal.trigger <= key.sweep.depth() }
   }
 
   // A key's own settings come before the defaults, and nothing else changes either.
@@ -92,11 +93,8 @@ pub fn combine(
       key.goal.trigger == (own?.travel else defaults.trigger else key.sweep.depth() / 2)
         and key.goal.near == (own?.tolerance else defaults.near)
         and key.goal.window == defaults.window
+        and key.goal.far == (defaults.far else max(key.goal.near, usual_far_tolerance))
     }
-  }
-
-  claim if succeeds {
-    every key in result { key.goal.far == defaults.far }
   }
 
   for name, _ in triggers {
@@ -114,7 +112,8 @@ pub fn combine(
     }
 
     near = own?.tolerance else defaults.near
-    goal = Goal { trigger, window: defaults.window, near, far: max(near, defaults.far) }
+    far = defaults.far else max(near, usual_far_tolerance)
+    goal = Goal { trigger, window: defaults.window, near, far }
     Calibration { name, sweep, goal }
   })
 }

@@ -1,6 +1,6 @@
 const header = "key,travel_mm,reading\n"
 const two_keys = "{header}W,0,100\nA,4,900\nW,3.5,800\nA,0,200\n"
-const defaults = Defaults { trigger: none, window: 250, near: 20, far: 100 }
+const defaults = Defaults { trigger: none, window: 250, near: 20, far: none }
 
 fn goals(triggers: Str, asked: Defaults = defaults) -> List<Goal> {
   combine(read_sweeps(two_keys), read_triggers(triggers), asked).map(key => key.goal)
@@ -76,6 +76,8 @@ test "a key's own trigger and tolerance come before the defaults" {
     == [Goal { ..plain, trigger: 1200 }, Goal { ..plain, trigger: 400 }]
   expect goals("key,trigger_mm,tolerance_mm\nA,2,0.2\nW,1,")
     == [Goal { ..plain, trigger: 1000 }, Goal { ..plain, near: 200, far: 200 }]
+  expect goals("key,trigger_mm,tolerance_mm\nA,2,0.2", Defaults { ..defaults, far: 100 })[1]
+    == Goal { ..plain, near: 200, far: 100 }
 }
 
 test "a trigger that can't apply is refused" {

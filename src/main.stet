@@ -2,6 +2,7 @@
 import cli
 import io
 import system
+import ./accuracy { Tolerance }
 import ./bench
 import ./block
 import ./calibration { Calibration, Mistake }
@@ -30,9 +31,10 @@ data Pack {
   trigger: Length?,  // the other keys' trigger point (halfway down by default)
   window: Length = Length { micrometers: 250 },  // how far from the trigger counts as near it
   tolerance: Length = Length { micrometers: 20 },  // the error that's allowed near the trigger
-  far_tolerance: Length = Length { micrometers: 100 },  // the error that's allowed elsewhere
+  // the error that's allowed elsewhere (by default 0.100, or the near tolerance if that's looser)
+  far_tolerance: Length?,
 }
-  where tolerance.micrometers > 0 and far_tolerance.micrometers > 0,
+  where tolerance.micrometers > 0 and far_tolerance?.micrometers != 0,
     "a tolerance must be at least 0.001"
 
 data Sample {
@@ -76,7 +78,7 @@ fn read_keys(sweeps_file: cli.File, options: Pack) -> List<Calibration> {
   claim if succeeds {
     every key in result {
       key.goal.window == options.window.micrometers
-        and key.goal.far == options.far_tolerance.micrometers
+        and key.goal.far == (options.far_tolerance?.micrometers else max(key.goal.near, 100))
     }
   }
 
@@ -97,7 +99,7 @@ fn read_keys(sweeps_file: cli.File, options: Pack) -> List<Calibration> {
     trigger: options.trigger?.micrometers,
     window: options.window.micrometers,
     near: options.tolerance.micrometers,
-    far: options.far_tolerance.micrometers,
+    far: options.far_tolerance.map(far => Tolerance(far.micrometers)),
   }
 
   calibration.combine(sweeps, triggers, defaults) catch mistake {

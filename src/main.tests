@@ -138,7 +138,7 @@ test "when pack refuses, it leaves the old block and its inputs alone" with scen
       == refusal("bad: line 6: reading must be a whole number from 0 to 65535")
     expect run_command("pack sweeps -o block --trigger 3.2")
       == refusal("key W only travels 3.100 mm, which is short of its trigger")
-    expect run_command("pack sweeps -o block --tolerance 0")
+    expect run_command("pack sweeps -o block {each("--tolerance", "--far-tolerance")} 0")
       == refusal("a tolerance must be at least 0.001 (see --help)")
     expect run_command("pack sweeps -o ./sweeps") == refusal("the block would overwrite sweeps")
     expect run_command("pack sweeps -o block --triggers block")
