@@ -80,6 +80,11 @@ test "a key's own trigger and tolerance come before the defaults" {
     == Goal { ..plain, near: 200, far: 100 }
 }
 
+test "a key can have its own tolerance and keep the default trigger" {
+  expect goals("key,trigger_mm,tolerance_mm\nA,,0.015")[1]
+    == Goal { trigger: 2000, window: 250, near: 15, far: 100 }
+}
+
 test "a trigger that can't apply is refused" {
   expect triggers_mistake("key,trigger_mm\nQ,1") == "key Q has a trigger but no sweep"
   expect triggers_mistake("key,trigger_mm\nW,1\nW,2") == "line 3: key W is listed twice"
