@@ -85,6 +85,23 @@ test "a key can have its own tolerance and keep the default trigger" {
     == Goal { trigger: 2000, window: 250, near: 15, far: 100 }
 }
 
+test "a row may set either of the two or both, by blank cells or by missing columns" {
+  (trigger, tolerance) = (each("", "0.4"), each("", "0.015"))
+  keeps_blanks = each(true, false)
+  cells = [("key", "A"), ("trigger_mm", trigger), ("tolerance_mm", tolerance)].filter(
+    ((_, value)) => keeps_blanks or value != ""
+  )
+  text = "{cells.map(it => it.0).join(",")}\n{cells.map(it => it.1).join(",")}"
+  if trigger == "" and tolerance == "" {
+    expect triggers_mistake(text) == "line 2: key A has neither a trigger nor a tolerance"
+    return
+  }
+
+  goal = goals(text, Defaults { ..defaults, trigger: 1200 })[1]
+  expect goal.trigger == if trigger == "" { 1200 } else { 400 }
+  expect goal.near == if tolerance == "" { 20 } else { 15 }
+}
+
 test "a trigger that can't apply is refused" {
   expect triggers_mistake("key,trigger_mm\nQ,1") == "key Q has a trigger but no sweep"
   expect triggers_mistake("key,trigger_mm\nW,1\nW,2") == "line 3: key W is listed twice"
