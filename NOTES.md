@@ -22,6 +22,6 @@ SPEC.md is a short brief. These are the readings of it that the owner may want t
 - Memory goes first to keys that can meet their whole tolerance, and then to those that can meet it near their trigger. A key's corrections never take it out of tolerance there to shrink an error elsewhere. What's left goes to precision, mostly near the triggers. Memory that would gain next to nothing is left unused.
 - The number of bases is whichever makes the fewest keys miss, then the fewest miss near their trigger, and then the errors smallest. That can be just one.
 - If the limit can't hold one base and each key's offset and scale, nothing is written, and the message gives the smallest limit that can.
-- These are refused too, and leave an existing block alone: a key with no sample at 0 mm or none beyond it, a trigger deeper than its key, a trigger for an unknown key or a second one for a key, an unknown column in the triggers file, and an output that's one of the inputs. Extra columns in the sweeps are ignored.
+- These are refused too, and leave an existing block alone: a key with no sample at 0 mm or none beyond it, a trigger deeper than its key, a trigger for an unknown key or a second one for a key, a row with neither a trigger nor a tolerance, an unknown column in the triggers file, and an output that's one of the inputs. Extra columns in the sweeps are ignored.
 - The loader accepts two harmless things that `pack` never writes, if the checksum is right: a key whose depth is 0, which always decodes to 0, and padding that isn't zeros.
 - The block holds no names, triggers or tolerances. The same input and options always give the same block.

@@ -27,7 +27,7 @@ The sweeps are CSV with the columns `key`, `travel_mm` and `reading`, in any ord
 
 By default, the block may take 1,024 bytes and a key triggers halfway down. It may be off by 0.02 mm within 0.25 mm of its trigger, and by 0.1 mm elsewhere. `pack --help` lists the options that change those. To give some keys their own trigger or tolerance:
 
-    printf 'key,trigger_mm,tolerance_mm\nK3,0.4,\nK7,1.2,0.015\n' > triggers.csv
+    printf 'key,trigger_mm,tolerance_mm\nK3,0.4,\nK7,1.2,0.015\nK9,,0.03\n' > triggers.csv
     ./keycurve pack sweeps.csv -o block.bin --triggers triggers.csv
 
 ## In firmware

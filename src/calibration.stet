@@ -1,4 +1,4 @@
-// Reads the user's two CSV files: the sweeps, and the keys that have a trigger of their own.
+// Reads the user's two CSV files: the sweeps, and the keys with their own trigger or tolerance.
 import csv
 import ./accuracy { Goal, Tolerance }
 import ./curve { Micrometers, Reading }
@@ -18,7 +18,7 @@ const usual_far_tolerance = 100
 // no far tolerance, it's the usual one, or the key's near tolerance if that's looser.
 pub data Defaults { trigger: Micrometers?, window: Micrometers, near: Tolerance, far: Tolerance? }
 
-pub data Trigger { travel: Micrometers, tolerance: Tolerance? }
+pub data Trigger { travel: Micrometers?, tolerance: Tolerance? }
 
 // Returns each key's sweep, in the order in which the keys first appear.
 pub fn read_sweeps(text: Str) -> Map<Text, Sweep> fails Mistake {
@@ -53,10 +53,15 @@ pub fn read_sweeps(text: Str) -> Map<Text, Sweep> fails Mistake {
 
 pub fn read_triggers(text: Str) -> Map<Text, Trigger> fails Mistake {
   var triggers = Map<Text, Trigger>()
-  each_row(text, ["key", "trigger_mm"], check_trigger_column, row => {
+  each_row(text, ["key"], check_trigger_column, row => {
     name = name_in(row)
     if triggers.has(name) { fail at_line(row, "key {name} is listed twice") }
-    triggers[name] = Trigger { travel: length_in(row, "trigger_mm"), tolerance: tolerance_in(row) }
+    own = Trigger { travel: trigger_in(row), tolerance: tolerance_in(row) }
+    if own.travel is none and own.tolerance is none {
+      fail at_line(row, "key {name} has neither a trigger nor a tolerance")
+    }
+
+    triggers[name] = own
   })
 
   triggers
@@ -164,6 +169,10 @@ fn reading_in(row: csv.Reader) -> Reading {
   }
 
   fail at_line(row, "reading must be a whole number from 0 to 65535")
+}
+
+fn trigger_in(row: csv.Reader) -> Micrometers? {
+  if cell(row, "trigger_mm").is_empty() { none } else { length_in(row, "trigger_mm") }
 }
 
 fn tolerance_in(row: csv.Reader) -> Tolerance? {
