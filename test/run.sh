@@ -28,6 +28,12 @@ expect_text out 'Every key meets its tolerance.'
 expect_exit 0 "$PROGRAM" pack sweeps.csv -o again --limit 512
 cmp block again
 
+# If the report can't be printed, the old block stays, since the new one's misses weren't named.
+without_stdout() { "$@" >&-; }
+expect_exit 2 without_stdout "$PROGRAM" pack sweeps.csv -o block --limit 400
+expect_text err 'standard output'
+cmp block again
+
 expect_exit 0 "$PROGRAM" bench block
 expect_text out 'keys/s'
 
