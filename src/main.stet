@@ -128,6 +128,13 @@ fn pack(sweeps_file: cli.File, options: Pack) -> u8 {
       and packer.are_misses(missed, packed.keyboard, keys)
   }
 
+  // No block is written until its report has been printed.
+  claim before io.save(_, saved, _) {
+    any report.packing(packed, _, _, _) returned text {
+      io.printed() == text.bytes and block.load(saved) == packed.keyboard
+    }
+  }
+
   claim if succeeds {
     any report.packing(_, _, missed, _) returned text {
       io.printed() == text.bytes and result == Int(not missed.is_empty())
