@@ -23,5 +23,6 @@ SPEC.md is a short brief. These are the readings of it that the owner may want t
 - The number of bases is whichever makes the fewest keys miss, then the fewest miss near their trigger, and then the errors smallest. That can be just one.
 - If the limit can't hold one base and each key's offset and scale, nothing is written, and the message gives the smallest limit that can.
 - These are refused too, and leave an existing block alone: a key with no sample at 0 mm or none beyond it, a trigger deeper than its key, a trigger for an unknown key or a second one for a key, a row with neither a trigger nor a tolerance, an unknown column in the triggers file, and an output that's one of the inputs. Extra columns in the sweeps are ignored.
+- The report is printed first. If it can't be, the old block stays. If the block then can't be saved, the exit code is 2, and the report is of a block that wasn't written.
 - The loader accepts two harmless things that `pack` never writes, if the checksum is right: a key whose depth is 0, which always decodes to 0, and padding that isn't zeros.
 - The block holds no names, triggers or tolerances. The same input and options always give the same block.

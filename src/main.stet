@@ -120,11 +120,10 @@ fn pack(sweeps_file: cli.File, options: Pack) -> u8 {
       and packer.keeps_ends(keyboard, keys)
   }
 
-  // The report is given just the keys that miss their tolerance in the block that was written.
+  // The report is given just the keys that miss their tolerance in the block that it's about.
   claim before report.packing(packed, keys, missed, _) {
     last read_keys returned read
       and identical(keys, read)
-      and (any io.save(_, saved, _) returned _ { block.load(saved) == packed.keyboard })
       and packer.are_misses(missed, packed.keyboard, keys)
   }
 
@@ -135,6 +134,7 @@ fn pack(sweeps_file: cli.File, options: Pack) -> u8 {
     }
   }
 
+  claim if succeeds { io.save returned _ }
   claim if succeeds {
     any report.packing(_, _, missed, _) returned text {
       io.printed() == text.bytes and result == Int(not missed.is_empty())
@@ -147,8 +147,8 @@ fn pack(sweeps_file: cli.File, options: Pack) -> u8 {
   }
 
   missed = packed.missed(keys)
-  io.save(options.out.path(), packed.bytes)
   io.write_stdout(report.packing(packed, keys, missed, options.limit))
+  io.save(options.out.path(), packed.bytes)
   if missed.is_empty() { 0 } else { 1 }
 }
 

@@ -147,6 +147,15 @@ test "when pack refuses, it leaves the old block and its inputs alone" with scen
   })
 }
 
+test "a block that can't be saved is a failure, though its report was printed" with scenarios {
+  with_tool(() => {
+    write_file("sweeps", sweeps)
+    result = run_command("pack sweeps -o nowhere/block")
+    expect result.exit_code == 2
+      and result.stderr == "keycurve: \"nowhere/block\": no such file or folder\n"
+  })
+}
+
 test "whatever fails, the block is the old one or the new one" with scenarios {
   with_tool(() => {
     write_file("sweeps", sweeps)
