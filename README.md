@@ -53,7 +53,7 @@ For any 1 to 65,535 pooled sweeps, and any tolerances and limit:
 - Packing ends without crashing. It makes a block whenever the limit holds one base and each key's offset, scale and depth, and otherwise gives the smallest limit that does.
 - The block that's written is within the limit, and loads. A block loads as just what was encoded, whatever follows it in memory.
 - Key i of that block has the resting reading, the fully pressed reading and the depth of the i-th sweep. So those two readings decode to exactly 0 and that depth.
-- The report is given exactly the keys for which, at some micrometer of the pooled sweep, that block decodes to a travel that's out of tolerance. The block isn't written until that report is printed. Once both are done, the exit code is 0 if there are no such keys, and 1 otherwise.
+- The report is given exactly the keys for which, at some micrometer of the pooled sweep, a scan with that block gives a travel that's out of tolerance. The block isn't written until that report is printed. Once both are done, the exit code is 0 if there are no such keys, and 1 otherwise.
 - Of the plans that it makes, one for each number of bases, it takes one in which the fewest keys miss. How a tie is settled is only tested.
 - No command writes any file but the block that `pack` is told to.
 

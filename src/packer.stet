@@ -166,6 +166,16 @@ spec fn is_accurate_on(keyboard: Keyboard, index: Int, calibration: Calibration)
   0 <= index < keyboard.keys.size and serves(keyboard.keys[index], keyboard.bases, calibration)
 }
 
+// The packer measures a key's curve on its base. This says that a scan gives those same travels, so
+// a key misses just when firmware would decode some point of its sweep out of tolerance.
+pub proof fn misses_are_the_scans(keyboard: Keyboard, index: Size, key: Calibration) {
+  require index < keyboard.keys.size
+  claim is_accurate_on(keyboard, index, key)
+    == every travel, reading in key.sweep.reading_by_travel() {
+      (keyboard.travel(index, reading) - travel).abs() <= key.goal.tolerance_at(travel)
+    }
+}
+
 // The key decodes the whole of this sweep to within its tolerance.
 spec fn serves(key: Key, bases: [Base], calibration: Calibration) -> Bool {
   opaque
