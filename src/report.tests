@@ -40,3 +40,19 @@ test "a key whose sweep is blamed misses with any amount of memory" (
     if complaint.contains("check its sweep") { expect with_plenty.has(name) }
   }
 }
+
+// The proofs stop at the list that the report is given, so this is what ties that to its text.
+test "the report names just the keys that a scan gets wrong" (kinks: [Kink; 3], extra_bytes: u8) {
+  keys = keys_with(kinks)
+  limit = 76 + Int(extra_bytes)
+  keyboard = packer.pack(keys, limit).keyboard
+  var wrong = Set<Text>()
+  for index, key in keys {
+    for travel, reading in key.sweep.reading_by_travel() {
+      allowed = if 224 <= travel <= 288 { 3 } else { 12 }
+      if (travel - keyboard.travel(index, reading)).abs() > allowed { wrong.add(key.name) }
+    }
+  }
+
+  expect complaints(keys, limit).keys() == wrong.keys()
+}
