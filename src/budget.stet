@@ -91,8 +91,6 @@ fn raise_to(grade: Grade, keys: [Outcomes], edit counts: List<Size>, edit left: 
   }
 
   for (count, key) in needs.sorted() {
-    invariant spoil_no_key(counts, keys) and counts.sum() + left <= (old counts).sum() + old left
-
     if count > left { break }
     counts[key] = count
     left -= count

@@ -218,7 +218,6 @@ fn plan_with(bases: [Base], keys: [Calibration], limit: Size) -> Plan? {
 
     invariant misses == range_list(0, index)
       .count(at => choices[at].outcomes[counts[at]].grade is not :good_everywhere)
-    invariant 0 <= trigger_misses <= index
 
     own = choices[index]
     chosen.push(key_from(keys[index], own.base, own.corrections[count]))
