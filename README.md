@@ -59,10 +59,11 @@ For any 1 to 65,535 pooled sweeps, and any tolerances and limit:
 
 ## What's only tested
 - Reading the options and the CSV files, which gives each key its number, its samples and any trigger or tolerance of its own.
-- The report's text, with the names and the errors in it, and what `show` and `decode` print.
+- The report's text, with the names, the errors and the advice in it, and what `show` and `decode` print.
 - That a damaged block is refused: one that's cut short, has a bit flipped, or holds an impossible value under a right checksum.
 - That the bits are laid out as src/block.stet describes, and that a decoded travel is close to the curve that those describe. test/crosscheck.py compares real blocks and reports with a separate implementation.
+- That the block never overwrites an input.
 - A crash or a full disk while the block is saved, and that the same input gives the same block.
-- How good the searches are. The corrections that are shared out are proved to fit, but that they bring the most keys within tolerance is only tested. The grouping and the placing of corrections needn't find the best block there is, so a key that's named might have fitted in some other block of that size.
+- How good the searches are. The corrections that are shared out are proved to fit, but that they bring the most keys within tolerance is only tested. So is that a key which can't be mended is still kept within tolerance near its trigger, where a fit and the memory allow. The grouping and the placing of corrections needn't find the best block there is, so a key that's named might have fitted in some other block of that size.
 
 None of the rules above rests on a check at run time. Reading, pooling and printing do keep Stet's guards on sums and indexes, which would stop the command if one failed.
