@@ -47,7 +47,7 @@ For any samples of a key:
 - Pooling raises a mean no higher than some earlier one, and lowers it no further than some later one, except to keep it between the two ends. So a mean that agrees with the others isn't moved. That the result is the closest such curve is only tested.
 
 For any options and triggers, once they're read:
-- Each key is held to the trigger, the window and the two tolerances that were asked for it. That `pack` passes on the rows of a triggers file is only tested.
+- Each key is held to the trigger, the window and the two tolerances that were asked for it. With a triggers file, the proof of the trigger and the near tolerance starts at `calibration.combine`, and that `pack` gives it the right rows and options is only tested.
 
 For any 1 to 65,535 pooled sweeps, and any tolerances and limit:
 - Packing ends without crashing. It makes a block whenever the limit holds one base and each key's offset, scale and depth, and otherwise gives the smallest limit that does.
