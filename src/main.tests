@@ -60,6 +60,21 @@ const sweeps = """
 const bent = "B,0,1000\nB,1.5,2000\nB,3.1,4100\n"
 const blind = "D,0,1000\nD,1.4,2500\nD,1.6,2500\nD,3.1,4100\n"
 
+const header = "key,travel_mm,reading\n"
+
+// The report on two straight keys, A and B.
+fn exact_report(trigger: Str) -> Text {
+  """
+    key  name  base  corrections  trigger  near error  allowed  far error  allowed
+      0  A        0            0    {trigger}       0.000    0.020      0.000    0.100
+      1  B        0            0    {trigger}       0.000    0.020      0.000    0.100
+
+    Packed 2 keys into 78 of 1024 bytes, with 1 base and 0 corrections.
+    Every key meets its tolerance.
+
+    """
+}
+
 fn misses_in(result: CommandResult) -> Text {
   result.stdout.cut_text("1 key misses its tolerance:\n").1 else panic("just one key misses")
 }
@@ -124,6 +139,33 @@ test "a far tolerance is kept even if the near one is looser" with scenarios {
     result = run_command("pack sweeps -o block --limit 84 --tolerance 0.6 --far-tolerance 0.4")
     expect result.exit_code == 1
       and misses_in(result).starts_with("  B is off by 0.433 mm far from its trigger.")
+  })
+}
+
+test "one wild sample at each end doesn't move it" with scenarios {
+  with_tool(() => {
+    at_rest = "A,0,1000\nA,0,0\nA,0,1001\nA,0,1003\n"
+    halfway = "A,2,2901\nA,2,3051\nA,2,3051\n"
+    pressed = "A,4,5001\nA,4,65535\nA,4,4999\n"
+    write_file("sweeps", "{header}{at_rest}{halfway}{pressed}B,0,2000\nB,0,2005\nB,4,6003\n")
+    expect run_command("pack sweeps -o block") == CommandResult { stdout: exact_report("2.000") }
+    expect run_command("decode block 0 1001 1002 3001 5000 5001").stdout
+      == "1001 0.000\n1002 0.001\n3001 2.000\n5000 3.999\n5001 4.000\n"
+    expected = """
+      key  rest  pressed  depth  base  corrections
+        0  1001     5001  4.000     0
+        1  2003     6003  4.000     0
+
+      """
+    expect run_command("show block") == CommandResult { stdout: expected }
+  })
+}
+
+test "wild samples don't make a dead sensor pass" with scenarios {
+  with_tool(() => {
+    write_file("sweeps", "{header}A,0,1000\nA,0,0\nA,0,1000\nA,4,1000\nA,4,4095\nA,4,1000\n")
+    expect run_command("pack sweeps -o block")
+      == refusal("sweeps: key A reads no higher when it's fully pressed than at rest")
   })
 }
 

@@ -28,6 +28,16 @@ expect_text out 'Every key meets its tolerance.'
 expect_exit 0 "$PROGRAM" pack sweeps.csv -o again --limit 512
 cmp block again
 
+# A dropout at rest or a spike at the bottom doesn't move K0's ends.
+for wild in 'K0,0.000,2038 K0,0.000,0' 'K0,4.000,3549 K0,4.000,4095'; do
+  set -- $wild
+  awk -v good="$1" -v wild="$2" '$0 == good && !seen++ { $0 = wild } 1' sweeps.csv > wild.csv
+  expect_text wild.csv "$2"
+  expect_exit 0 "$PROGRAM" pack wild.csv -o wild_block
+  expect_exit 0 "$PROGRAM" decode wild_block 0 2039 3549
+  printf '2039 0.000\n3549 4.000\n' | diff - out
+done
+
 # If the report can't be printed, the old block stays, since the new one's misses weren't named.
 without_stdout() { "$@" >&-; }
 expect_exit 2 without_stdout "$PROGRAM" pack sweeps.csv -o block --limit 400
