@@ -60,6 +60,19 @@ spec fn is_rounded_mean(reading: Int, samples: [Sample], travel: Int) -> Bool {
   -count < 2 * (reading * count - total_at(samples, travel)) <= count
 }
 
+// If this travel has three or more samples, then whichever one of them is wild, the reading is
+// within the range of the others.
+spec fn outvotes_any_one(reading: Int, samples: [Sample], travel: Int) -> Bool {
+  count_at(samples, travel) < 3 or every wild in 0..samples.size {
+    (any at, other in samples {
+      at != wild and other.travel == travel and other.reading <= reading
+    })
+      and any at, other in samples {
+        at != wild and other.travel == travel and other.reading >= reading
+      }
+  }
+}
+
 // The samples may be in any order, and from any number of passes over the key.
 pub fn Sweep.new(samples: [Sample]) -> Sweep fails Flaw {
   // The ends are those of the samples.
@@ -68,6 +81,12 @@ pub fn Sweep.new(samples: [Sample]) -> Sweep fails Flaw {
       and samples.all(sample => sample.travel <= result.depth())
       and is_rounded_mean(result.span.rest, samples, 0)
       and is_rounded_mean(result.span.pressed, samples, result.depth())
+  }
+
+  // One wild sample can't carry an end away.
+  claim if succeeds {
+    outvotes_any_one(result.span.rest, samples, 0)
+      and outvotes_any_one(result.span.pressed, samples, result.depth())
   }
 
   // It has a mean for just the travels that were sampled.
