@@ -1,7 +1,7 @@
 # Notes
 
 ## Open questions
-- **Which reading is "the resting reading" when the sweeps are noisy?** It's the rounded mean of the key's samples at 0 mm, and the fully pressed one is the same at its deepest travel. Pooling never moves them. A single noisy sample just inside those two decodes to a little inside the range, so a dead zone is left to the firmware. One wild sample does move a mean, and the key isn't named for it: with four passes, a dropout at 0 mm made a resting key read 0.126 mm, and a spike at the bottom stopped a pressed one at 3.933 of 4 mm. A median would ignore those, but is a little noisier on clean sweeps.
+None.
 
 ## Rules that must always hold
 1. A higher sensor reading never decodes to less travel.
@@ -11,11 +11,13 @@
 5. A scan never crashes, allocates or hangs, whatever the sensors read, and a damaged block is refused when it's loaded.
 6. However noisy a sweep is, the curve that's made from it never falls.
 7. With `--min-depth`, no block is written that holds a shallower key.
+8. With three or more samples at an end, no single one, however wild, takes that end's reading outside the range of the others.
 
 ## Other rules
 - A key's range is from 0 to its own deepest sample. Every length, even a tolerance, is rounded to a micrometer as it's read, and can't exceed 65.535 mm. A block holds up to 65,535 keys.
 - Keys are numbered in the order in which they first appear, whatever their names. So they have to be swept in the order that the firmware expects. The report shows each key's number.
-- A key whose reading falls as it goes down is refused by name, and nothing is packed. The rig and the firmware have to invert such a sensor's readings.
+- A key is refused by name, and nothing is packed, if its median when fully pressed is no higher than its median at rest. So the rig and the firmware have to invert the readings of a sensor that falls.
+- Pooling never moves a key's two ends, and keeps the means between them. A wild sample that's outvoted isn't reported. A noisy reading just inside an end decodes to a little inside the range, so a dead zone is left to the firmware.
 - With `--min-depth`, every key whose deepest sample is short of it is named, in key order and in the same message as the flawed sweeps. A key that has a flaw is named for that alone, and one that's exactly that deep passes. The option changes no block or report that it lets through. Without it, a sweep that stops short is packed as a shallower key. A key with just its two ends is taken to be straight.
 - A key has two tolerances, which limit how far the decoded travel may be from the true one: one in a window around the trigger, and one everywhere else. The truth is the pooled sweep.
 - An error includes what the sensor itself can't resolve. So a key whose sweep is flat or very noisy can miss its tolerance with any amount of memory, and the report says that no corrections mend it. It says so only if none do with any number of bases, and otherwise gives a number of bases that would do.

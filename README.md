@@ -17,13 +17,15 @@ The report has a row for each key, with its worst errors in millimeters. With `-
 
     Packed 100 keys into 490 of 490 bytes, with 1 base and 89 corrections.
     2 keys miss their tolerance:
-      K64 is off by 0.242 mm near its trigger and 0.241 mm far from its trigger. It needs 2 corrections, and memory left it 0.
-      K83 is off by 0.274 mm near its trigger and 0.273 mm far from its trigger. It needs 2 corrections, and memory left it 0.
+      K64 is off by 0.242 mm near its trigger and 0.242 mm far from its trigger. It needs 2 corrections, and memory left it 0.
+      K83 is off by 0.277 mm near its trigger and 0.276 mm far from its trigger. It needs 3 corrections, and memory left it 0.
 
 `pack` exits with 0 if every key meets its tolerance, with 1 if the block was written but some keys don't, and with 2 if it couldn't do its job.
 
 ## Input
 The sweeps are CSV with the columns `key`, `travel_mm` and `reading`, in any order and from any number of passes. Readings are from 0 to 65535. Each key needs a sample at 0 mm, and its deepest sample counts as fully pressed. The block numbers the keys from 0, in the order that they first appear.
+
+A key's resting reading is the median of its samples at 0 mm, and its fully pressed reading is the median of those at its deepest travel. It takes three samples at an end to outvote a wild one, so make at least three passes that reach both ends. The travels between them use their means.
 
 By default, the block may take 1,024 bytes and a key triggers halfway down. It may be off by 0.02 mm within 0.25 mm of its trigger, and by 0.1 mm elsewhere. `pack --help` lists the options that change those. To give some keys their own trigger or tolerance:
 
@@ -42,7 +44,8 @@ For any block that loads, and any readings:
 - A scan ends, and never crashes or allocates. No bytes can crash or hang the loader.
 
 For any samples of a key:
-- Its resting and fully pressed readings are the rounded means of its samples at 0 mm and at its deepest travel. Its sweep is only refused for the flaw that's named.
+- Its resting and fully pressed readings are the medians of its samples at 0 mm and at its deepest travel. With an even number of samples, that's the mean of the middle two, and a half rounds up. Its sweep is only refused for the flaw that's named.
+- With three or more samples at an end, no single one, however wild its reading, takes that end's reading outside the range of the others.
 - Its pooled sweep never falls, and has a reading for each micrometer from rest to fully pressed. Between two travels that were sampled, it's a straight line, to the nearest count.
 - Pooling raises a mean no higher than some earlier one, and lowers it no further than some later one, except to keep it between the two ends. So a mean that agrees with the others isn't moved. That the result is the closest such curve is only tested.
 

@@ -15,7 +15,8 @@ pub table Flaw | message: Str {
   doesnt_rise  | "reads no higher when it's fully pressed than at rest"
 }
 
-// The mean reading at each travel that was sampled, with straight lines between them.
+// The median reading at each end and the mean at each travel that was sampled between them, joined
+// by straight lines.
 pub type Sweep { pub readonly span: Span, travels: List<Micrometers>, means: List<Mean> }
   where travels.size == means.size, travels.size >= 2
   claim @means.is_sorted()
@@ -34,12 +35,6 @@ data Pool { total: Size, samples: Size } where samples >= 1
 
 fn Pool.mean(self) -> Mean { @total * parts_per_count / @samples }
 
-fn Pool.rounded_mean(self) -> Reading {
-  claim -@samples < 2 * (result * @samples - @total) <= @samples
-
-  u16((@total + @samples / 2) / @samples)
-}
-
 fn Pool.plus(self, other: Pool) -> Pool {
   Pool { total: @total + other.total, samples: @samples + other.samples }
 }
@@ -54,15 +49,31 @@ spec fn mean_at(samples: [Sample], travel: Int) -> Int {
   total_at(samples, travel) * parts_per_count / max(count_at(samples, travel), 1)
 }
 
-// The reading is the whole number that's nearest to the mean of the samples at this travel.
-spec fn is_rounded_mean(reading: Int, samples: [Sample], travel: Int) -> Bool {
+// With the samples at this travel in order, this is the reading that has `rank` of them before it.
+spec fn has_rank(reading: Int, rank: Int, samples: [Sample], travel: Int) -> Bool {
+  samples.count(it => it.travel == travel and it.reading < reading)
+    <= rank
+    < samples.count(it => it.travel == travel and it.reading <= reading)
+}
+
+// The reading is the mean of the middle two samples at this travel, and a half rounds up. With an
+// odd number of samples, those two are the same one.
+spec fn is_median(reading: Int, samples: [Sample], travel: Int) -> Bool {
+  opaque
+
   count = count_at(samples, travel)
-  -count < 2 * (reading * count - total_at(samples, travel)) <= count
+  any low: Reading, high: Reading {
+    has_rank(low, (count - 1) / 2, samples, travel)
+      and has_rank(high, count / 2, samples, travel)
+      and 0 <= 2 * reading - (low + high) <= 1
+  }
 }
 
 // If this travel has three or more samples, then whichever one of them is wild, the reading is
 // within the range of the others.
 spec fn outvotes_any_one(reading: Int, samples: [Sample], travel: Int) -> Bool {
+  opaque
+
   count_at(samples, travel) < 3 or every wild in 0..samples.size {
     (any at, other in samples {
       at != wild and other.travel == travel and other.reading <= reading
@@ -79,8 +90,8 @@ pub fn Sweep.new(samples: [Sample]) -> Sweep fails Flaw {
   claim if succeeds {
     count_at(samples, result.depth()) > 0
       and samples.all(sample => sample.travel <= result.depth())
-      and is_rounded_mean(result.span.rest, samples, 0)
-      and is_rounded_mean(result.span.pressed, samples, result.depth())
+      and is_median(result.span.rest, samples, 0)
+      and is_median(result.span.pressed, samples, result.depth())
   }
 
   // One wild sample can't carry an end away.
@@ -111,7 +122,8 @@ pub fn Sweep.new(samples: [Sample]) -> Sweep fails Flaw {
   if travels.first() != 0 { fail Flaw.no_rest }
   if travels.size < 2 { fail Flaw.never_moves }
   last = stops.size - 1
-  span = Span.of(stops[0].rounded_mean(), stops[last].rounded_mean()) else fail Flaw.doesnt_rise
+  span =
+    Span.of(median_at(samples, 0), median_at(samples, travels[last])) else fail Flaw.doesnt_rise
 
   // The two ends stay out of the pools. Otherwise a low neighbor would drag the resting reading
   // down, and a key that nobody is touching would read as slightly pressed.
@@ -142,11 +154,23 @@ spec fn Sweep.stays_with(self, samples: [Sample], stop: Int) -> Bool {
 spec fn ends_dont_rise(samples: [Sample]) -> Bool {
   every depth: Micrometers, rest: Reading, pressed: Reading {
     if samples.all(sample => sample.travel <= depth)
-        and is_rounded_mean(rest, samples, 0)
-        and is_rounded_mean(pressed, samples, depth) {
+        and is_median(rest, samples, 0)
+        and is_median(pressed, samples, depth) {
       pressed <= rest
     }
   }
+}
+
+fn median_at(samples: [Sample], travel: Micrometers) -> Reading {
+  proved require count_at(samples, travel) > 0
+  claim is_median(result, samples, travel)
+
+  in_order = samples.filter(it => it.travel == travel).sorted_by(it => it.reading)
+  (low, high) = (in_order[(in_order.size - 1) / 2].reading, in_order[in_order.size / 2].reading)
+  proof sorting_ranks(samples, travel, in_order, (in_order.size - 1) / 2)
+  proof sorting_ranks(samples, travel, in_order, in_order.size / 2)
+  proof middle_two_give_median(samples, travel, low, high)
+  u16((Int(low) + high + 1) / 2)
 }
 
 // Returns each travel that was sampled, from the shallowest, and a pool of its samples.

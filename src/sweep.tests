@@ -18,11 +18,31 @@ test "noise doesn't move the resting or the fully pressed reading" {
   expect sweep.reading_by_travel() == [100, 100, 150, 200, 200]
 }
 
-test "the ends are the means of their samples, and gaps are filled with straight lines" {
+test "the ends are the medians of their samples, and gaps are filled with straight lines" {
   samples = [(4, 50), (0, 9), (4, 51), (0, 12), (0, 10), (4, 49)]
   sweep =
     Sweep(samples.map(((travel, reading)) => Sample { travel: u16(travel), reading: u16(reading) }))
   expect sweep.reading_by_travel() == [10, 20, 30, 40, 50]
+}
+
+fn at_travel(travel: u16, readings: [u16]) -> List<Sample> {
+  readings.map(reading => Sample { travel, reading })
+}
+
+test "an end with an even number of samples is the mean of the middle two, and a half rounds up" {
+  sweep = Sweep(at_travel(0, [13, 0, 900, 10]) + at_travel(1, [65535, 65534]))
+  expect sweep.span.rest == 12 and sweep.span.pressed == 65535
+}
+
+test "a travel between the ends keeps its mean, as far as the medians allow" {
+  ends = at_travel(0, [100, 0, 100]) + at_travel(4, [200, 200, 900])
+  inner = at_travel(1, [90]) + at_travel(2, [120, 120, 180]) + at_travel(3, [210])
+  expect Sweep(ends + inner).reading_by_travel() == [100, 100, 140, 200, 200]
+}
+
+test "a key rises just when its medians do, whatever its means do" {
+  expect Sweep(at_travel(0, [5, 5, 900]) + at_travel(1, [6, 0, 6])).reading_by_travel() == [5, 6]
+  expect Sweep(at_travel(0, [5, 6]) + at_travel(1, [6, 6, 900])) fails :doesnt_rise
 }
 
 test "a sweep without two distinct ends is refused" {

@@ -10,6 +10,7 @@ import re
 import subprocess
 import zlib
 from fractions import Fraction
+from statistics import median
 
 PROGRAM = os.environ["PROGRAM"]
 
@@ -21,7 +22,7 @@ def run(*arguments):
 def pooled_readings(samples):
     """What the sensor reads at each micrometer, from a dict of travel to its samples."""
     travels = sorted(samples)
-    rest, pressed = (nearest(Fraction(sum(samples[t]), len(samples[t]))) for t in (0, travels[-1]))
+    rest, pressed = (nearest(median(map(Fraction, samples[t]))) for t in (0, travels[-1]))
     pools = []
     for travel in travels[1:-1]:
         pools.append((sum(samples[travel]), len(samples[travel]), 1))

@@ -1,4 +1,4 @@
-// What holds while the samples are gathered and pooled.
+// What holds while the samples are gathered and pooled, and of their medians.
 part of sweep
 
 spec fn Pool.exact_mean(self) -> Int { @total * parts_per_count / @samples }
@@ -50,4 +50,48 @@ proof fn pooled_stop_stays(sweep: Sweep, samples: [Sample], stops: [Pool], stop:
   require lies_between_neighbors(pooled, stops[1..stops.size - 1], stop - 1)
   require sweep.means[stop] == min(max(pooled, sweep.means[0]), sweep.means[stops.size - 1])
   claim sweep.stays_with(samples, stop)
+}
+
+proof fn sorting_ranks(samples: [Sample], travel: Int, in_order: [Sample], rank: Int) {
+  require is_permutation(in_order, samples.filter(it => it.travel == travel))
+  require every later in 0..in_order.size {
+    every earlier in 0..later { in_order[earlier].reading <= in_order[later].reading }
+  }
+
+  require 0 <= rank < in_order.size
+  claim has_rank(in_order[rank].reading, rank, samples, travel)
+
+  reading = in_order[rank].reading
+  prove in_order[rank..].count(it => it.reading < reading) == 0
+  prove in_order.count(it => it.reading < reading) <= rank by {
+    count_join(in_order[..rank], in_order[rank..], it => it.reading < reading)
+  }
+
+  prove in_order[..rank + 1].count(it => it.reading <= reading) == rank + 1
+  prove in_order.count(it => it.reading <= reading) > rank by {
+    count_join(in_order[..rank + 1], in_order[rank + 1..], it => it.reading <= reading)
+  }
+
+  prove in_order.count(it => it.reading < reading)
+    == samples.count(it => it.travel == travel and it.reading < reading)
+  prove in_order.count(it => it.reading <= reading)
+    == samples.count(it => it.travel == travel and it.reading <= reading)
+}
+
+proof fn middle_two_give_median(samples: [Sample], travel: Int, low: Reading, high: Reading) {
+  require has_rank(low, (count_at(samples, travel) - 1) / 2, samples, travel)
+  require has_rank(high, count_at(samples, travel) / 2, samples, travel)
+  claim is_median((low + high + 1) / 2, samples, travel)
+}
+
+proof fn median_is_unique(samples: [Sample], travel: Int, one: Int, other: Int) {
+  about is_median(one, samples, travel), is_median(other, samples, travel)
+  claim if is_median(one, samples, travel) and is_median(other, samples, travel) { one == other }
+}
+
+proof fn median_outvotes(median: Int, samples: [Sample], travel: Int) {
+  about is_median(median, samples, travel)
+  claim if is_median(median, samples, travel) {
+    count_at(samples, travel) > 0 and outvotes_any_one(median, samples, travel)
+  }
 }
