@@ -44,6 +44,16 @@ expect_exit 2 without_stdout "$PROGRAM" pack sweeps.csv -o block --limit 400
 expect_text err 'standard output'
 cmp block again
 
+# The block can't share a place with the report, which expect_exit sends to the file out.
+for same in /dev/stdout out; do
+  expect_exit 2 "$PROGRAM" pack sweeps.csv -o "$same" --limit 512
+  expect_text err "the block can't go to standard output with the report"
+  [ ! -s out ]
+done
+
+expect_exit 0 "$PROGRAM" pack sweeps.csv -o /dev/null --limit 512
+expect_text out 'Every key meets its tolerance.'
+
 expect_exit 0 "$PROGRAM" bench block
 expect_text out 'keys/s'
 
