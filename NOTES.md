@@ -12,6 +12,7 @@ None.
 6. However noisy a sweep is, the curve that's made from it never falls.
 7. With `--min-depth`, no block is written that holds a shallower key.
 8. With three or more samples at an end, no single one, however wild, takes that end's reading outside the range of the others.
+9. The block and the report never mix with or replace each other.
 
 ## Other rules
 - A key's range is from 0 to its own deepest sample. Every length, even a tolerance, is rounded to a micrometer as it's read, and can't exceed 65.535 mm. A block holds up to 65,535 keys.
@@ -27,6 +28,7 @@ None.
 - The search needn't be exact. It tries one set of bases of each size, and greedy corrections, so a key that's named might have met its tolerance on other bases.
 - If the limit can't hold one base and each key's offset and scale, nothing is written, and the message gives the smallest limit that can.
 - These are refused too, and leave an existing block alone: a key with no sample at 0 mm or none beyond it, a trigger deeper than its key, a trigger for an unknown key or a second one for a key, a row with neither a trigger nor a tolerance, an unknown column in the triggers file, and an output that's one of the inputs. Extra columns in the sweeps are ignored.
-- The report is printed first. If it can't be, the old block stays. If the block then can't be saved, the exit code is 2, and the report is of a block that wasn't written. The report always goes to standard output, so `-o` mustn't name the same place, and that isn't checked.
+- The report is printed first. If it can't be, the old block stays. If the block then can't be saved, the exit code is 2, and the report is of a block that wasn't written.
+- An `-o` that leads to the same file, pipe or terminal as standard output is refused before any input is read, and nothing is written there. /dev/tty counts as standard output whenever that's a terminal. An `-o` that leads to /dev/null always works, even as `-o /dev/stdout > /dev/null`.
 - The block holds no names, triggers or tolerances. The same input and options always give the same block.
 - If the checksum is right, the loader accepts two things that `pack` never writes: a key whose depth is 0, which always decodes to 0, and padding that isn't zeros.

@@ -20,7 +20,7 @@ The report has a row for each key, with its worst errors in millimeters. With `-
       K64 is off by 0.242 mm near its trigger and 0.242 mm far from its trigger. It needs 2 corrections, and memory left it 0.
       K83 is off by 0.277 mm near its trigger and 0.276 mm far from its trigger. It needs 3 corrections, and memory left it 0.
 
-`pack` exits with 0 if every key meets its tolerance, with 1 if the block was written but some keys don't, and with 2 if it couldn't do its job.
+`pack` exits with 0 if every key meets its tolerance, with 1 if the block was written but some keys don't, and with 2 if it couldn't do its job. The report goes to standard output, so an `-o` that leads to the same place is refused. For just the report, use `-o /dev/null`.
 
 ## Input
 The sweeps are CSV with the columns `key`, `travel_mm` and `reading`, in any order and from any number of passes. Readings are from 0 to 65535. Each key needs a sample at 0 mm, and its deepest sample counts as fully pressed. The block numbers the keys from 0, in the order that they first appear.
@@ -66,6 +66,7 @@ For any 1 to 65,535 pooled sweeps, and any tolerances and limit:
 - That a damaged block is refused: one that's cut short, has a bit flipped, or holds an impossible value under a right checksum.
 - That the bits are laid out as src/block.stet describes, and that a decoded travel is close to the curve that those describe. test/crosscheck.py compares real blocks and reports with a separate implementation.
 - That the block never overwrites an input.
+- That the block and the report never share a place. It's proved that no block is saved unless a check finds them apart, but what that check sees through, such as links and pipes, is only tested.
 - A crash or a full disk while the block is saved, and that the same input gives the same block.
 - How good the searches are. The corrections that are shared out are proved to fit, but that they bring the most keys within tolerance is only tested. So is that a key which can't be mended is still kept within tolerance near its trigger, where a fit and the memory allow. The grouping and the placing of corrections needn't find the best block there is, so a key that's named might have fitted in some other block of that size.
 

@@ -2,6 +2,7 @@
 import cli
 import io
 import system
+import unix { Terminal }
 import ./accuracy { Tolerance }
 import ./bench
 import ./block
@@ -107,6 +108,15 @@ fn read_keys(sweeps_file: cli.File, options: Pack) -> List<Calibration> {
   }
 }
 
+// Whether a block that's saved here would mix with what's printed, or replace it.
+fn collides_with_stdout(path: Path) -> Bool {
+  if io.is_same_file(path, "/dev/null") { return false }
+
+  // /dev/tty leads to the terminal, but is a file of its own.
+  io.is_same_file(path, "/dev/stdout")
+    or (Terminal.is_terminal(:output) and io.is_same_file(path, "/dev/tty"))
+}
+
 // Returns the exit code, which is 1 if the block was written but some keys miss their tolerance.
 fn pack(sweeps_file: cli.File, options: Pack) -> u8 {
   // The one file that's written is the block, which is within the limit and has each key's ends.
@@ -134,11 +144,18 @@ fn pack(sweeps_file: cli.File, options: Pack) -> u8 {
     }
   }
 
+  // Nor until its place has been found to be apart from the report's.
+  claim before io.save(path, _, _) { collides_with_stdout(path) returned false }
+
   claim if succeeds { io.save returned _ }
   claim if succeeds {
     any report.packing(_, _, missed, _) returned text {
       io.printed() == text.bytes and result == Int(not missed.is_empty())
     }
+  }
+
+  if collides_with_stdout(options.out.path()) {
+    fail Refusal { message: "the block can't go to standard output with the report" }
   }
 
   keys = read_keys(sweeps_file, options)
