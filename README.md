@@ -27,6 +27,8 @@ The sweeps are CSV with the columns `key`, `travel_mm` and `reading`, in any ord
 
 A key's resting reading is the median of its samples at 0 mm, and its fully pressed reading is the median of those at its deepest travel. It takes three samples at an end to outvote a wild one, so make at least three passes that reach both ends. The travels between them use their means.
 
+A sweep that stops short, as when a rig stalls, looks just like a shallower switch. To catch that, give the depth that every key should reach, as in `--min-depth 3.9`. If any key's deepest sample is short of it, `pack` names each such key, writes nothing and exits with 2.
+
 By default, the block may take 1,024 bytes and a key triggers halfway down. It may be off by 0.02 mm within 0.25 mm of its trigger, and by 0.1 mm elsewhere. `pack --help` lists the options that change those. To give some keys their own trigger or tolerance:
 
     printf 'key,trigger_mm,tolerance_mm\nK3,0.4,\nK7,1.2,0.015\nK9,,0.03\n' > triggers.csv
@@ -51,6 +53,7 @@ For any samples of a key:
 
 For any options and triggers, once they're read:
 - Each key is held to the trigger, the window and the two tolerances that were asked for it. With a triggers file, the proof of the trigger and the near tolerance starts at `calibration.combine`, and that `pack` gives it the right rows and options is only tested.
+- With `--min-depth`, no block is written that holds a shallower key. That just the short keys are named, and that the option changes nothing else, is only tested.
 
 For any 1 to 65,535 pooled sweeps, and any tolerances and limit:
 - Packing ends without crashing. It makes a block whenever the limit holds one base and each key's offset, scale and depth, and otherwise gives the smallest limit that does.

@@ -21,7 +21,11 @@ pub data Defaults { trigger: Micrometers?, window: Micrometers, near: Tolerance,
 pub data Trigger { travel: Micrometers?, tolerance: Tolerance? }
 
 // Returns each key's sweep, in the order in which the keys first appear.
-pub fn read_sweeps(text: Str) -> Map<Text, Sweep> fails Mistake {
+pub fn read_sweeps(text: Str, min_depth: Micrometers = 0) -> Map<Text, Sweep> fails Mistake {
+  claim if succeeds {
+    every _, sweep in result { sweep.depth() >= min_depth }
+  }
+
   var samples = Map<Text, List<Sample>>()
   each_row(
     text,
@@ -41,10 +45,18 @@ pub fn read_sweeps(text: Str) -> Map<Text, Sweep> fails Mistake {
   // Every flawed key is named, so that they can all be swept again in one go.
   var sweeps = Map<Text, Sweep>(), flaws = List<Text>()
   for name, own_samples in samples {
-    sweeps[name] = Sweep(own_samples) catch flaw {
+    sweep = Sweep(own_samples) catch flaw {
       flaws.push("key {name} {flaw.message}")
       continue
     }
+
+    if sweep.depth() < min_depth {
+      depth = millimeters.text(sweep.depth())
+      flaws.push("key {name} was only swept to {depth} mm, which is short of --min-depth")
+      continue
+    }
+
+    sweeps[name] = sweep
   }
 
   if not flaws.is_empty() { fail Mistake { message: flaws.join("; ") } }

@@ -11,8 +11,8 @@ fn mistake_in(action: fn() fails Mistake) -> Text {
   "none"
 }
 
-fn sweeps_mistake(text: Str) -> Text {
-  mistake_in(() => { _ = read_sweeps(text) })
+fn sweeps_mistake(text: Str, min_depth: Micrometers = 0) -> Text {
+  mistake_in(() => { _ = read_sweeps(text, min_depth) })
 }
 
 fn triggers_mistake(text: Str) -> Text {
@@ -67,6 +67,38 @@ test "a mistake in the sweeps says where it is" {
 test "every key whose sweep can't be used is named" {
   expect sweeps_mistake("{two_keys}B,0,9\nB,4,2\nC,1,5\n")
     == "key B reads no higher when it's fully pressed than at rest; key C has no sample at 0 mm"
+}
+
+test "short keys are named among the flawed ones, and a flawed key for its flaw alone" {
+  expect sweeps_mistake("{two_keys}B,0,9\nB,1,2\nC,0,5\nD,0,1\nD,2.2,5\nE,1,5\n", min_depth: 4000)
+    == "key W was only swept to 3.500 mm, which is short of --min-depth; "
+      + "key B reads no higher when it's fully pressed than at rest; "
+      + "key C has no sample beyond 0 mm; "
+      + "key D was only swept to 2.200 mm, which is short of --min-depth; "
+      + "key E has no sample at 0 mm"
+}
+
+test "a least depth names just the keys that are short of it, and changes no sweep" (
+  first: u8,
+  more: List<u8>,
+  least: u8,
+) {
+  var text: Text = header, named = List<Text>()
+  for key, drawn in [first] + more {
+    depth = Int(drawn) + 1
+    text.add("K{key},0.{depth.zero_pad(3)},900\nK{key},0,100\n")
+    if depth < least {
+      named.push(
+        "key K{key} was only swept to 0.{depth.zero_pad(3)} mm, which is short of --min-depth"
+      )
+    }
+  }
+
+  if named.is_empty() {
+    expect read_sweeps(text, least).entry_list() == read_sweeps(text).entry_list()
+  } else {
+    expect sweeps_mistake(text, least) == named.join("; ")
+  }
 }
 
 test "a key's own trigger and tolerance come before the defaults" {

@@ -34,6 +34,7 @@ data Pack {
   tolerance: Length = Length { micrometers: 20 },  // the error that's allowed near the trigger
   // the error that's allowed elsewhere (by default 0.100, or the near tolerance if that's looser)
   far_tolerance: Length?,
+  min_depth: Length?,  // refuse the sweeps if any key's deepest sample is short of this
 }
   where tolerance.micrometers > 0 and far_tolerance?.micrometers != 0,
     "a tolerance must be at least 0.001"
@@ -55,7 +56,8 @@ Pack is cli.Cli {
   trigger as "--trigger MM",
   window as "--window MM",
   tolerance as "--tolerance MM",
-  far_tolerance as "--far-tolerance MM"
+  far_tolerance as "--far-tolerance MM",
+  min_depth as "--min-depth MM"
 }
 
 // Why a command couldn't do its job, in words for the user.
@@ -90,7 +92,12 @@ fn read_keys(sweeps_file: cli.File, options: Pack) -> List<Calibration> {
     }
   }
 
-  sweeps = read_csv(sweeps_file, options.out, text => calibration.read_sweeps(text))
+  claim if succeeds and options.min_depth is some(least) {
+    every key in result { key.sweep.depth() >= least.micrometers }
+  }
+
+  min_depth = options.min_depth?.micrometers else 0
+  sweeps = read_csv(sweeps_file, options.out, text => calibration.read_sweeps(text, min_depth))
   var triggers = Map<Text, calibration.Trigger>()
   if options.triggers is some(file) {
     triggers = read_csv(file, options.out, text => calibration.read_triggers(text))
@@ -128,6 +135,14 @@ fn pack(sweeps_file: cli.File, options: Pack) -> u8 {
       and last read_keys returned keys
       and block.load(saved) returns keyboard
       and packer.keeps_ends(keyboard, keys)
+  }
+
+  // With --min-depth, no block is written that holds a shallower key.
+  claim before io.save(_, saved, _) {
+    block.load(saved) returns keyboard
+      and if options.min_depth is some(least) {
+        every key in keyboard.keys { key.curve.depth() >= least.micrometers }
+      }
   }
 
   // The report is given just the keys that miss their tolerance in the block that it's about.

@@ -169,6 +169,41 @@ test "wild samples don't make a dead sensor pass" with scenarios {
   })
 }
 
+test "--min-depth names every key that's short of it, and leaves the old block" with scenarios {
+  with_tool(() => {
+    write_file(
+      "sweeps",
+      "{header}A,0,1000\nA,4,5000\nB,0,1000\nB,2.2,3200\nC,0,1000\nC,3.899,4899\n",
+    )
+    write_file("block", "old")
+    expect run_command("pack sweeps -o block --min-depth 3.9") == refusal(
+      "sweeps: key B was only swept to 2.200 mm, which is short of --min-depth; "
+        + "key C was only swept to 3.899 mm, which is short of --min-depth"
+    )
+    expect read_file("block") == "old"
+    expect run_command("pack sweeps -o block").exit_code == 0
+  })
+}
+
+test "a key that's exactly as deep as --min-depth is packed as it would be without" with scenarios {
+  with_tool(() => {
+    write_file("sweeps", "{header}A,0,1000\nA,3.9,4900\nB,0,2000\nB,3.9,5900\n")
+    passed = CommandResult { stdout: exact_report("1.950") }
+    expect run_command("pack sweeps -o plain") == passed
+    expect run_command("pack sweeps -o block --min-depth {each("3.9", "3.9004", "0")}") == passed
+    expect read_file_bytes("block") == read_file_bytes("plain")
+  })
+}
+
+test "--min-depth is a length, and is in the help" with scenarios {
+  with_tool(() => {
+    write_file("sweeps", sweeps)
+    expect run_command("pack sweeps -o block --min-depth {each("deep", "65.536")}")
+      == refusal("--min-depth must be millimeters, from 0 to 65.535 (see --help)")
+    expect run_command("pack --help").stdout.contains("--min-depth MM")
+  })
+}
+
 test "when pack refuses, it leaves the old block and its inputs alone" with scenarios {
   with_tool(() => {
     write_file("sweeps", sweeps)

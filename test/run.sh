@@ -70,6 +70,9 @@ printf '35 0.000\n65000 4.000\n' | diff - out
 expect_exit 0 "$PROGRAM" show block
 [ "$(wc -l < out)" -eq 65536 ]
 
+expect_exit 2 "$PROGRAM" pack most.csv -o block --limit 200000 --min-depth 4.001
+[ "$(grep -o 'was only swept to 4.000 mm' err | wc -l)" -eq 65535 ]
+
 many_keys 65536 > too_many.csv
 expect_exit 2 "$PROGRAM" pack too_many.csv -o block --limit 200000
 expect_text err "a block can't hold over 65535 keys"
