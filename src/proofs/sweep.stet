@@ -62,11 +62,7 @@ proof fn sorting_ranks(samples: [Sample], travel: Int, in_order: [Sample], rank:
   claim has_rank(in_order[rank].reading, rank, samples, travel)
 
   reading = in_order[rank].reading
-  prove in_order[rank..].count(it => it.reading < reading) == 0
-  prove in_order.count(it => it.reading < reading) <= rank by {
-    count_join(in_order[..rank], in_order[rank..], it => it.reading < reading)
-  }
-
+  prove in_order.count(it => it.reading < reading) <= rank
   prove in_order[..rank + 1].count(it => it.reading <= reading) == rank + 1
   prove in_order.count(it => it.reading <= reading) > rank by {
     count_join(in_order[..rank + 1], in_order[rank + 1..], it => it.reading <= reading)
