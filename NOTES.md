@@ -18,6 +18,7 @@ None.
 - A key's range is from 0 to its own deepest sample. Every length, even a tolerance, is rounded to a micrometer as it's read, and can't exceed 65.535 mm. A block holds up to 65,535 keys.
 - Keys are numbered in the order in which they first appear, whatever their names. So they have to be swept in the order that the firmware expects. The report shows each key's number.
 - A key is refused by name, and nothing is packed, if its median when fully pressed is no higher than its median at rest. So the rig and the firmware have to invert the readings of a sensor that falls.
+- Only the samples at exactly the deepest travel vote on the fully pressed reading. So a lone sample that's deeper than the rest is that end by itself, and is enough to pass `--min-depth`.
 - Pooling never moves a key's two ends, and keeps the means between them. A wild sample that's outvoted isn't reported. A noisy reading just inside an end decodes to a little inside the range, so a dead zone is left to the firmware.
 - With `--min-depth`, every key whose deepest sample is short of it is named, in key order and in the same message as the flawed sweeps. A key that has a flaw is named for that alone, and one that's exactly that deep passes. The option changes no block or report that it lets through. Without it, a sweep that stops short is packed as a shallower key. A key with just its two ends is taken to be straight.
 - A key has two tolerances, which limit how far the decoded travel may be from the true one: one in a window around the trigger, and one everywhere else. The truth is the pooled sweep.
