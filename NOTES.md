@@ -13,10 +13,18 @@ None.
 7. With `--min-depth`, no block is written that holds a shallower key.
 8. With three or more samples at an end, no single one, however wild, takes that end's reading outside the range of the others.
 9. The block and the report never mix with or replace each other.
+10. With a layout, each key's curve is in that key's slot, and reordering the rows of any input changes neither the block nor the report.
+11. An empty slot reads exactly 0, whatever its sensor says.
+12. A loader that doesn't know of empty slots refuses a block that has any.
 
 ## Other rules
 - A key's range is from 0 to its own deepest sample. Every length, even a tolerance, is rounded to a micrometer as it's read, and can't exceed 65.535 mm. A block holds up to 65,535 keys.
-- Keys are numbered in the order in which they first appear, whatever their names. So they have to be swept in the order that the firmware expects. The report shows each key's number.
+- A key's number is its slot, and the report shows it. Without `--layout`, the keys take the slots from 0 in the order in which they first appear, whatever their names, so they have to be swept in the order that the firmware expects.
+- An empty slot has no row, never misses, isn't counted as a key, even in `bench`'s keys a second, and isn't held to `--min-depth` or a trigger. The report and `show` list every one.
+- A block with empty slots takes one more bit for each slot of the board, however few are empty. A layout with none gives, byte for byte, the block that sweeps in that order give without one.
+- A layout is refused for a bad slot, a slot or a key that's listed twice, a missing or unknown column, or having no keys. A row with a blank key still needs a slot of its own. The layout is read before the sweeps, so its mistakes are reported first.
+- Every key that's in just one of the layout and the sweeps is named, in the same message as the flawed and short sweeps, even if the sweeps have no samples or too many keys. The layout's keys come first, in slot order, and then the others as they first appear. A key with no slot is named for that alone.
+- `scan` prints nothing unless every line is good, and names the first that isn't, counting blank lines too. A file with no frames prints nothing, and isn't a mistake.
 - A key is refused by name, and nothing is packed, if its median when fully pressed is no higher than its median at rest. So the rig and the firmware have to invert the readings of a sensor that falls.
 - Only the samples at exactly the deepest travel vote on the fully pressed reading. So a lone sample that's deeper than the rest is that end by itself, and is enough to pass `--min-depth`.
 - Pooling never moves a key's two ends, and keeps the means between them. A wild sample that's outvoted isn't reported. A noisy reading just inside an end decodes to a little inside the range, so a dead zone is left to the firmware.
@@ -27,7 +35,7 @@ None.
 - Short memory brings as many keys as possible within their whole tolerance, even if that leaves the others far outside it. It goes next to those that can meet it near their trigger. A key's corrections never take it out of tolerance there to shrink an error elsewhere. What's left goes to precision, mostly near the triggers. Memory that would gain next to nothing is left unused.
 - The number of bases is whichever makes the fewest keys miss, then the fewest miss near their trigger, and then the errors smallest. That can be just one.
 - The search needn't be exact. It tries one set of bases of each size, and greedy corrections, so a key that's named might have met its tolerance on other bases.
-- If the limit can't hold one base and each key's offset and scale, nothing is written, and the message gives the smallest limit that can.
+- If the limit can't hold one base, each key's offset and scale, and the record of any empty slots, nothing is written, and the message gives the smallest limit that can.
 - These are refused too, and leave an existing block alone: a key with no sample at 0 mm or none beyond it, a trigger deeper than its key, a trigger for an unknown key or a second one for a key, a row with neither a trigger nor a tolerance, an unknown column in the triggers file, and an output that's one of the inputs. Extra columns in the sweeps are ignored.
 - The report is printed first. If it can't be, the old block stays. If the block then can't be saved, the exit code is 2, and the report is of a block that wasn't written.
 - An `-o` that leads to the same file, pipe or terminal as standard output is refused before any input is read, and nothing is written there. /dev/tty counts as standard output whenever that's a terminal. An `-o` that leads to /dev/null always works, even as `-o /dev/stdout > /dev/null`.
