@@ -11,6 +11,7 @@ It pools each key's noisy sweeps into a curve that never falls, and groups the k
     ./keycurve pack sweeps.csv -o block.bin --limit 512   # writes the block, and prints the report
     ./keycurve show block.bin                             # what the block holds for each key
     ./keycurve decode block.bin 0 2000 2500 4000          # key 0's travel at three readings
+    ./keycurve scan block.bin frames.txt                  # every key's travel, for captured readings
     ./keycurve bench block.bin                            # the time that a scan takes
 
 The report has a row for each key, with its worst errors in millimeters. With `--limit 490`, it ends:
@@ -33,6 +34,9 @@ By default, the block may take 1,024 bytes and a key triggers halfway down. It m
 
     printf 'key,trigger_mm,tolerance_mm\nK3,0.4,\nK7,1.2,0.015\nK9,,0.03\n' > triggers.csv
     ./keycurve pack sweeps.csv -o block.bin --triggers triggers.csv
+
+## Trying it on the board's readings
+`scan BLOCK FRAMES` checks the wiring or a ported routine against captured readings. Each line of FRAMES has one reading for each slot, in order and separated by commas. There's no header, and blank lines and spaces around readings are ignored. For each frame, it prints a line of travels in millimeters, from the same routine that firmware runs. If a line has the wrong number of readings, or one that isn't a whole number from 0 to 65535, it prints nothing, names the line and exits with 2.
 
 ## In firmware
 The block's format is at the top of src/block.stet. `block.load` checks and unpacks it once, into about 100 bytes of RAM for each key and 200 for each base. After that, `Keyboard.scan` turns readings into micrometers with three 32-bit multiplications and a five-step search for each key (src/curve.stet). A scan of 100 keys takes about 1 µs on an x86-64 server, and packing them takes half a second. Stet has no target for a microcontroller, so the routine would have to be ported to one.
@@ -64,8 +68,9 @@ For any 1 to 65,535 pooled sweeps, and any tolerances and limit:
 - No command writes any file but the block that `pack` is told to.
 
 ## What's only tested
+- Reading the frames for `scan`.
 - Reading the options and the CSV files, which gives each key its number, its samples and any trigger or tolerance of its own.
-- The report's text, with the names, the errors and the advice in it, and what `show` and `decode` print.
+- The report's text, with the names, the errors and the advice in it, and what `show`, `decode` and `scan` print.
 - That a damaged block is refused: one that's cut short, has a bit flipped, or holds an impossible value under a right checksum.
 - That the bits are laid out as src/block.stet describes, and that a decoded travel is close to the curve that those describe. test/crosscheck.py compares real blocks and reports with a separate implementation.
 - That the block never overwrites an input.

@@ -8,6 +8,7 @@ import ./bench
 import ./block
 import ./calibration { Calibration, Mistake }
 import ./curve { Reading }
+import ./frames
 import ./keyboard { Keyboard, max_keys }
 import ./millimeters { Length }
 import ./packer
@@ -18,10 +19,12 @@ import ./sample
 type Command =
   // fit the sweeps in a CSV file into a block, and report on each key
   | pack(sweeps: cli.File, Pack)
-  | show(block: cli.File)  // list what a block holds
+  | show(block: cli.File)                                   // list what a block holds
   | decode(block: cli.File, key: Size, readings: Readings)  // turn one key's readings into mm
+  // turn each line of readings, one for each slot and separated by commas, into mm
+  | scan(block: cli.File, frames: cli.File)
   | bench(block: cli.File)  // time a scan of all the keys in a block
-  | sample(Sample)  // print made-up sweeps, to try it out
+  | sample(Sample)          // print made-up sweeps, to try it out
 
 type Readings = List<Reading> where it.size > 0
 
@@ -198,11 +201,25 @@ fn decode(keyboard: Keyboard, key: Size, readings: [Reading]) -> Text {
   readings.map(reading => "{reading} {millimeters.text(keyboard.travel(key, reading))}\n").join("")
 }
 
+// Returns all the lines at once, so that nothing is printed if a later frame is refused.
+fn scan(keyboard: Keyboard, file: cli.File) -> Text {
+  var text = "", line_number = 0
+  io.reader(file.path()).each_line(line => {
+    line_number += 1
+    if not line.trim().is_empty() { text.add("{frames.scan(keyboard, line)}\n") }
+  }) catch Mistake(mistake) {
+    fail Refusal { message: "{file.text()}: line {line_number}: {mistake.message}" }
+  }
+
+  text
+}
+
 fn run(command: Command) -> u8 {
   match command {
     :pack(file, options) => return pack(file, options)
     :show(file) => io.write_stdout(report.contents(load_block(file)))
     :decode(file, key, readings) => io.write_stdout(decode(load_block(file), key, readings))
+    :scan(file, frames_file) => io.write_stdout(scan(load_block(file), frames_file))
     :bench(file) => io.write_stdout(bench.time_scans(load_block(file)))
     :sample(asked) => io.write_stdout(sample.sweeps(asked.keys, asked.seed, asked.noise))
   }

@@ -39,6 +39,39 @@ test "decode prints each reading's travel" with scenarios {
   })
 }
 
+test "scan prints each frame's travels, and ignores blank lines and spaces" with scenarios {
+  with_tool(() => {
+    write_file("block", small_block())
+    write_file("frames", each("2000,2000\n0,65535\n", "\u{feff}\n 2000 ,\t2000\r\n \r\n0,65535"))
+    expect run_command("scan block frames")
+      == CommandResult { stdout: "1.000,1.500\n0.000,3.100\n" }
+    write_file("frames", each("", "\n \n"))
+    expect run_command("scan block frames") == CommandResult {}
+    expect run_command("--help").stdout.contains("scan BLOCK FRAMES")
+  })
+}
+
+test "scan prints nothing if a line has the wrong number of readings" with scenarios {
+  with_tool(() => {
+    write_file("block", small_block())
+    (line, found) = each(("1", 1), ("1 2", 1), ("1,2,3", 3), ("1,2,", 3))
+    write_file("frames", "1,2\n\n{line}\nx\n")
+    expect run_command("scan block frames")
+      == refusal("frames: line 3: expected 2 readings, but found {found}")
+  })
+}
+
+test "scan prints nothing if a reading is bad, even one that isn't text" with scenarios {
+  with_tool(() => {
+    write_file("block", small_block())
+    words = ["65536", "-1", "1.0", "", "1 2", "0x10", "99999999999999999999"]
+    bad = words.map(word => copy word.bytes) + [[0xff]]
+    write_file("frames", concat([" \n1,2\n3,", bad[each(0..bad.size)], "\n"]))
+    expect run_command("scan block frames")
+      == refusal("frames: line 3: slot 1's reading must be a whole number from 0 to 65535")
+  })
+}
+
 test "a missing or damaged block is refused" with scenarios {
   with_tool(() => {
     write_file("short", small_block()[..20])
