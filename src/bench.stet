@@ -10,10 +10,14 @@ const scan_count = 64
 pub fn time_scans(keyboard: Keyboard) -> Text {
   var rng = random.new(1)
   scans: List<List<Reading>> = List.filled_by(scan_count, _ => {
-    keyboard.keys.map(key => u16(rng.between(key.curve.span.rest, key.curve.span.pressed)))
+    keyboard.slots.key_in.map(key => {
+      index = key else return Reading(0)
+      span = keyboard.keys[index].curve.span
+      u16(rng.between(span.rest, span.pressed))
+    })
   })
 
-  inputs = timing.inputs_with_size(scans, "keys", readings => readings.size)
+  inputs = timing.inputs_with_size(scans, "keys", _ => keyboard.keys.size)
   report = timing.run((edit bench) => {
     bench.time("scan", inputs, readings => {
       var travels = List.filled(readings.size, Micrometers(0))

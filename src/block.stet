@@ -1,13 +1,14 @@
 // The block that goes in settings memory. It's a stream of fields, each lowest bit first:
 //
-//   8 bits       the tag 0xc1
-//   16 bits      the number of keys
+//   8 bits       the tag: 0xc1 if every slot has a key, or 0xc2 if some are empty
+//   16 bits      the number of slots
+//   each slot    only after the tag 0xc2: a 1 if it has a key, or a 0 if it's empty
 //   3 bits       the number of bases, less one
 //   3 columns    for the keys' resting readings, spans (pressed less rest) and depths in micrometers:
 //     16 bits      the smallest value
 //     5 bits       the width of each key's distance from that, from 0 to 16
 //   each base    the 16-bit positions of knots 1 to 30
-//   each key
+//   each key     in slot order, with nothing for an empty slot
 //     3 values     its rest, span and depth, each at its column's width
 //     0 to 3 bits  its base, in as few bits as the last base's number needs
 //     17 bits      for each correction: a 1, a 5-bit knot and an 11-bit level
@@ -15,7 +16,9 @@
 //   padding      zeros, up to a whole byte
 //   32 bits      the CRC-32 of all the bytes before it
 //
-// Anything after that is ignored, so a whole page of settings memory can be loaded as it is.
+// No padding follows the slots' bits. They must have both a 1 and a 0 among them.
+//
+// What follows the checksum is ignored, so a whole page of settings memory can be loaded as it is.
 must not panic
 
 part block_reader, proofs/block
@@ -24,9 +27,11 @@ import crc
 import cursor/low_bits { Writer }
 import ./fields { Reader, Width, bits, bits_in, put, written }
 import ./curve { Base, Knots, Micrometers, Span, full_position, knot_count, last_knot }
-import ./keyboard { Correction, Key, Keyboard, full_level, max_bases, max_keys }
+import ./keyboard { Correction, Key, Keyboard, full_level, max_bases }
+import ./slots { Slots }
 
-const tag = 0xc1
+const full_tag = 0xc1
+const sparse_tag = 0xc2
 const knot_bits = 5
 const level_bits = 11
 const correction_bits = 1 + knot_bits + level_bits
@@ -45,8 +50,7 @@ data Column { smallest: u16, width: Width }
 
 data Columns { rests: Column, spans: Column, depths: Column }
 
-data Header { key_count: Size, base_count: Size, columns: Columns }
-  where key_count <= max_keys, 1 <= base_count <= max_bases
+data Header { slots: Slots, base_count: Size, columns: Columns } where 1 <= base_count <= max_bases
 
 // The two ends of a key's range.
 pub spec data Ends { span: Span, depth: Micrometers }
@@ -56,11 +60,12 @@ pub spec fn ends_of(keyboard: Keyboard) -> List<Ends> {
 }
 
 // The bytes that a block takes, added up from the format's description.
-pub spec fn size_for(ends: [Ends], base_count: Int, correction_count: Int) -> Int {
+pub spec fn size_for(ends: [Ends], slots: Slots, base_count: Int, correction_count: Int) -> Int {
   opaque
 
   key_bits = columns_for(ends).key_bits() + bits_for(base_count - 1) + 1
-  bit_count = 90 + 480 * base_count + key_bits * ends.size + 17 * correction_count
+  slot_bits = if slots.has_empty() { slots.count() } else { 0 }
+  bit_count = 90 + slot_bits + 480 * base_count + key_bits * ends.size + 17 * correction_count
   (bit_count + 7) / 8 + 4
 }
 
@@ -75,7 +80,8 @@ pub spec fn starts_with_block(bytes: [u8], keyboard: Keyboard) -> Bool {
 }
 
 pub fn encode(keyboard: Keyboard) -> List<u8> {
-  claim result.size == size_for(ends_of(keyboard), keyboard.bases.size, keyboard.correction_count())
+  claim result.size
+    == size_for(ends_of(keyboard), keyboard.slots, keyboard.bases.size, keyboard.correction_count())
   claim starts_with_block(result, keyboard)
 
   var bytes = fields.finish(write_fields(keyboard))
@@ -90,14 +96,23 @@ pub fn encode(keyboard: Keyboard) -> List<u8> {
 // is.
 pub fn spare_corrections(keyboard: Keyboard, limit: Size) -> Size? {
   claim every more: Size {
-    size = size_for(ends_of(keyboard), keyboard.bases.size, keyboard.correction_count() + more)
+    size = size_for(
+      ends_of(keyboard),
+      keyboard.slots,
+      keyboard.bases.size,
+      keyboard.correction_count() + more,
+    )
     (size <= limit) == (result is some(spare) and more <= spare)
   }
 
   writer = write_fields(keyboard)
   prove every more: Size {
-    size_for(ends_of(keyboard), keyboard.bases.size, keyboard.correction_count() + more)
-      == (writer.position() + correction_bits * more + 7) / 8 + checksum_bytes
+    size_for(
+      ends_of(keyboard),
+      keyboard.slots,
+      keyboard.bases.size,
+      keyboard.correction_count() + more,
+    ) == (writer.position() + correction_bits * more + 7) / 8 + checksum_bytes
   } by {
     layout_has_its_size(keyboard, more)
   }
@@ -110,8 +125,7 @@ fn write_fields(keyboard: Keyboard) -> Writer {
   claim written(result) == layout(keyboard)
 
   var writer = Writer.new()
-  put(edit writer, tag, 8)
-  put(edit writer, keyboard.keys.size, 16)
+  write_slots(edit writer, keyboard.slots)
   put(edit writer, keyboard.bases.size - 1, 3)
 
   columns = Columns.covering(keyboard)
@@ -121,6 +135,20 @@ fn write_fields(keyboard: Keyboard) -> Writer {
   write_bases(edit writer, keyboard.bases)
   write_keys(edit writer, keyboard.keys, columns, base_bits(keyboard.bases.size))
   writer
+}
+
+fn write_slots(edit writer: Writer, slots: Slots) {
+  claim written(writer) == written(old writer) + slots_layout(slots)
+
+  put(edit writer, if slots.has_empty() { sparse_tag } else { full_tag }, 8)
+  put(edit writer, slots.count(), 16)
+  if slots.has_empty() { write_flags(edit writer, slots.has_key) }
+}
+
+fn write_flags(edit writer: Writer, flags: [Bool]) {
+  claim written(writer) == written(old writer) + flags_layout(flags)
+
+  for flag in flags { put(edit writer, Int(flag), 1) }
 }
 
 fn write_bases(edit writer: Writer, bases: [Base]) {

@@ -1,9 +1,12 @@
 import ./fixtures { simple_key, span_of, straight_base }
 
-fn two_keys() -> Keyboard {
+const with_gaps = [false, true, false, true, false]
+
+fn two_keys(has_key: [Bool] = [true, true]) -> Keyboard {
   first = simple_key([Correction { knot: 10, level: 700 }]) else panic("valid")
   second = Key.of(span_of(1005, 4106), 3100, 1, []) else panic("valid")
-  Keyboard.of([straight_base(), straight_base()], [first, second]) else panic("valid")
+  Keyboard.of([straight_base(), straight_base()], [first, second], Slots.of(has_key))
+    else panic("valid")
 }
 
 // Packs each (value, width) one bit at a time, and adds the right checksum.
@@ -24,8 +27,14 @@ fn sealed(fields: [(Int, Int)]) -> List<u8> {
 // A round trip would pass if both directions shared a mistake, so this follows the format's
 // description.
 test "the format, worked by hand" {
-  var fields: List<(Int, Int)> = [(0xc1, 8), (2, 16), (1, 3)]
-  fields.extend([(1000, 16), (3, 5), (3100, 16), (1, 5), (3100, 16), (0, 5)])
+  is_sparse = each(false, true)
+  var fields: List<(Int, Int)> = if is_sparse {
+    [(0xc2, 8), (5, 16), (0, 1), (1, 1), (1, 1), (0, 1), (0, 1)]
+  } else {
+    [(0xc1, 8), (2, 16)]
+  }
+
+  fields.extend([(1, 3), (1000, 16), (3, 5), (3100, 16), (1, 5), (3100, 16), (0, 5)])
   for _ in 0..2 {
     for knot in 1..=30 { fields.push((knot * 65535 / 31, 16)) }
   }
@@ -33,12 +42,13 @@ test "the format, worked by hand" {
   fields.extend([(0, 3), (0, 1), (0, 1), (1, 1), (10, 5), (700, 11), (0, 1)])
   fields.extend([(5, 3), (1, 1), (1, 1), (0, 1)])
 
-  expect encode(two_keys()) == sealed(fields)
+  keyboard = if is_sparse { two_keys([false, true, true, false, false]) } else { two_keys() }
+  expect encode(keyboard) == sealed(fields)
 }
 
 data DrawnKey { a: u16, b: u16, depth: u16, base: u8, corrections: List<Correction> }
 
-test "loading undoes encoding" (drawn: List<DrawnKey>, extra_bases: u8) {
+test "loading undoes encoding" (drawn: List<DrawnKey>, extra_bases: u8, gaps: List<u8>) {
   base_count = 1 + Int(extra_bases) % 8
   keys = drawn.filter_map(key => {
     knots = Set.of(key.corrections.map(it => it.knot).filter(it => 0 < it < 31)).keys().sorted()
@@ -48,8 +58,14 @@ test "loading undoes encoding" (drawn: List<DrawnKey>, extra_bases: u8) {
     Key.of(span, key.depth, Int(key.base) % base_count, rising)
   })
 
-  keyboard = Keyboard.of(List.filled(base_count, straight_base()), keys) else return
-  expect load(encode(keyboard)) == keyboard
+  bases = List.filled(base_count, straight_base())
+  full = Keyboard.of(bases, keys, Slots.full(keys.size)) else return
+  expect load(encode(full)) == full
+
+  var has_key = List.filled(keys.size, true)
+  for gap in gaps { has_key.insert(Int(gap) % (has_key.size + 1), false) }
+  sparse = Keyboard.of(bases, keys, Slots.of(has_key)) else panic("valid")
+  expect load(encode(sparse)) == sparse
 }
 
 test "the spare corrections fit, and one more wouldn't" {
@@ -65,11 +81,11 @@ test "the spare corrections fit, and one more wouldn't" {
 fn with_corrections(count: Size) -> Keyboard {
   key = simple_key(List.filled_by(count, i => Correction { knot: i + 1, level: i }))
     else panic("valid")
-  Keyboard.of([straight_base()], [key]) else panic("valid")
+  Keyboard.of([straight_base()], [key], Slots.full(1)) else panic("valid")
 }
 
 test "a block with any bit flipped, or cut short anywhere, is refused" {
-  bytes = encode(two_keys())
+  bytes = encode(each(two_keys(), two_keys(with_gaps)))
   for size in 0..bytes.size { expect load(bytes[..size]) fails :cut_short }
   for bit in 0..8 * bytes.size {
     var damaged = copy bytes
@@ -90,6 +106,7 @@ data Stored { smallest: Int, width: Int = 0, distance: Int = 0 }
 // The fields of a block with three bases and one key, which needn't make sense. The defaults do.
 data Forged {
   key_count: Int = 1,
+  slot_bits: List<Int>? = none,  // for a block with the tag 0xc2
   rest: Stored = Stored { smallest: 1000 },
   span: Stored = Stored { smallest: 3100 },
   depth: Stored = Stored { smallest: 3100 },
@@ -100,7 +117,13 @@ data Forged {
 
 fn load_forged(forged: Forged) -> Keyboard {
   columns = [forged.rest, forged.span, forged.depth]
-  var fields: List<(Int, Int)> = [(0xc1, 8), (forged.key_count, 16), (2, 3)]
+  var fields: List<(Int, Int)> = [(0xc1, 8), (forged.key_count, 16)]
+  if forged.slot_bits is some(slot_bits) {
+    fields = [(0xc2, 8), (slot_bits.size, 16)]
+    for bit in slot_bits { fields.push((bit, 1)) }
+  }
+
+  fields.push((2, 3))
   for column in columns { fields.extend([(column.smallest, 16), (column.width, 5)]) }
   for base in 0..3 {
     for knot in 1..=30 {
@@ -157,6 +180,12 @@ test "a right checksum doesn't excuse a missing base, or no keys" {
   expect load_forged(Forged { base: 2 }).keys[0].base == 2
   expect load_forged(Forged { base: 3 }) fails :impossible
   expect load_forged(Forged { key_count: 0 }) fails :impossible
+}
+
+test "a right checksum doesn't excuse a list of slots that has no key, or no empty slot" {
+  expect load_forged(Forged { slot_bits: [0, 1] }).slots.has_key == [false, true]
+  expect load_forged(Forged { slot_bits: [1] }) fails :impossible
+  expect load_forged(Forged { slot_bits: each([], [0, 0]), key_count: 0 }) fails :impossible
 }
 
 test "a key with no depth and stray bits in the padding are harmless, and load" {

@@ -19,7 +19,7 @@ fn read_fields(edit reader: Reader) -> Keyboard fails Damage {
         and is_at_keys(
           reader,
           stored.keys,
-          header.key_count,
+          header.slots.key_count,
           header.columns,
           bits_for(header.base_count - 1),
         )
@@ -28,8 +28,9 @@ fn read_fields(edit reader: Reader) -> Keyboard fails Damage {
     every_key_fits(stored)
   }
 
-  keys = read_keys(edit reader, header.key_count, header.columns, base_bits(header.base_count))
-  Keyboard.of(bases, keys) else fail Damage.impossible
+  keys =
+    read_keys(edit reader, header.slots.key_count, header.columns, base_bits(header.base_count))
+  Keyboard.of(bases, keys, header.slots) else fail Damage.impossible
 }
 
 fn read_header(edit reader: Reader) -> Header fails Damage {
@@ -40,10 +41,49 @@ fn read_header(edit reader: Reader) -> Header fails Damage {
     }
   }
 
-  if read(edit reader, 8) != tag { fail Damage.wrong_tag }
-  key_count = read(edit reader, 16)
+  slots = read_slots(edit reader)
   base_count = read(edit reader, 3) + 1
-  Header { key_count, base_count, columns: Columns.read_header(edit reader) }
+  Header { slots, base_count, columns: Columns.read_header(edit reader) }
+}
+
+fn read_slots(edit reader: Reader) -> Slots fails Damage {
+  claim reader.bytes == old reader.bytes
+  claim every stored: Slots {
+    if (old reader).is_at(slots_layout(stored)) {
+      succeeds and result == stored and reader.has_passed(old reader, slots_layout(stored))
+    }
+  }
+
+  tag = read(edit reader, 8)
+  if tag != full_tag and tag != sparse_tag { fail Damage.wrong_tag }
+  count = read(edit reader, 16)
+  if tag == full_tag { return Slots.full(count) }
+  slots = Slots.of(read_flags(edit reader, count))
+  if not slots.has_empty() { fail Damage.impossible }
+  slots
+}
+
+fn read_flags(edit reader: Reader, count: Size) -> List<Bool> fails Damage {
+  claim reader.bytes == old reader.bytes
+  claim if succeeds { result.size == count }
+  claim every stored: List<Bool> {
+    if stored.size == count and (old reader).is_at(flags_layout(stored)) {
+      succeeds and result == stored and reader.has_passed(old reader, flags_layout(stored))
+    }
+  }
+
+  var flags = List<Bool>()
+  for done in 0..count {
+    invariant every stored: List<Bool> {
+      if stored.size == count and (old reader).is_at(flags_layout(stored)) {
+        flags == stored[..done] and reader.has_passed(old reader, flags_layout(stored[..done]))
+      }
+    }
+
+    flags.push(read(edit reader, 1) == 1)
+  }
+
+  flags
 }
 
 fn read_bases(edit reader: Reader, count: Size) -> List<Base> fails Damage {

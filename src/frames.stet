@@ -6,7 +6,7 @@ import ./millimeters
 
 // Returns the frame's travels, separated by commas.
 pub fn scan(keyboard: Keyboard, frame: [u8]) -> Text fails Mistake {
-  readings = readings_in(frame, keyboard.keys.size)
+  readings = readings_in(frame, keyboard.slots.count())
   var travels = List.filled(readings.size, Micrometers(0))
   keyboard.scan(readings, edit travels)
   travels.map(travel => millimeters.text(travel)).join(",")

@@ -1,11 +1,12 @@
-// A whole keyboard's calibration, ready to scan: a few shared bases, and a curve for each key.
+// A whole keyboard's calibration, ready to scan: a few shared bases, and each key's curve and slot.
 must not panic
 
 import ./curve { Base, Curve, Knots, Micrometers, Reading, Span, knot_count, last_knot }
+import ./slots { Slots, max_slots }
 
 // These limits come from the widths of the block's fields.
 pub const max_bases = 8
-pub const max_keys = 0xffff
+pub const max_keys = max_slots
 
 // A level is a share of a key's full travel. An uncorrected knot k is exactly at level 66 k, and
 // the full level just fits in 11 bits.
@@ -113,51 +114,72 @@ fn on_line(start: Correction, end: Correction, done: Size, depth: Micrometers) -
   u16((level_times_steps * depth + whole / 2) / whole)
 }
 
-pub type Keyboard { pub readonly bases: List<Base>, pub readonly keys: List<Key> }
-  where 1 <= bases.size <= max_bases, 1 <= keys.size <= max_keys
+pub type Keyboard {
+  pub readonly bases: List<Base>,
+  pub readonly keys: List<Key>,
+  pub readonly slots: Slots,
+} where 1 <= bases.size <= max_bases, 1 <= keys.size <= max_keys, keys.size == slots.key_count
   claim every key in @keys { key.base < @bases.size }
 
-// Returns none if there are too few or too many of either, or a key's base is missing.
-pub fn Keyboard.of(take bases: List<Base>, take keys: List<Key>) -> Keyboard? {
+// Returns none if there are too few or too many bases or keys, or a key's base is missing.
+pub fn Keyboard.of(take bases: List<Base>, take keys: List<Key>, take slots: Slots) -> Keyboard? {
   claim (result is not none)
     == (1 <= bases.size <= max_bases
-      and 1 <= keys.size <= max_keys
+      and 1 <= keys.size == slots.key_count
       and every key in keys { key.base < bases.size })
   claim if result is some(keyboard) { keyboard.bases == bases and keyboard.keys == keys }
+  claim if result is some(keyboard) { keyboard.slots == slots }
 
-  if not (1 <= bases.size <= max_bases and 1 <= keys.size <= max_keys) { return none }
+  if not (1 <= bases.size <= max_bases and 1 <= keys.size == slots.key_count) { return none }
   if keys.any(key => key.base >= bases.size) { return none }
-  Keyboard { bases, keys }
+  Keyboard { bases, keys, slots }
 }
 
 pub spec fn Keyboard.correction_count(self) -> Int { @keys.sum(key => key.corrections.size) }
 
-pub inline fn Keyboard.travel(self, index: Size, reading: Reading) -> Micrometers {
+pub inline fn Keyboard.travel(self, slot: Size, reading: Reading) -> Micrometers {
+  require slot < @slots.count()
+  claim if not @slots.has_key[slot] { result == 0 }
+  claim if @slots.key_in[slot] is some(index) {
+    own = @keys[index].curve
+    (if reading <= own.span.rest { result == 0 })
+      and (if reading >= own.span.pressed { result == own.depth() })
+      and result <= own.depth()
+  }
+
+  if @slots.key_in[slot] is some(index) { @travel_of_key(index, reading) } else { 0 }
+}
+
+inline fn Keyboard.travel_of_key(self, index: Size, reading: Reading) -> Micrometers {
   require index < @keys.size
-  claim if reading <= @keys[index].curve.span.rest { result == 0 }
-  claim if reading >= @keys[index].curve.span.pressed { result == @keys[index].curve.depth() }
-  claim result <= @keys[index].curve.depth()
 
   key = @keys[index]
   key.curve.travel(@bases[key.base], reading)
 }
 
-// Decodes one reading for each key. This is what firmware runs on every scan.
+// Decodes one reading for each slot. This is what firmware runs on every scan.
 pub fn Keyboard.scan(self, readings: [Reading], edit travels: [Micrometers]) {
-  require readings.size == @keys.size, travels.size == @keys.size
-  claim every index in 0..@keys.size { travels[index] == @travel(index, readings[index]) }
+  require readings.size == @slots.count(), travels.size == @slots.count()
+  claim every slot in 0..@slots.count() { travels[slot] == @travel(slot, readings[slot]) }
   claim never panics
   claim never allocates
   claim terminates
 
-  for index in 0..@keys.size { travels[index] = @travel(index, readings[index]) }
+  if @slots.has_empty() {
+    for slot in 0..@slots.count() { travels[slot] = @travel(slot, readings[slot]) }
+  } else {
+    // Each key's index is its slot, and looking that up would make a scan a tenth slower.
+    for index in 0..@keys.size { travels[index] = @travel_of_key(index, readings[index]) }
+  }
 }
 
-// A higher reading never decodes to less travel, for any key of any keyboard.
-pub proof fn no_key_falls(keyboard: Keyboard, index: Size, low: Reading, high: Reading) {
-  require index < keyboard.keys.size, low <= high
-  claim keyboard.travel(index, low) <= keyboard.travel(index, high)
+// A higher reading never decodes to less travel, in any slot of any keyboard.
+pub proof fn no_key_falls(keyboard: Keyboard, slot: Size, low: Reading, high: Reading) {
+  require slot < keyboard.slots.count(), low <= high
+  claim keyboard.travel(slot, low) <= keyboard.travel(slot, high)
 
-  key = keyboard.keys[index]
-  curve.travel_never_falls(key.curve, keyboard.bases[key.base], low, high)
+  if keyboard.slots.key_in[slot] is some(index) {
+    key = keyboard.keys[index]
+    curve.travel_never_falls(key.curve, keyboard.bases[key.base], low, high)
+  }
 }

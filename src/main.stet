@@ -23,7 +23,7 @@ type Command =
   | decode(block: cli.File, key: Size, readings: Readings)  // turn one key's readings into mm
   // turn each line of readings, one for each slot and separated by commas, into mm
   | scan(block: cli.File, frames: cli.File)
-  | bench(block: cli.File)  // time a scan of all the keys in a block
+  | bench(block: cli.File)  // time a scan of all the slots in a block
   | sample(Sample)          // print made-up sweeps, to try it out
 
 type Readings = List<Reading> where it.size > 0
@@ -194,8 +194,8 @@ fn load_block(file: cli.File) -> Keyboard {
 }
 
 fn decode(keyboard: Keyboard, key: Size, readings: [Reading]) -> Text {
-  if key >= keyboard.keys.size {
-    fail Refusal { message: "the block's keys are numbered 0 to {keyboard.keys.size - 1}" }
+  if key >= keyboard.slots.count() {
+    fail Refusal { message: "the block's keys are numbered 0 to {keyboard.slots.count() - 1}" }
   }
 
   readings.map(reading => "{reading} {millimeters.text(keyboard.travel(key, reading))}\n").join("")

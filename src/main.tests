@@ -4,6 +4,7 @@ import server/scenarios {
 }
 import ./fixtures { simple_key, straight_base }
 import ./keyboard { Correction }
+import ./slots { Slots }
 
 fn with_tool(scene: fn()) { scenarios.run(main, autostart: false, scene) }
 
@@ -11,9 +12,9 @@ fn refusal(message: Str) -> CommandResult {
   CommandResult { exit_code: 2, stderr: "keycurve: {message}\n" }
 }
 
-fn small_block() -> List<u8> {
+fn small_block(has_key: [Bool] = [true, true]) -> List<u8> {
   keys = [simple_key([]), simple_key([Correction { knot: 10, level: 990 }])].filter_map(key => key)
-  block.encode(Keyboard.of([straight_base()], keys) else panic("valid"))
+  block.encode(Keyboard.of([straight_base()], keys, Slots.of(has_key)) else panic("valid"))
 }
 
 test "show lists each key" with scenarios {
@@ -69,6 +70,27 @@ test "scan prints nothing if a reading is bad, even one that isn't text" with sc
     write_file("frames", concat([" \n1,2\n3,", bad[each(0..bad.size)], "\n"]))
     expect run_command("scan block frames")
       == refusal("frames: line 3: slot 1's reading must be a whole number from 0 to 65535")
+  })
+}
+
+test "show, decode and scan number the keys by their slots" with scenarios {
+  with_tool(() => {
+    write_file("block", small_block([false, true, false, true, false]))
+    expected = """
+      key  rest  pressed  depth  base  corrections
+        1  1000     4100  3.100     0
+        3  1000     4100  3.100     0  1.000>1.500
+      Empty slots: 0, 2, 4.
+
+      """
+    expect run_command("show block") == CommandResult { stdout: expected }
+    expect run_command("decode block 3 2000") == CommandResult { stdout: "2000 1.500\n" }
+    expect run_command("decode block {each(0, 2, 4)} 0 2000 65535")
+      == CommandResult { stdout: "0 0.000\n2000 0.000\n65535 0.000\n" }
+    expect run_command("decode block 5 0") == refusal("the block's keys are numbered 0 to 4")
+    write_file("frames", "2000,2000,2000,2000,2000")
+    expect run_command("scan block frames")
+      == CommandResult { stdout: "0.000,1.000,0.000,1.500,0.000\n" }
   })
 }
 

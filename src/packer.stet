@@ -9,6 +9,7 @@ import ./curve { Base, last_knot }
 import ./fitting { Aim, Target }
 import ./grouping
 import ./keyboard { Correction, Key, Keyboard, can_be_drawn, max_bases, max_keys }
+import ./slots { Slots }
 
 // Not even one base and the keys' offsets and scales would fit.
 pub data TooSmall { bytes_needed: Size }
@@ -57,7 +58,7 @@ pub fn pack(keys: [Calibration], limit: Size) -> Packed fails TooSmall {
   base_sets = grouping.base_sets(keys.map(key => key.sweep), max_bases)
   plans = base_sets.filter_map(bases => plan_with(bases, keys, limit))
   prove every bases in base_sets {
-    block.size_for(ends_of(keys), bases.size, 0) >= smallest_size(keys)
+    block.size_for(ends_of(keys), Slots.full(keys.size), bases.size, 0) >= smallest_size(keys)
   }
 
   best = best_of(plans)
@@ -109,7 +110,9 @@ spec fn ends_of(keys: [Calibration]) -> List<Ends> {
 }
 
 // The size of a block with one base and no corrections.
-spec fn smallest_size(keys: [Calibration]) -> Int { block.size_for(ends_of(keys), 1, 0) }
+spec fn smallest_size(keys: [Calibration]) -> Int {
+  block.size_for(ends_of(keys), Slots.full(keys.size), 1, 0)
+}
 
 // Key i has the resting reading, the fully pressed reading and the depth of the i-th sweep, and
 // those two readings decode to exactly the two ends of its range.
@@ -192,11 +195,17 @@ spec fn serves(key: Key, bases: [Base], calibration: Calibration) -> Bool {
 // Returns none if the bases leave no room for the keys.
 fn plan_with(bases: [Base], keys: [Calibration], limit: Size) -> Plan? {
   require 1 <= bases.size <= max_bases, 1 <= keys.size <= max_keys
-  claim (result is none) == (limit < block.size_for(ends_of(keys), bases.size, 0))
+  claim (result is none)
+    == (limit < block.size_for(ends_of(keys), Slots.full(keys.size), bases.size, 0))
   claim if result is some(plan) {
     block.ends_of(plan.keyboard) == ends_of(keys)
       and plan.keyboard.bases == bases
-      and block.size_for(ends_of(keys), bases.size, plan.keyboard.correction_count()) <= limit
+      and block.size_for(
+        ends_of(keys),
+        Slots.full(keys.size),
+        bases.size,
+        plan.keyboard.correction_count(),
+      ) <= limit
   }
 
   claim if result is some(plan) { plan.misses == miss_count(plan.keyboard, keys) }
@@ -306,5 +315,6 @@ fn key_from(key: Calibration, base: Size, corrections: [Correction]) -> Key {
 }
 
 fn keyboard_from(bases: [Base], take keys: List<Key>) -> Keyboard {
-  Keyboard.of(bases, keys) else panic("the counts are in range, and each key has a base")
+  Keyboard.of(bases, keys, Slots.full(keys.size))
+    else panic("the counts are in range, and each key has a base")
 }

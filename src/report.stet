@@ -7,6 +7,7 @@ import ./curve { last_knot }
 import ./keyboard { Key, Keyboard }
 import ./millimeters
 import ./packer { Packed }
+import ./slots { Slots }
 
 // A row for each key, then the totals, and then each key in `missed`, with the reason.
 pub fn packing(packed: Packed, keys: [Calibration], missed: [Int], limit: Size) -> Text {
@@ -83,20 +84,25 @@ fn corrections_text(count: Int) -> Text { count.with_noun("correction", "correct
 // Lists what a block holds for each key.
 pub fn contents(keyboard: Keyboard) -> Text {
   var rows: List<List<Text>> = [["key", "rest", "pressed", "depth", "base", "corrections"]]
-  for index, key in keyboard.keys {
+  for slot, key_index in keyboard.slots.key_in {
+    index = key_index else continue
+    key = keyboard.keys[index]
     span = key.curve.span
     depth = millimeters.text(key.curve.depth())
-    rows.push([
-      "{index}",
-      "{span.rest}",
-      "{span.pressed}",
-      depth,
-      "{key.base}",
-      corrections_of(key),
-    ])
+    rows.push(["{slot}", "{span.rest}", "{span.pressed}", depth, "{key.base}", corrections_of(key)])
   }
 
   unicode.format_table(rows, [:right, :right, :right, :right, :right, :left])
+    + empty_slots_line(keyboard.slots)
+}
+
+fn empty_slots_line(slots: Slots) -> Text {
+  var empty = List<Text>()
+  for slot, has_key in slots.has_key {
+    if not has_key { empty.push("{slot}") }
+  }
+
+  if empty.is_empty() { "" } else { "Empty slots: {empty.join(", ")}.\n" }
 }
 
 // Shows each correction as the base's travel at its knot, and the travel that the key has instead.

@@ -71,7 +71,7 @@ spec fn layout(keyboard: Keyboard) -> List<Int> {
 
 spec fn header_for(keyboard: Keyboard) -> Header {
   Header {
-    key_count: keyboard.keys.size,
+    slots: keyboard.slots,
     base_count: keyboard.bases.size,
     columns: columns_for(ends_of(keyboard)),
   }
@@ -80,9 +80,27 @@ spec fn header_for(keyboard: Keyboard) -> Header {
 spec fn Header.layout(self) -> List<Int> {
   opaque
 
-  claim result.size == 90
+  claim result.size == slots_layout(@slots).size + 66
 
-  bits(tag, 8) + bits(@key_count, 16) + bits(@base_count - 1, 3) + @columns.layout()
+  slots_layout(@slots) + bits(@base_count - 1, 3) + @columns.layout()
+}
+
+spec fn slots_layout(slots: Slots) -> List<Int> {
+  opaque
+
+  claim result.size == 24 + if slots.has_empty() { slots.count() } else { 0 }
+
+  if slots.has_empty() {
+    bits(sparse_tag, 8) + bits(slots.count(), 16) + flags_layout(slots.has_key)
+  } else {
+    bits(full_tag, 8) + bits(slots.count(), 16)
+  }
+}
+
+spec fn flags_layout(flags: [Bool]) -> List<Int> {
+  claim result.size == flags.size
+
+  flags.flat_map(flag => bits(Int(flag), 1))
 }
 
 spec fn Columns.layout(self) -> List<Int> { @rests.layout() + @spans.layout() + @depths.layout() }
@@ -138,8 +156,12 @@ spec fn correction_layout(correction: Correction) -> List<Int> {
 
 // The sum in `size_for` is right for this keyboard, and for one with `more` corrections.
 proof fn layout_has_its_size(keyboard: Keyboard, more: Int) {
-  claim size_for(ends_of(keyboard), keyboard.bases.size, keyboard.correction_count() + more)
-    == (layout(keyboard).size + correction_bits * more + 7) / 8 + checksum_bytes
+  claim size_for(
+    ends_of(keyboard),
+    keyboard.slots,
+    keyboard.bases.size,
+    keyboard.correction_count() + more,
+  ) == (layout(keyboard).size + correction_bits * more + 7) / 8 + checksum_bytes
 
   columns = columns_for(ends_of(keyboard))
   base_width = bits_for(keyboard.bases.size - 1)
