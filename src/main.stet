@@ -14,6 +14,7 @@ import ./millimeters { Length }
 import ./packer
 import ./report
 import ./sample
+import ./slots { Slots }
 
 // Fits analog keys' calibration curves into a small block of settings memory.
 type Command =
@@ -177,7 +178,7 @@ fn pack(sweeps_file: cli.File, options: Pack) -> u8 {
   }
 
   keys = read_keys(sweeps_file, options)
-  packed = packer.pack(keys, options.limit) catch e {
+  packed = packer.pack(keys, Slots.full(keys.size), options.limit) catch e {
     fail Refusal { message: "these keys need a limit of at least {e.bytes_needed} bytes" }
   }
 

@@ -4,7 +4,6 @@ import server/scenarios {
 }
 import ./fixtures { simple_key, straight_base }
 import ./keyboard { Correction }
-import ./slots { Slots }
 
 fn with_tool(scene: fn()) { scenarios.run(main, autostart: false, scene) }
 

@@ -8,7 +8,7 @@ import ./calibration { Calibration }
 import ./curve { Base, last_knot }
 import ./fitting { Aim, Target }
 import ./grouping
-import ./keyboard { Correction, Key, Keyboard, can_be_drawn, max_bases, max_keys }
+import ./keyboard { Correction, Key, Keyboard, can_be_drawn, max_bases }
 import ./slots { Slots }
 
 // Not even one base and the keys' offsets and scales would fit.
@@ -32,37 +32,41 @@ data Choices { base: Size, corrections: List<List<Correction>>, outcomes: Outcom
 
 data Plan { keyboard: Keyboard, needs: List<Size?>, misses: Size, trigger_misses: Size, cost: F64 }
 
-pub fn pack(keys: [Calibration], limit: Size) -> Packed fails TooSmall {
-  require 1 <= keys.size <= max_keys
+// The keys are in slot order.
+pub fn pack(keys: [Calibration], slots: Slots, limit: Size) -> Packed fails TooSmall {
+  require 1 <= keys.size == slots.key_count
 
   // It makes a block whenever the limit holds the smallest one, and otherwise gives that size.
-  claim fails == (limit < smallest_size(keys))
-  claim if fails too_small { too_small.bytes_needed == smallest_size(keys) }
+  claim fails == (limit < smallest_size(keys, slots))
+  claim if fails too_small { too_small.bytes_needed == smallest_size(keys, slots) }
   claim never panics
   claim terminates
 
   claim if succeeds { result.bytes.size <= limit }
   claim if succeeds { block.load(result.bytes) == result.keyboard }
-  claim if succeeds { keeps_ends(result.keyboard, keys) }
+  claim if succeeds {
+    result.keyboard.slots == slots and keeps_ends(result.keyboard, keys)
+  }
+
   claim if succeeds { are_true(result.errors, result.keyboard, keys) }
 
   // No other number of bases that it tries would make fewer keys miss.
   claim if succeeds {
     every bases in grouping.base_sets(keys.map(key => key.sweep), max_bases) {
-      if plan_with(bases, keys, limit) is some(plan) {
+      if plan_with(bases, keys, slots, limit) is some(plan) {
         miss_count(result.keyboard, keys) <= miss_count(plan.keyboard, keys)
       }
     }
   }
 
   base_sets = grouping.base_sets(keys.map(key => key.sweep), max_bases)
-  plans = base_sets.filter_map(bases => plan_with(bases, keys, limit))
+  plans = base_sets.filter_map(bases => plan_with(bases, keys, slots, limit))
   prove every bases in base_sets {
-    block.size_for(ends_of(keys), Slots.full(keys.size), bases.size, 0) >= smallest_size(keys)
+    block.size_for(ends_of(keys), slots, bases.size, 0) >= smallest_size(keys, slots)
   }
 
   best = best_of(plans)
-    else fail TooSmall { bytes_needed: block.encode(uncorrected(base_sets[0], keys)).size }
+    else fail TooSmall { bytes_needed: block.encode(uncorrected(base_sets[0], keys, slots)).size }
 
   // The errors are measured on the bytes themselves, as firmware would load them.
   bytes = block.encode(best.keyboard)
@@ -110,20 +114,25 @@ spec fn ends_of(keys: [Calibration]) -> List<Ends> {
 }
 
 // The size of a block with one base and no corrections.
-spec fn smallest_size(keys: [Calibration]) -> Int {
-  block.size_for(ends_of(keys), Slots.full(keys.size), 1, 0)
+spec fn smallest_size(keys: [Calibration], slots: Slots) -> Int {
+  block.size_for(ends_of(keys), slots, 1, 0)
 }
 
 // Key i has the resting reading, the fully pressed reading and the depth of the i-th sweep, and
-// those two readings decode to exactly the two ends of its range.
+// those two readings decode in its slot to exactly the two ends of its range.
 pub spec fn keeps_ends(keyboard: Keyboard, keys: [Calibration]) -> Bool {
-  keyboard.keys.size == keys.size and every index, key in keys {
-    curve = keyboard.keys[index].curve
-    curve.span == key.sweep.span
-      and curve.depth() == key.sweep.depth()
-      and keyboard.travel(index, key.sweep.span.rest) == 0
-      and keyboard.travel(index, key.sweep.span.pressed) == key.sweep.depth()
-  }
+  keyboard.keys.size == keys.size
+    and (every index, key in keys {
+      curve = keyboard.keys[index].curve
+      curve.span == key.sweep.span and curve.depth() == key.sweep.depth()
+    })
+    and every slot, key in keyboard.slots.key_in {
+      if key is some(index) {
+        sweep = keys[index].sweep
+        keyboard.travel(slot, sweep.span.rest) == 0
+          and keyboard.travel(slot, sweep.span.pressed) == sweep.depth()
+      }
+    }
 }
 
 // The keys that the report has to name.
@@ -171,12 +180,13 @@ spec fn is_accurate_on(keyboard: Keyboard, index: Int, calibration: Calibration)
 
 // The packer measures a key's curve on its base. This says that a scan gives those same travels, so
 // a key misses just when firmware would decode some point of its sweep out of tolerance.
-pub proof fn misses_are_the_scans(keyboard: Keyboard, index: Size, key: Calibration) {
-  require index < keyboard.keys.size
-  claim is_accurate_on(keyboard, index, key)
-    == every travel, reading in key.sweep.reading_by_travel() {
-      (keyboard.travel(index, reading) - travel).abs() <= key.goal.tolerance_at(travel)
+pub proof fn misses_are_the_scans(keyboard: Keyboard, slot: Size, key: Calibration) {
+  require slot < keyboard.slots.count()
+  claim if keyboard.slots.key_in[slot] is some(index) {
+    is_accurate_on(keyboard, index, key) == every travel, reading in key.sweep.reading_by_travel() {
+      (keyboard.travel(slot, reading) - travel).abs() <= key.goal.tolerance_at(travel)
     }
+  }
 }
 
 // The key decodes the whole of this sweep to within its tolerance.
@@ -193,26 +203,22 @@ spec fn serves(key: Key, bases: [Base], calibration: Calibration) -> Bool {
 }
 
 // Returns none if the bases leave no room for the keys.
-fn plan_with(bases: [Base], keys: [Calibration], limit: Size) -> Plan? {
-  require 1 <= bases.size <= max_bases, 1 <= keys.size <= max_keys
-  claim (result is none)
-    == (limit < block.size_for(ends_of(keys), Slots.full(keys.size), bases.size, 0))
+fn plan_with(bases: [Base], keys: [Calibration], slots: Slots, limit: Size) -> Plan? {
+  require 1 <= bases.size <= max_bases, 1 <= keys.size == slots.key_count
+  claim (result is none) == (limit < block.size_for(ends_of(keys), slots, bases.size, 0))
   claim if result is some(plan) {
     block.ends_of(plan.keyboard) == ends_of(keys)
       and plan.keyboard.bases == bases
-      and block.size_for(
-        ends_of(keys),
-        Slots.full(keys.size),
-        bases.size,
-        plan.keyboard.correction_count(),
-      ) <= limit
+      and plan.keyboard.slots == slots
+      and block.size_for(ends_of(keys), slots, bases.size, plan.keyboard.correction_count())
+        <= limit
   }
 
   claim if result is some(plan) { plan.misses == miss_count(plan.keyboard, keys) }
   claim if result is some(plan) { plan.needs.size == keys.size }
   claim never panics
 
-  spare = try block.spare_corrections(uncorrected(bases, keys), limit)
+  spare = try block.spare_corrections(uncorrected(bases, keys, slots), limit)
   choices = choices_for_all(keys, bases)
   counts = budget.share_out(choices.map(it => it.outcomes), spare)
 
@@ -236,7 +242,7 @@ fn plan_with(bases: [Base], keys: [Calibration], limit: Size) -> Plan? {
   }
 
   needs = choices.map(it => it.need(:good_everywhere))
-  Plan { keyboard: keyboard_from(bases, chosen), needs, misses, trigger_misses, cost }
+  Plan { keyboard: keyboard_from(bases, chosen, slots), needs, misses, trigger_misses, cost }
 }
 
 // Each choice can be stored, and its outcome is right about whether the key meets its tolerance.
@@ -293,13 +299,13 @@ fn choices_aimed(aim: Aim, key: Calibration, bases: [Base]) -> Choices {
 }
 
 // The smallest keyboard with these bases. Which of them a key uses doesn't change its size.
-fn uncorrected(bases: [Base], keys: [Calibration]) -> Keyboard {
-  require 1 <= bases.size <= max_bases, 1 <= keys.size <= max_keys
-  claim block.ends_of(result) == ends_of(keys) and result.bases == bases
+fn uncorrected(bases: [Base], keys: [Calibration], slots: Slots) -> Keyboard {
+  require 1 <= bases.size <= max_bases, 1 <= keys.size == slots.key_count
+  claim block.ends_of(result) == ends_of(keys) and result.bases == bases and result.slots == slots
   claim result.correction_count() == 0
   claim never panics
 
-  keyboard_from(bases, keys.map(key => key_from(key, 0, [])))
+  keyboard_from(bases, keys.map(key => key_from(key, 0, [])), slots)
 }
 
 spec fn is_key_for(key: Key, calibration: Calibration) -> Bool {
@@ -314,7 +320,6 @@ fn key_from(key: Calibration, base: Size, corrections: [Correction]) -> Key {
   Key.of(key.sweep.span, key.sweep.depth(), base, corrections) else panic("a fit never falls")
 }
 
-fn keyboard_from(bases: [Base], take keys: List<Key>) -> Keyboard {
-  Keyboard.of(bases, keys, Slots.full(keys.size))
-    else panic("the counts are in range, and each key has a base")
+fn keyboard_from(bases: [Base], take keys: List<Key>, slots: Slots) -> Keyboard {
+  Keyboard.of(bases, keys, slots) else panic("the counts are in range, and each key has a base")
 }

@@ -6,6 +6,10 @@ import ./sweep { Sample, Sweep }
 
 const goal = Goal { trigger: 1500, window: 250, near: 20, far: 100 }
 
+fn pack_full(keys: [Calibration], limit: Size) -> Packed {
+  pack(keys, Slots.full(keys.size), limit)
+}
+
 fn sample_keys(count: Size) -> List<Calibration> {
   defaults = Defaults { trigger: none, window: 250, near: 20, far: 100 }
   calibration.combine(calibration.read_sweeps(sample.sweeps(count, 1, 1.5)), Map(), defaults)
@@ -13,15 +17,28 @@ fn sample_keys(count: Size) -> List<Calibration> {
 
 test "more memory brings more keys within tolerance, until all are" {
   keys = sample_keys(12)
-  counts = [110, 125, 200].map(limit => pack(keys, limit).missed(keys).size)
+  counts = [110, 125, 200].map(limit => pack_full(keys, limit).missed(keys).size)
   expect counts[0] > counts[1] > counts[2] and counts[2] == 0
 }
 
 test "a limit that's too small says the least that would do" {
   keys = sample_keys(3)
-  needed = pack(keys, 0).bytes.size catch e { e.bytes_needed }
-  expect pack(keys, needed - 1) fails TooSmall { .. }
-  expect pack(keys, needed).bytes.size == needed
+  needed = pack_full(keys, 0).bytes.size catch e { e.bytes_needed }
+  expect pack_full(keys, needed - 1) fails TooSmall { .. }
+  expect pack_full(keys, needed).bytes.size == needed
+}
+
+test "empty slots cost a bit for each slot, which counts toward the limit, and change no curve" {
+  keys = sample_keys(3)
+  slots = Slots.of(List.filled_by(128, slot => slot is 1 | 2 | 100))
+  needed = pack_full(keys, 0).bytes.size catch e { e.bytes_needed }
+  expect pack(keys, slots, needed + 15) fails TooSmall { bytes_needed }
+    and bytes_needed == needed + 16
+
+  limit = needed + each(0, 5, 200)
+  (full, sparse) = (pack_full(keys, limit), pack(keys, slots, limit + 16))
+  expect sparse.bytes.size == full.bytes.size + 16
+  expect sparse.keyboard.keys == full.keyboard.keys and sparse.errors == full.errors
 }
 
 test "two shapes share two bases once that's cheaper than correcting them" {
@@ -29,7 +46,7 @@ test "two shapes share two bases once that's cheaper than correcting them" {
     Calibration { name: "", sweep: sweep_of(x => (x + x.powi(1 + 2 * (index % 2))) / 2.0), goal }
   })
 
-  packed = pack(keys, 150)
+  packed = pack_full(keys, 150)
   expect packed.keyboard.bases.size == 2 and packed.missed(keys).is_empty()
 }
 
@@ -43,9 +60,10 @@ fn keys_with_a_dud() -> List<Calibration> {
 // The plan with one base and the plan with two, and the limit that only just holds two.
 fn rival_plans(keys: [Calibration], extra_bytes: Size) -> (Plan, Plan, Size) {
   [one, two] = grouping.base_sets(keys.map(key => key.sweep), 2) else panic("the shapes differ")
-  limit = block.encode(uncorrected(two, keys)).size + extra_bytes
+  slots = Slots.full(keys.size)
+  limit = block.encode(uncorrected(two, keys, slots)).size + extra_bytes
   [first, second] =
-    [one, two].filter_map(bases => plan_with(bases, keys, limit)) else panic("both fit")
+    [one, two].filter_map(bases => plan_with(bases, keys, slots, limit)) else panic("both fit")
   (first, second, limit)
 }
 
@@ -55,7 +73,7 @@ test "the bases are chosen for the fewest misses, even if other bases would cost
 
   // A base for the dud would shrink its huge errors, but take the other keys' corrections.
   expect two.cost < one.cost and (one.misses, two.misses) == (1, 5)
-  packed = pack(keys, limit)
+  packed = pack_full(keys, limit)
   expect packed.keyboard.bases.size == 1 and packed.missed(keys) == [9]
 }
 
@@ -63,26 +81,26 @@ test "between bases with equal misses, the smaller errors win" {
   keys = keys_with_a_dud()
   (one, two, limit) = rival_plans(keys, extra_bytes: 20)
   expect two.cost < one.cost and (one.misses, two.misses) == (1, 1)
-  expect pack(keys, limit).keyboard == two.keyboard
+  expect pack_full(keys, limit).keyboard == two.keyboard
 
   // Here a second base would only crowd out corrections.
   similar = sample_keys(12)
   (cheaper, dearer, room) = rival_plans(similar, extra_bytes: 50)
   expect cheaper.cost < dearer.cost and (cheaper.misses, dearer.misses) == (0, 0)
-  expect pack(similar, room).keyboard == cheaper.keyboard
+  expect pack_full(similar, room).keyboard == cheaper.keyboard
 }
 
 test "a sensor that's blind at its trigger misses, with any amount of memory" {
   blind = sweep_of(x => if 0.45 < x < 0.52 { 0.45 } else { x })
   keys = [sweep_of(x => x), blind].map(sweep => Calibration { name: "", sweep, goal })
-  packed = pack(keys, 100_000)
+  packed = pack_full(keys, 100_000)
   expect packed.missed(keys) == [1] and packed.needs == [:corrections(0), :none_found]
 }
 
 test "a sensor that saturates far from its trigger is still precise there" {
   sweep = sweep_of(x => min(1.25 * x, 1.0))
   keys = [sweep_of(x => x), sweep].map(it => Calibration { name: "", sweep: it, goal })
-  errors = pack(keys, 120).errors[1]
+  errors = pack_full(keys, 120).errors[1]
   expect errors.far > goal.far and errors.near <= goal.near
 }
 
@@ -94,13 +112,13 @@ fn stalling_key(start: F64, width: F64) -> Calibration {
 
 test "spare memory doesn't give up a key's trigger to shrink an error that it can't mend" {
   keys = [stalling_key(0.58, 0.2)]
-  expect pack(keys, 76).errors[0].near <= goal.near
-  expect pack(keys, 1024).errors[0].near <= goal.near
+  expect pack_full(keys, 76).errors[0].near <= goal.near
+  expect pack_full(keys, 1024).errors[0].near <= goal.near
 }
 
 // How many keys miss their tolerance, and how many of those miss it near the trigger.
 fn shortfall(keys: [Calibration], limit: Size) -> (Int, Int) {
-  errors = pack(keys, limit).errors
+  errors = pack_full(keys, limit).errors
   (errors.count(it => not it.meet(goal)), errors.count(it => it.near > goal.near))
 }
 
@@ -111,7 +129,7 @@ test "more memory never makes more keys miss, or else more of them miss near the
 ) {
   stalls = [some(stall), second_stall].filter_map(it => it)
   keys = stalls.map(((start, width)) => stalling_key(F64(start) / 256.0, F64(width) / 1024.0))
-  least = pack(keys, 0).bytes.size catch e { e.bytes_needed }
+  least = pack_full(keys, 0).bytes.size catch e { e.bytes_needed }
   limits = [least, least + extra_bytes, 1024]
   expect limits.map(limit => shortfall(keys, limit)).reversed().is_sorted()
 }
@@ -127,7 +145,7 @@ test "wherever else a sensor stalls, a few corrections make it precise at its tr
 
 data DrawnKey { stops: List<(u8, u16)>, goal: Goal }
 
-test "any keys keep every rule" (drawn: [DrawnKey; 3], extra_bytes: u8) {
+test "any keys keep every rule" (drawn: [DrawnKey; 3], extra_bytes: u8, gaps: [u8?; 3]) {
   keys = drawn.filter_map(key => {
     samples = key.stops.map(((travel, reading)) => Sample { travel, reading })
     sweep = Sweep(samples + [Sample { travel: 0, reading: 0 }]) catch _ { return none }
@@ -135,13 +153,17 @@ test "any keys keep every rule" (drawn: [DrawnKey; 3], extra_bytes: u8) {
   })
 
   if keys.is_empty() { return }
+  var has_key = List.filled(keys.size, true)
+  for gap in gaps.filter_map(it => it) { has_key.insert(Int(gap) % (has_key.size + 1), false) }
+  key_slots = List.filled_by(has_key.size, slot => slot).filter(slot => has_key[slot])
   limit = 95 + Int(extra_bytes)
-  packed = pack(keys, limit)
+  packed = pack(keys, Slots.of(has_key), limit)
   keyboard = block.load(packed.bytes)
   expect packed.bytes.size <= limit
   for index, key in keys {
-    expect keyboard.travel(index, key.sweep.span.rest) == 0
-    expect keyboard.travel(index, key.sweep.span.pressed) == key.sweep.depth()
+    slot = key_slots[index]
+    expect keyboard.travel(slot, key.sweep.span.rest) == 0
+    expect keyboard.travel(slot, key.sweep.span.pressed) == key.sweep.depth()
     var is_within = true
     for travel, reading in key.sweep.reading_by_travel() {
       allowed = if (travel - key.goal.trigger).abs() > key.goal.window {
@@ -150,7 +172,7 @@ test "any keys keep every rule" (drawn: [DrawnKey; 3], extra_bytes: u8) {
         key.goal.near
       }
 
-      if (travel - keyboard.travel(index, reading)).abs() > allowed { is_within = false }
+      if (travel - keyboard.travel(slot, reading)).abs() > allowed { is_within = false }
     }
 
     expect packed.errors[index].meet(key.goal) == is_within

@@ -9,7 +9,8 @@ import ./millimeters
 import ./packer { Packed }
 import ./slots { Slots }
 
-// A row for each key, then the totals, and then each key in `missed`, with the reason.
+// A row for each key, then the totals and any empty slots, and then each key in `missed`, with the
+// reason.
 pub fn packing(packed: Packed, keys: [Calibration], missed: [Int], limit: Size) -> Text {
   bases = bases_text(packed.keyboard.bases.size)
   corrections = corrections_text(packed.keyboard.keys.sum(key => key.corrections.size))
@@ -18,6 +19,7 @@ pub fn packing(packed: Packed, keys: [Calibration], missed: [Int], limit: Size) 
     "Packed {keys.size.with_noun("key", "keys")} into {packed.bytes.size} of {limit} bytes, "
   )
   text.add("with {bases} and {corrections}.\n")
+  text.add(empty_slots_line(packed.keyboard.slots))
   if missed.is_empty() { return text + "Every key meets its tolerance.\n" }
 
   text.add("{missed.size.with_noun("key misses its", "keys miss their")} tolerance:\n")
@@ -44,10 +46,12 @@ fn key_table(packed: Packed, keys: [Calibration]) -> Text {
       "allowed",
     ],
   ]
-  for index, key in packed.keyboard.keys {
+  for slot, key_index in packed.keyboard.slots.key_in {
+    index = key_index else continue
+    key = packed.keyboard.keys[index]
     (goal, errors) = (keys[index].goal, packed.errors[index])
     lengths: List<Size> = [goal.trigger, errors.near, goal.near, errors.far, goal.far]
-    labels: List<Text> = ["{index}", keys[index].name, "{key.base}", "{key.corrections.size}"]
+    labels: List<Text> = ["{slot}", keys[index].name, "{key.base}", "{key.corrections.size}"]
     rows.push(labels + lengths.map(length => millimeters.text(length)))
   }
 

@@ -21,13 +21,30 @@ fn keys_with(kinks: [Kink]) -> List<Calibration> {
 
 // What the report says of each key that it names.
 fn complaints(keys: [Calibration], limit: Size) -> Map<Text, Text> {
-  packed = packer.pack(keys, limit)
+  packed = packer.pack(keys, Slots.full(keys.size), limit)
   var found = Map<Text, Text>()
   for line in packing(packed, keys, packed.missed(keys), limit).lines() {
     if line.cut_text(" is off by ") is (name, some(rest)) { found[name.trim()] = rest }
   }
 
   found
+}
+
+test "rows are numbered by slot, and the empty slots come between the totals and the misses" {
+  keys = keys_with([
+    Kink { travel: 255, reading: 10 },
+    Kink { travel: 127, reading: 129 },
+    Kink { travel: 0, reading: 250 },
+  ])
+  packed = packer.pack(keys, Slots.of([false, true, true, false, true]), 77)
+  lines = packing(packed, keys, [0, 2], 77).lines().map(line => "{line}")
+  expect lines[1..4].map(line => line.words().list()[..2].join(" ")) == ["1 K0", "2 K1", "4 K2"]
+  expect lines[5..8] == [
+    "Packed 3 keys into 77 of 77 bytes, with 1 base and 0 corrections.",
+    "Empty slots: 0, 3.",
+    "2 keys miss their tolerance:",
+  ]
+  expect lines[8..].map(line => line.first_bytes(4)) == ["  K0", "  K2"]
 }
 
 test "a key whose sweep is blamed misses with any amount of memory" (
@@ -45,7 +62,7 @@ test "a key whose sweep is blamed misses with any amount of memory" (
 test "the report names just the keys that a scan gets wrong" (kinks: [Kink; 3], extra_bytes: u8) {
   keys = keys_with(kinks)
   limit = 76 + Int(extra_bytes)
-  keyboard = packer.pack(keys, limit).keyboard
+  keyboard = packer.pack(keys, Slots.full(keys.size), limit).keyboard
   var wrong = Set<Text>()
   for index, key in keys {
     for travel, reading in key.sweep.reading_by_travel() {

@@ -14,6 +14,10 @@ pub type Slots {
   claim every key in @key_in {
     if key is some(index) { index < @key_count }
   }
+  // Each key has a slot.
+  claim every index in 0..@key_count {
+    any key in @key_in { key == index }
+  }
 
 spec fn keys_among(has_key: [Bool]) -> Int { has_key.count(it => it) }
 
