@@ -24,7 +24,7 @@ The report has a row for each key, with its worst errors in millimeters. With `-
 `pack` exits with 0 if every key meets its tolerance, with 1 if the block was written but some keys don't, and with 2 if it couldn't do its job. The report goes to standard output, so an `-o` that leads to the same place is refused. For just the report, use `-o /dev/null`.
 
 ## Input
-The sweeps are CSV with the columns `key`, `travel_mm` and `reading`, in any order and from any number of passes. Readings are from 0 to 65535. Each key needs a sample at 0 mm, and its deepest sample counts as fully pressed. The block numbers the keys from 0, in the order that they first appear.
+The sweeps are CSV with the columns `key`, `travel_mm` and `reading`, in any order and from any number of passes. Readings are from 0 to 65535. Each key needs a sample at 0 mm, and its deepest sample counts as fully pressed. Without a layout, the block numbers the keys from 0, in the order that they first appear.
 
 A key's resting reading is the median of its samples at 0 mm, and its fully pressed reading is the median of those at its deepest travel. It takes three samples at an end to outvote a wild one, so make at least three passes that reach both ends. The travels between them use their means.
 
@@ -35,11 +35,27 @@ By default, the block may take 1,024 bytes and a key triggers halfway down. It m
     printf 'key,trigger_mm,tolerance_mm\nK3,0.4,\nK7,1.2,0.015\nK9,,0.03\n' > triggers.csv
     ./keycurve pack sweeps.csv -o block.bin --triggers triggers.csv
 
+## The order that the board scans
+Firmware reads its sensors in wiring order, with unused inputs among them. To number the keys that way, give a layout, which is CSV with just the columns `key` and `slot`, and its rows in any order:
+
+    printf 'key,slot\nEsc,0\nW,2\nA,3\n,4\n' > layout.csv
+    ./keycurve pack three_keys.csv -o block.bin --layout layout.csv
+
+A slot is a whole number from 0 to 65534, and the block's slots run from 0 to the highest one listed. A key's slot is its number in the report, `show` and `decode`. The layout and the sweeps must have the same keys, or `pack` names each one that differs, writes nothing and exits with 2.
+
+A slot that isn't listed, or is listed with a blank key, is empty, and always decodes to 0. The report and `show` list those, as in `Empty slots: 1, 4.` If there are any, the block takes one more bit for each slot of the board, which counts toward `--limit`.
+
 ## Trying it on the board's readings
 `scan BLOCK FRAMES` checks the wiring or a ported routine against captured readings. Each line of FRAMES has one reading for each slot, in order and separated by commas. There's no header, and blank lines and spaces around readings are ignored. For each frame, it prints a line of travels in millimeters, from the same routine that firmware runs. If a line has the wrong number of readings, or one that isn't a whole number from 0 to 65535, it prints nothing, names the line and exits with 2.
 
 ## In firmware
-The block's format is at the top of src/block.stet. `block.load` checks and unpacks it once, into about 100 bytes of RAM for each key and 200 for each base. After that, `Keyboard.scan` turns readings into micrometers with three 32-bit multiplications and a five-step search for each key (src/curve.stet). A scan of 100 keys takes about 1 µs on an x86-64 server, and packing them takes half a second. Stet has no target for a microcontroller, so the routine would have to be ported to one.
+The block's format is at the top of src/block.stet. `block.load` checks and unpacks it once, into about 100 bytes of RAM for each key, 200 for each base and 5 for each slot. After that, `Keyboard.scan` turns readings into micrometers with three 32-bit multiplications and a five-step search for each key (src/curve.stet). A scan of 100 keys takes about 1 µs on an x86-64 server, and packing them takes half a second. Stet has no target for a microcontroller, so the routine would have to be ported to one.
+
+A block with no empty slot starts with the tag 0xc1. One with empty slots starts with 0xc2, so a loader that only knows 0xc1 refuses it. To port a loader to both:
+- The 16 bits after the tag count the slots, whether they're empty or not.
+- After 0xc2, one bit for each slot comes next, starting with slot 0 in the lowest bit of the fourth byte. It's 1 for a key and 0 for an empty slot. Refuse the block unless there's at least one of each.
+- The other fields follow with no padding, just as in a 0xc1 block. They hold one key for each 1, in slot order, and the checksum covers the slots' bits too.
+- A scan takes a reading for every slot, and gives 0 for an empty one.
 
 ## What's proved
 The proofs take the claims of Stet's own libraries as given, and don't cover running out of RAM.

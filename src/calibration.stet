@@ -1,9 +1,11 @@
-// Reads the user's two CSV files: the sweeps, and the keys with their own trigger or tolerance.
+// Reads the user's CSV files: the layout, the sweeps, and the keys with their own trigger or
+// tolerance.
 import csv
 import ./accuracy { Goal, Tolerance }
 import ./curve { Micrometers, Reading }
 import ./keyboard { max_keys }
 import ./millimeters
+import ./slots { Slots, max_slots }
 import ./sweep { Sample, Sweep }
 
 // What's wrong with a file, in words for the user.
@@ -20,8 +22,41 @@ pub data Defaults { trigger: Micrometers?, window: Micrometers, near: Tolerance,
 
 pub data Trigger { travel: Micrometers?, tolerance: Tolerance? }
 
-// Returns each key's sweep, in the order in which the keys first appear.
-pub fn read_sweeps(text: Str, min_depth: Micrometers = 0) -> Map<Text, Sweep> fails Mistake {
+// The name of the key in each slot, or none if the slot is empty.
+pub type Layout { pub readonly names: List<Text?> } where names.size <= max_slots
+
+fn Layout.key_names(self) -> List<Text> { @names.filter_map(name => name) }
+
+pub fn Layout.slots(self) -> Slots { Slots.of(@names.map(name => name is not none)) }
+
+pub fn read_layout(text: Str) -> Layout fails Mistake {
+  var names = List<Text?>(), listed_slots = Set<Size>(), listed_keys = Set<Text>()
+  each_row(text, ["key", "slot"], check_layout_column, row => {
+    (slot, name) = (slot_in(row), cell(row, "key"))
+    if not listed_slots.add(slot) { fail at_line(row, "slot {slot} is listed twice") }
+    names.grow_to(slot + 1, none)
+    if name.is_empty() { return }
+    if not listed_keys.add(name) { fail at_line(row, "key {name} is listed twice") }
+    names[slot] = name
+  })
+
+  if listed_keys.is_empty() { fail Mistake { message: "the layout has no keys" } }
+  Layout { names }
+}
+
+fn check_layout_column(name: Str) fails Mistake {
+  if name is not ("key" | "slot") {
+    fail Mistake { message: "the column {name} isn't key or slot" }
+  }
+}
+
+// Returns each key's sweep, in slot order. With no layout, that's the order in which the keys first
+// appear.
+pub fn read_sweeps(
+  text: Str,
+  min_depth: Micrometers = 0,
+  layout: Layout? = none,
+) -> Map<Text, Sweep> fails Mistake {
   claim if succeeds {
     every _, sweep in result { sweep.depth() >= min_depth }
   }
@@ -37,14 +72,20 @@ pub fn read_sweeps(text: Str, min_depth: Micrometers = 0) -> Map<Text, Sweep> fa
     },
   )
 
-  if samples.is_empty() { fail Mistake { message: "there are no samples" } }
-  if samples.size > max_keys {
+  names = layout?.key_names() else samples.keys()
+  if names.is_empty() { fail Mistake { message: "there are no samples" } }
+  if names.size > max_keys {
     fail Mistake { message: "a block can't hold over {max_keys} keys" }
   }
 
   // Every flawed key is named, so that they can all be swept again in one go.
   var sweeps = Map<Text, Sweep>(), flaws = List<Text>()
-  for name, own_samples in samples {
+  for name in names {
+    own_samples = samples.get(name) else {
+      flaws.push("key {name} has a slot but no sweep")
+      continue
+    }
+
     sweep = Sweep(own_samples) catch flaw {
       flaws.push("key {name} {flaw.message}")
       continue
@@ -57,6 +98,11 @@ pub fn read_sweeps(text: Str, min_depth: Micrometers = 0) -> Map<Text, Sweep> fa
     }
 
     sweeps[name] = sweep
+  }
+
+  with_slot = Set.of(names)
+  for name, _ in samples {
+    if not with_slot.has(name) { flaws.push("key {name} has a sweep but no slot") }
   }
 
   if not flaws.is_empty() { fail Mistake { message: flaws.join("; ") } }
@@ -181,6 +227,11 @@ fn reading_in(row: csv.Reader) -> Reading {
   }
 
   fail at_line(row, "reading must be a whole number from 0 to 65535")
+}
+
+fn slot_in(row: csv.Reader) -> Size {
+  if cell(row, "slot").to_int() is some(slot) and 0 <= slot < max_slots { return slot }
+  fail at_line(row, "slot must be a whole number from 0 to {max_slots - 1}")
 }
 
 fn trigger_in(row: csv.Reader) -> Micrometers? {

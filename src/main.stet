@@ -6,7 +6,7 @@ import unix { Terminal }
 import ./accuracy { Tolerance }
 import ./bench
 import ./block
-import ./calibration { Calibration, Mistake }
+import ./calibration { Calibration, Layout, Mistake }
 import ./curve { Reading }
 import ./frames
 import ./keyboard { Keyboard, max_keys }
@@ -32,6 +32,7 @@ type Readings = List<Reading> where it.size > 0
 data Pack {
   out: cli.File,  // where to write the block
   limit: Size = 1024,  // the most that the block may take
+  layout: cli.File?,  // a CSV file of each key's slot, in the order that the board scans them
   triggers: cli.File?,  // a CSV file of the keys that have their own trigger or tolerance
   trigger: Length?,  // the other keys' trigger point (halfway down by default)
   window: Length = Length { micrometers: 250 },  // how far from the trigger counts as near it
@@ -80,7 +81,12 @@ fn read_csv<T: Owned>(file: cli.File, out: cli.File, parse: fn(Str) -> T fails M
   }
 }
 
-fn read_keys(sweeps_file: cli.File, options: Pack) -> List<Calibration> {
+fn read_layout(options: Pack) -> Layout? {
+  file = try options.layout
+  read_csv(file, options.out, text => calibration.read_layout(text))
+}
+
+fn read_keys(sweeps_file: cli.File, layout: Layout?, options: Pack) -> List<Calibration> {
   // Each key is held to just what the command line asks, apart from what a triggers file can set.
   claim if succeeds {
     every key in result {
@@ -101,7 +107,8 @@ fn read_keys(sweeps_file: cli.File, options: Pack) -> List<Calibration> {
   }
 
   min_depth = options.min_depth?.micrometers else 0
-  sweeps = read_csv(sweeps_file, options.out, text => calibration.read_sweeps(text, min_depth))
+  sweeps =
+    read_csv(sweeps_file, options.out, text => calibration.read_sweeps(text, min_depth, layout))
   var triggers = Map<Text, calibration.Trigger>()
   if options.triggers is some(file) {
     triggers = read_csv(file, options.out, text => calibration.read_triggers(text))
@@ -177,8 +184,10 @@ fn pack(sweeps_file: cli.File, options: Pack) -> u8 {
     fail Refusal { message: "the block can't go to standard output with the report" }
   }
 
-  keys = read_keys(sweeps_file, options)
-  packed = packer.pack(keys, Slots.full(keys.size), options.limit) catch e {
+  layout = read_layout(options)
+  keys = read_keys(sweeps_file, layout, options)
+  slots = layout?.slots() else Slots.full(keys.size)
+  packed = packer.pack(keys, slots, options.limit) catch e {
     fail Refusal { message: "these keys need a limit of at least {e.bytes_needed} bytes" }
   }
 

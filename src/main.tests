@@ -258,6 +258,90 @@ test "--min-depth is a length, and is in the help" with scenarios {
   })
 }
 
+const unordered = "{header}W,0,2000\nW,4,6000\nEsc,0,1000\nA,4,5500\nEsc,4,5000\nA,0,1500\n"
+const with_gaps = "key,slot\nA,3\n,4\nEsc,0\nW,2\n"
+
+test "--layout puts each key in its slot, and leaves the others empty" with scenarios {
+  with_tool(() => {
+    write_file("sweeps", unordered)
+    write_file("layout", with_gaps)
+    write_file("own", "key,trigger_mm\nW,1.2\n")
+    reported = """
+      key  name  base  corrections  trigger  near error  allowed  far error  allowed
+        0  Esc      0            0    2.000       0.000    0.020      0.000    0.100
+        2  W        0            0    1.200       0.000    0.020      0.000    0.100
+        3  A        0            0    2.000       0.000    0.020      0.000    0.100
+
+      Packed 3 keys into 80 of 80 bytes, with 1 base and 0 corrections.
+      Empty slots: 1, 4.
+      Every key meets its tolerance.
+
+      """
+    options = "--layout layout --triggers own --min-depth 4 --limit 80"
+    expect run_command("pack sweeps -o block {options}") == CommandResult { stdout: reported }
+
+    shown = """
+      key  rest  pressed  depth  base  corrections
+        0  1000     5000  4.000     0
+        2  2000     6000  4.000     0
+        3  1500     5500  4.000     0
+      Empty slots: 1, 4.
+
+      """
+    expect run_command("show block") == CommandResult { stdout: shown }
+    expect run_command("decode block 4 0 3000 65535")
+      == CommandResult { stdout: "0 0.000\n3000 0.000\n65535 0.000\n" }
+    write_file("frames", "1000,4000,4000,5500,65535\n\n 1001 , 0,1999,2500,3000\n")
+    expect run_command("scan block frames")
+      == CommandResult { stdout: "0.000,0.000,2.000,4.000,0.000\n0.001,0.000,0.000,1.000,0.000\n" }
+    write_file("short", "1000,0,2000,1500,0\n\n1000,2000,1500\n")
+    expect run_command("scan block short")
+      == refusal("short: line 3: expected 5 readings, but found 3")
+    expect run_command("pack --help").stdout.contains("--layout PATH")
+  })
+}
+
+test "a layout with no empty slot gives the block of sweeps in that order" with scenarios {
+  with_tool(() => {
+    write_file("sweeps", unordered)
+    write_file("layout", "slot,key\n2,Esc\n0,A\n1,W\n")
+    write_file("ordered", "{header}A,0,1500\nA,4,5500\nW,0,2000\nW,4,6000\nEsc,0,1000\nEsc,4,5000")
+    expected = """
+      key  name  base  corrections  trigger  near error  allowed  far error  allowed
+        0  A        0            0    2.000       0.000    0.020      0.000    0.100
+        1  W        0            0    2.000       0.000    0.020      0.000    0.100
+        2  Esc      0            0    2.000       0.000    0.020      0.000    0.100
+
+      Packed 3 keys into 80 of 1024 bytes, with 1 base and 0 corrections.
+      Every key meets its tolerance.
+
+      """
+    expect run_command("pack sweeps -o block --layout layout") == CommandResult { stdout: expected }
+    expect run_command("pack ordered -o plain") == CommandResult { stdout: expected }
+    expect read_file_bytes("block") == read_file_bytes("plain")
+  })
+}
+
+test "a layout that's refused leaves the old block and itself alone" with scenarios {
+  with_tool(() => {
+    write_file("sweeps", unordered)
+    write_file("layout", with_gaps)
+    write_file("other", "key,slot\nEsc,0\nTab,1\nW,2\n")
+    write_file("twice", "key,slot\nEsc,0\nW,1\nA,2\n,1\n")
+    write_file("wider", with_gaps + ",5\n")
+    write_file("block", "old")
+    expect run_command("pack sweeps -o block --layout other")
+      == refusal("sweeps: key Tab has a slot but no sweep; key A has a sweep but no slot")
+    expect run_command("pack sweeps -o block --layout twice")
+      == refusal("twice: line 5: slot 1 is listed twice")
+    expect run_command("pack sweeps -o block --layout wider --limit 80")
+      == refusal("these keys need a limit of at least 81 bytes")
+    expect run_command("pack sweeps -o ./layout --layout layout")
+      == refusal("the block would overwrite layout")
+    expect read_file("block") == "old" and read_file("layout") == with_gaps
+  })
+}
+
 test "when pack refuses, it leaves the old block and its inputs alone" with scenarios {
   with_tool(() => {
     write_file("sweeps", sweeps)
