@@ -6,6 +6,7 @@ This pools the sweeps and decodes the block in exact fractions, from their descr
 import bisect
 import math
 import os
+import random
 import re
 import subprocess
 import zlib
@@ -43,7 +44,7 @@ def on_line(xs, ys, x):
 
 
 def read_block(block):
-    """Returns a function for each key, from a reading to its exact travel."""
+    """Returns each slot's function from a reading to its exact travel, or None if it's empty."""
     assert zlib.crc32(block[:-4]) == int.from_bytes(block[-4:], "little")
     bits = int.from_bytes(block[:-4], "little")
 
@@ -66,17 +67,31 @@ def read_block(block):
 
         return travel
 
-    assert take(8) == 0xC1
-    key_count, base_count = take(16), take(3) + 1
+    tag, slot_count = take(8), take(16)
+    has_key = [take(1) if tag == 0xC2 else 1 for _ in range(slot_count)]
+    assert tag == (0xC1 if all(has_key) else 0xC2)
+    base_count = take(3) + 1
     columns = [(take(16), take(5)) for _ in range(3)]
     bases = [[0, *(take(16) for _ in range(30)), 65535] for _ in range(base_count)]
-    keys = [read_key() for _ in range(key_count)]
+    slots = [read_key() if bit else None for bit in has_key]
     assert bits == 0
-    return keys
+    return slots
 
 
-def check(noise, limit, trigger):
-    """Packs 12 keys, checks every rule, and returns how many of them miss their tolerance."""
+def write_csv(path, header, rows):
+    with open(path, "w") as file:
+        file.write("".join(f"{line}\n" for line in [header, *rows]))
+
+
+def micrometers(lengths):
+    return [int(length.replace(".", "")) for length in lengths]
+
+
+def check(noise, limit, trigger, slot_count=None):
+    """Packs 12 keys, checks every rule, and returns how many of them miss their tolerance.
+
+    With a slot count, a layout scatters them over that many slots.
+    """
     text = run("sample", "--keys", 12, "--noise", noise).stdout
     with open("sweeps.csv", "w") as file:
         file.write(text)
@@ -85,15 +100,36 @@ def check(noise, limit, trigger):
         name, travel, reading = line.split(",")
         keys.setdefault(name, {}).setdefault(int(travel.replace(".", "")), []).append(int(reading))
 
-    report = run("pack", "sweeps.csv", "-o", "block", "--limit", limit, "--trigger", trigger / 1000)
+    names = list(keys)
+    options = ["--limit", limit, "--trigger", trigger / 1000]
+    if slot_count:
+        names += [""] * (slot_count - len(keys))
+        random.Random(slot_count).shuffle(names)
+        write_csv("layout.csv", "key,slot", [f"{name},{slot}" for slot, name in enumerate(names)])
+        options += ["--layout", "layout.csv"]
+
+    report = run("pack", "sweeps.csv", "-o", "block", *options)
     with open("block", "rb") as file:
         block = file.read()
     assert len(block) <= limit
 
-    missed = []
-    for index, (name, exact_travel) in enumerate(zip(keys, read_block(block), strict=True)):
+    # Each slot goes through every reading, and no two have the same one in a frame.
+    write_csv("frames.txt", "", [
+        ",".join(str((frame + slot) % 4096) for slot in range(len(names))) for frame in range(4096)
+    ])
+    scans = run("scan", "block", "frames.txt").stdout.splitlines()
+    scanned = list(zip(*(micrometers(line.split(",")) for line in scans), strict=True))
+    assert len(scanned) == len(names)
+
+    missed, rows = [], iter(report.stdout.splitlines()[1:])
+    for index, (name, exact_travel) in enumerate(zip(names, read_block(block), strict=True)):
         lines = run("decode", "block", index, *range(4096)).stdout.splitlines()
-        decoded = [int(line.split()[1].replace(".", "")) for line in lines]
+        decoded = micrometers(line.split()[1] for line in lines)
+        assert list(scanned[index]) == decoded[index:] + decoded[:index]
+        if not name:
+            assert exact_travel is None and decoded == [0] * 4096
+            continue
+
         readings = pooled_readings(keys[name])
         assert decoded == sorted(decoded)
         assert decoded[readings[0]] == 0 and decoded[readings[-1]] == 4000
@@ -104,17 +140,50 @@ def check(noise, limit, trigger):
         errors = [abs(decoded[reading] - travel) for travel, reading in enumerate(readings)]
         near = max(error for travel, error in enumerate(errors) if abs(travel - trigger) <= 250)
         far = max(error for travel, error in enumerate(errors) if abs(travel - trigger) > 250)
-        row = report.stdout.splitlines()[1 + index].split()
+        row = next(rows).split()
         assert row[:2] == [str(index), name]
-        assert [int(mm.replace(".", "")) for mm in row[4:]] == [trigger, near, 20, far, 100]
+        assert micrometers(row[4:]) == [trigger, near, 20, far, 100]
         if near > 20 or far > 100:
             missed.append(name)
 
     assert re.findall(r"^  (\S+) is off by", report.stdout, re.MULTILINE) == missed
+    empty = ", ".join(str(slot) for slot, name in enumerate(names) if not name)
+    listed = re.findall(r"^Empty slots: (.*)\.$", report.stdout, re.MULTILINE)
+    assert listed == ([empty] if empty else [])
     assert report.returncode == (1 if missed else 0)
     return len(missed)
+
+
+def check_row_order(seed):
+    """Packs noisy keys into too little memory, with the rows of all three inputs in any order."""
+    rng = random.Random(seed)
+    header, *samples = run("sample", "--keys", 12, "--seed", seed, "--noise", 3).stdout.splitlines()
+
+    # Twins tie for every correction, so it would show if the rows' order settled a tie.
+    samples += [f"Twin{row}" for row in samples]
+    names = sorted({row.split(",")[0] for row in samples})
+    inputs = {
+        "sweeps.csv": (header, samples),
+        "layout.csv": ("key,slot", [f"{n},{s}" for n, s in zip(names, rng.sample(range(40), 24))]),
+        "triggers.csv": ("key,trigger_mm", ["K1,0.4", "K7,1.2", "TwinK1,0.4"]),
+    }
+
+    results = set()
+    for _ in range(4):
+        for path, (first_line, rows) in inputs.items():
+            write_csv(path, first_line, rng.sample(rows, len(rows)))
+        report = run("pack", "sweeps.csv", "-o", "block", "--limit", 160,
+                     "--layout", "layout.csv", "--triggers", "triggers.csv")
+        assert report.returncode == 1
+        with open("block", "rb") as file:
+            results.add((report.stdout, file.read()))
+    assert len(results) == 1
 
 
 assert check(noise=1.5, limit=400, trigger=2000) == 0
 assert 0 < check(noise=1.5, limit=120, trigger=1200) < 12
 assert 0 < check(noise=5, limit=4000, trigger=400)
+assert check(noise=1.5, limit=400, trigger=2000, slot_count=12) == 0
+assert 0 < check(noise=1.5, limit=123, trigger=1200, slot_count=21) < 12
+for seed in range(3):
+    check_row_order(seed)

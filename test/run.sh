@@ -28,6 +28,20 @@ expect_text out 'Every key meets its tolerance.'
 expect_exit 0 "$PROGRAM" pack sweeps.csv -o again --limit 512
 cmp block again
 
+# With K7 swept last, a layout gives the same block as before.
+{ grep -v '^K7,' sweeps.csv; grep '^K7,' sweeps.csv; } > late.csv
+{ echo key,slot; seq 0 99 | awk '{ print "K" $1 "," $1 }'; } > layout.csv
+expect_exit 0 "$PROGRAM" pack late.csv -o wired --limit 512 --layout layout.csv
+cmp block wired
+
+# On a board with 128 inputs, the same curves take just 16 more bytes.
+echo ,127 >> layout.csv
+expect_exit 0 "$PROGRAM" pack late.csv -o wired --limit 528 --layout layout.csv
+{ "$PROGRAM" show block; echo "Empty slots: $(seq -s ', ' 100 127)."; } > expected
+"$PROGRAM" show wired | diff expected -
+expect_exit 0 "$PROGRAM" bench wired
+expect_text out 'keys/s'
+
 # A dropout at rest or a spike at the bottom doesn't move K0's ends.
 for wild in 'K0,0.000,2038 K0,0.000,0' 'K0,4.000,3549 K0,4.000,4095'; do
   set -- $wild
@@ -73,9 +87,32 @@ expect_exit 0 "$PROGRAM" show block
 expect_exit 2 "$PROGRAM" pack most.csv -o block --limit 200000 --min-depth 4.001
 [ "$(grep -o 'was only swept to 4.000 mm' err | wc -l)" -eq 65535 ]
 
+# The most slots, with the keys in reverse order and one slot empty, and then with just one key.
+# These keys are shallow, since those are quicker to pack.
+many_keys 65534 | sed 's/,4,/,0.1,/' > all_but_one.csv
+{ echo key,slot; seq 65534 | awk '{ print $1 "," 65535 - $1 }'; } > layout.csv
+expect_exit 0 "$PROGRAM" pack all_but_one.csv -o block --limit 200000 --layout layout.csv
+expect_text out 'Empty slots: 0.'
+yes 65535 | head -n 65535 | paste -sd, > frames.txt
+expect_exit 0 "$PROGRAM" scan block frames.txt
+{ echo 0.000; yes 0.100 | head -n 65534; } | paste -sd, | cmp - out
+
+many_keys 1 > one.csv
+printf 'key,slot\n1,65534\n' > last.csv
+expect_exit 2 "$PROGRAM" pack one.csv -o block --layout last.csv
+expect_text err 'at least 8268 bytes'
+expect_exit 0 "$PROGRAM" pack one.csv -o block --layout last.csv --limit 8268
+expect_exit 0 "$PROGRAM" show block
+[ "$(tail -n 1 out)" = "Empty slots: $(seq -s ', ' 0 65533)." ]
+
+expect_exit 2 "$PROGRAM" pack one.csv -o block --layout layout.csv
+[ "$(grep -o 'has a slot but no sweep' err | wc -l)" -eq 65533 ]
+
 many_keys 65536 > too_many.csv
 expect_exit 2 "$PROGRAM" pack too_many.csv -o block --limit 200000
 expect_text err "a block can't hold over 65535 keys"
+expect_exit 2 "$PROGRAM" pack too_many.csv -o block --layout last.csv
+[ "$(grep -o 'has a sweep but no slot' err | wc -l)" -eq 65535 ]
 
 expect_exit 2 "$PROGRAM" show missing
 expect_text err 'no such file or folder'
