@@ -11,7 +11,6 @@ It pools each key's noisy sweeps into a curve that never falls, and groups the k
     ./keycurve pack sweeps.csv -o block.bin --limit 512   # writes the block, and prints the report
     ./keycurve show block.bin                             # what the block holds for each key
     ./keycurve decode block.bin 0 2000 2500 4000          # key 0's travel at three readings
-    ./keycurve scan block.bin frames.txt                  # every key's travel, for captured readings
     ./keycurve bench block.bin                            # the time that a scan takes
 
 The report has a row for each key, with its worst errors in millimeters. With `--limit 490`, it ends:
@@ -38,6 +37,7 @@ By default, the block may take 1,024 bytes and a key triggers halfway down. It m
 ## The order that the board scans
 Firmware reads its sensors in wiring order, with unused inputs among them. To number the keys that way, give a layout, which is CSV with just the columns `key` and `slot`, and its rows in any order:
 
+    printf 'key,travel_mm,reading\nW,0,2000\nW,4,6000\nA,0,1500\nA,4,5500\nEsc,0,1000\nEsc,4,5000\n' > three_keys.csv
     printf 'key,slot\nEsc,0\nW,2\nA,3\n,4\n' > layout.csv
     ./keycurve pack three_keys.csv -o block.bin --layout layout.csv
 
@@ -46,7 +46,12 @@ A slot is a whole number from 0 to 65534, and the block's slots run from 0 to th
 A slot that isn't listed, or is listed with a blank key, is empty, and always decodes to 0. The report and `show` list those, as in `Empty slots: 1, 4.` If there are any, the block takes one more bit for each slot of the board, which counts toward `--limit`.
 
 ## Trying it on the board's readings
-`scan BLOCK FRAMES` checks the wiring or a ported routine against captured readings. Each line of FRAMES has one reading for each slot, in order and separated by commas. There's no header, and blank lines and spaces around readings are ignored. For each frame, it prints a line of travels in millimeters, from the same routine that firmware runs. If a line has the wrong number of readings, or one that isn't a whole number from 0 to 65535, it prints nothing, names the line and exits with 2.
+`scan BLOCK FRAMES` checks the wiring or a ported routine against captured readings. With the five slots above:
+
+    printf '1000,4000,4000,5500,65535\n' > frames.txt
+    ./keycurve scan block.bin frames.txt                  # prints 0.000,0.000,2.000,4.000,0.000
+
+Each line of FRAMES has one reading for each slot, in order and separated by commas. There's no header, and blank lines and spaces around readings are ignored. For each frame, it prints a line of travels in millimeters, from the same routine that firmware runs. If a line has the wrong number of readings, or one that isn't a whole number from 0 to 65535, it prints nothing, names the line and exits with 2.
 
 ## In firmware
 The block's format is at the top of src/block.stet. `block.load` checks and unpacks it once, into about 100 bytes of RAM for each key, 200 for each base and 5 for each slot. After that, `Keyboard.scan` turns readings into micrometers with three 32-bit multiplications and a five-step search for each key (src/curve.stet). A scan of 100 keys takes about 1 µs on an x86-64 server, and packing them takes half a second. Stet has no target for a microcontroller, so the routine would have to be ported to one.
@@ -63,6 +68,7 @@ The proofs take the claims of Stet's own libraries as given, and don't cover run
 For any block that loads, and any readings:
 - A higher reading never decodes to less travel.
 - A reading at or below the key's stored resting reading decodes to exactly 0, and one at or above its stored fully pressed reading to exactly its stored depth.
+- An empty slot decodes to exactly 0.
 - A scan ends, and never crashes or allocates. No bytes can crash or hang the loader.
 
 For any samples of a key:
@@ -75,18 +81,24 @@ For any options and triggers, once they're read:
 - Each key is held to the trigger, the window and the two tolerances that were asked for it. With a triggers file, the proof of the trigger and the near tolerance starts at `calibration.combine`, and that `pack` gives it the right rows and options is only tested.
 - With `--min-depth`, no block is written that holds a shallower key. That just the short keys are named, and that the option changes nothing else, is only tested.
 
-For any 1 to 65,535 pooled sweeps, and any tolerances and limit:
-- Packing ends without crashing. It makes a block whenever the limit holds one base and each key's offset, scale and depth, and otherwise gives the smallest limit that does.
+For any layout, once it's read:
+- In the block that's written, each slot holds the key that the layout names for it, and the other slots are empty. Without a layout, none is empty. That each name is given its own samples is only tested.
+
+For any 1 to 65,535 pooled sweeps, in any slots, and any tolerances and limit:
+- Packing ends without crashing. It makes a block whenever the limit holds one base, each key's offset, scale and depth, and a bit for each slot if any is empty. Otherwise it gives the smallest limit that does.
 - The block that's written is within the limit, and loads. A block loads as just what was encoded, whatever follows it in memory.
-- Key i of that block has the resting reading, the fully pressed reading and the depth of the i-th sweep. So those two readings decode to exactly 0 and that depth.
+- The block starts with 0xc1 just when no slot is empty.
+- Each key of that block has the resting reading, the fully pressed reading and the depth of its sweep. So in its slot, those two readings decode to exactly 0 and that depth.
 - The report is given exactly the keys for which, at some micrometer of the pooled sweep, a scan with that block gives a travel that's out of tolerance. The block isn't written until that report is printed. Once both are done, the exit code is 0 if there are no such keys, and 1 otherwise.
 - Of the plans that it makes, one for each number of bases, it takes one in which the fewest keys miss. How a tie is settled is only tested.
 - No command writes any file but the block that `pack` is told to.
 
 ## What's only tested
 - Reading the frames for `scan`.
-- Reading the options and the CSV files, which gives each key its number, its samples and any trigger or tolerance of its own.
-- The report's text, with the names, the errors and the advice in it, and what `show`, `decode` and `scan` print.
+- Reading the options and the CSV files, which gives each key its slot, its samples and any trigger or tolerance of its own.
+- That every mismatch between a layout and the sweeps is named, and in what order.
+- That with a layout, the order of the inputs' rows changes neither the block nor the report, and that a layout with no empty slot gives the same bytes as sweeps in that order.
+- The report's text, with the slots, the names, the errors and the advice in it, and what `show`, `decode` and `scan` print.
 - That a damaged block is refused: one that's cut short, has a bit flipped, or holds an impossible value under a right checksum.
 - That the bits are laid out as src/block.stet describes, and that a decoded travel is close to the curve that those describe. test/crosscheck.py compares real blocks and reports with a separate implementation.
 - That the block never overwrites an input.

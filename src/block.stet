@@ -84,11 +84,15 @@ pub fn encode(keyboard: Keyboard) -> List<u8> {
     == size_for(ends_of(keyboard), keyboard.slots, keyboard.bases.size, keyboard.correction_count())
   claim starts_with_block(result, keyboard)
 
+  // Loaders that don't know of empty slots refuse any other tag.
+  claim (result[0] == 0xc1) == not keyboard.slots.has_empty()
+
   var bytes = fields.finish(write_fields(keyboard))
   spec unsealed = bytes
   bytes.put_le32(crc.crc32(0, bytes))
   prove bits_in(unsealed).is_prefix_of(bits_in(bytes))
   proof layout_has_its_size(keyboard, 0)
+  proof starts_with_its_tag(bytes, keyboard)
   bytes
 }
 

@@ -5,7 +5,7 @@ import ./accuracy { Goal, Tolerance }
 import ./curve { Micrometers, Reading }
 import ./keyboard { max_keys }
 import ./millimeters
-import ./slots { Slots, max_slots }
+import ./slots { Slots, keys_among, max_slots }
 import ./sweep { Sample, Sweep }
 
 // What's wrong with a file, in words for the user.
@@ -24,23 +24,61 @@ pub data Trigger { travel: Micrometers?, tolerance: Tolerance? }
 
 // The name of the key in each slot, or none if the slot is empty.
 pub type Layout { pub readonly names: List<Text?> } where names.size <= max_slots
+  // No key has two slots.
+  claim every slot, name in @names { name is none or not @names[..slot].has(name) }
 
-fn Layout.key_names(self) -> List<Text> { @names.filter_map(name => name) }
+pub fn Layout.key_names(self) -> List<Text> {
+  claim every index, name in result { not result[..index].has(name) }
 
-pub fn Layout.slots(self) -> Slots { Slots.of(@names.map(name => name is not none)) }
+  @names.filter_map(name => name)
+}
+
+// These are the slots for the layout's keys, when those are listed in slot order.
+pub fn Layout.slots(self) -> Slots {
+  claim @is_followed_by(result, @key_names())
+
+  proof keys_keep_their_order(@names)
+  Slots.of(@names.map(name => name is not none))
+}
+
+// Each slot holds the key that the layout names for it, and is empty if the layout names none.
+pub spec fn Layout.is_followed_by(self, slots: Slots, key_names: [Text]) -> Bool {
+  slots.count() == @names.size
+    and slots.key_count == key_names.size
+    and every slot, name in @names {
+      if slots.key_in[slot] is some(index) { name == key_names[index] } else { name is none }
+    }
+}
+
+// A key's index is the number of keys in the slots before it.
+proof fn keys_keep_their_order(names: [Text?]) {
+  decreases names.size
+  claim names.filter_map(name => name).size == keys_among(names.map(name => name is not none))
+  claim every slot, name in names {
+    index = keys_among(names.map(it => it is not none)[..slot])
+    name is none or names.filter_map(it => it).get(index) == name
+  }
+
+  if names.size > 0 { keys_keep_their_order(names[..names.size - 1]) }
+}
 
 pub fn read_layout(text: Str) -> Layout fails Mistake {
-  var names = List<Text?>(), listed_slots = Set<Size>(), listed_keys = Set<Text>()
+  var names = List<Text?>(), listed_slots = Set<Size>(), slot_of = Map<Text, Size>()
   each_row(text, ["key", "slot"], check_layout_column, row => {
+    invariant names.size <= max_slots and every at, listed in names {
+      if listed is some(key) { slot_of.get(key) == at }
+    }
+
     (slot, name) = (slot_in(row), cell(row, "key"))
     if not listed_slots.add(slot) { fail at_line(row, "slot {slot} is listed twice") }
     names.grow_to(slot + 1, none)
     if name.is_empty() { return }
-    if not listed_keys.add(name) { fail at_line(row, "key {name} is listed twice") }
+    if slot_of.has(name) { fail at_line(row, "key {name} is listed twice") }
+    slot_of[name] = slot
     names[slot] = name
   })
 
-  if listed_keys.is_empty() { fail Mistake { message: "the layout has no keys" } }
+  if slot_of.is_empty() { fail Mistake { message: "the layout has no keys" } }
   Layout { names }
 }
 
@@ -61,6 +99,8 @@ pub fn read_sweeps(
     every _, sweep in result { sweep.depth() >= min_depth }
   }
 
+  claim if succeeds and layout is some(given) { result.keys() == given.key_names() }
+
   var samples = Map<Text, List<Sample>>()
   each_row(
     text,
@@ -80,7 +120,9 @@ pub fn read_sweeps(
 
   // Every flawed key is named, so that they can all be swept again in one go.
   var sweeps = Map<Text, Sweep>(), flaws = List<Text>()
-  for name in names {
+  for done, name in names {
+    invariant if flaws.is_empty() { sweeps.keys() == names[..done] }
+
     own_samples = samples.get(name) else {
       flaws.push("key {name} has a slot but no sweep")
       continue

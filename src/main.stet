@@ -82,6 +82,8 @@ fn read_csv<T: Owned>(file: cli.File, out: cli.File, parse: fn(Str) -> T fails M
 }
 
 fn read_layout(options: Pack) -> Layout? {
+  claim if succeeds { (result is none) == (options.layout is none) }
+
   file = try options.layout
   read_csv(file, options.out, text => calibration.read_layout(text))
 }
@@ -105,6 +107,8 @@ fn read_keys(sweeps_file: cli.File, layout: Layout?, options: Pack) -> List<Cali
   claim if succeeds and options.min_depth is some(least) {
     every key in result { key.sweep.depth() >= least.micrometers }
   }
+
+  claim if succeeds and layout is some(given) { result.map(key => key.name) == given.key_names() }
 
   min_depth = options.min_depth?.micrometers else 0
   sweeps =
@@ -146,6 +150,18 @@ fn pack(sweeps_file: cli.File, options: Pack) -> u8 {
       and last read_keys returned keys
       and block.load(saved) returns keyboard
       and packer.keeps_ends(keyboard, keys)
+  }
+
+  // With a layout, each key is in its own slot and the rest are empty. Without one, none is empty.
+  claim before io.save(_, saved, _) {
+    last read_layout returned layout
+      and last read_keys returned keys
+      and block.load(saved) returns keyboard
+      and if layout is some(given) {
+        given.is_followed_by(keyboard.slots, keys.map(key => key.name))
+      } else {
+        not keyboard.slots.has_empty()
+      }
   }
 
   // With --min-depth, no block is written that holds a shallower key.

@@ -19,7 +19,7 @@ pub type Slots {
     any key in @key_in { key == index }
   }
 
-spec fn keys_among(has_key: [Bool]) -> Int { has_key.count(it => it) }
+pub spec fn keys_among(has_key: [Bool]) -> Int { has_key.count(it => it) }
 
 spec fn are_numbered(key_in: [u16?], has_key: [Bool]) -> Bool {
   key_in.size <= has_key.size and every slot, key in key_in {

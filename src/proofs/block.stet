@@ -209,6 +209,17 @@ proof fn knots_come_in_order(base: Base, end: Int, later_end: Int) {
   if end < later_end { knots_come_in_order(base, end, later_end - 1) }
 }
 
+proof fn starts_with_its_tag(bytes: [u8], keyboard: Keyboard) {
+  require starts_with_block(bytes, keyboard)
+  claim bytes[0] == if keyboard.slots.has_empty() { sparse_tag } else { full_tag }
+
+  tag = if keyboard.slots.has_empty() { sparse_tag } else { full_tag }
+  prove bits(tag, 8).is_prefix_of(slots_layout(keyboard.slots))
+  prove bits(tag, 8).is_prefix_of(header_for(keyboard).layout())
+  prove bits(tag, 8).is_prefix_of(layout(keyboard))
+  fields.first_byte_is(u8(tag), bytes)
+}
+
 proof fn anything_may_follow(bytes: [u8], memory: [u8], keyboard: Keyboard) {
   require bytes.is_prefix_of(memory), starts_with_block(bytes, keyboard)
   claim starts_with_block(memory, keyboard)
