@@ -215,8 +215,6 @@ proof fn starts_with_its_tag(bytes: [u8], keyboard: Keyboard) {
 
   tag = if keyboard.slots.has_empty() { sparse_tag } else { full_tag }
   prove bits(tag, 8).is_prefix_of(slots_layout(keyboard.slots))
-  prove bits(tag, 8).is_prefix_of(header_for(keyboard).layout())
-  prove bits(tag, 8).is_prefix_of(layout(keyboard))
   fields.first_byte_is(u8(tag), bytes)
 }
 

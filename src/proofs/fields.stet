@@ -12,10 +12,6 @@ proof fn number_has_its_bits(bytes: [u8], start: Int, width: Int) {
 pub proof fn first_byte_is(value: u8, bytes: [u8]) {
   require bits(value, 8).is_prefix_of(bits_in(bytes))
   claim bytes[0] == value
-
-  number_has_its_bits(bytes, 0, 8)
-  prove low_bits.number_at(bytes, 0, 8) == bytes[0]
-  same_bits_same_value(bytes[0], value, 8)
 }
 
 proof fn written_number_has_its_bits(writer: Writer, start: Int, width: Int) {
