@@ -16,6 +16,8 @@ None.
 10. With a layout, each key's curve is in that key's slot, and reordering the rows of any input changes neither the block nor the report.
 11. An empty slot reads exactly 0, whatever its sensor says.
 12. A loader that doesn't know of empty slots refuses a block that has any.
+13. In a block that's packed with a margin, no reading up to that many counts above a key's resting median decodes to anything but 0.
+14. With a margin of 0, or without `--rest-margin`, the block and the report are just as they were before there was a margin.
 
 ## Other rules
 - A key's range is from 0 to its own deepest sample. Every length, even a tolerance, is rounded to a micrometer as it's read, and can't exceed 65.535 mm. A block holds up to 65,535 keys.
@@ -27,7 +29,11 @@ None.
 - `scan` prints nothing unless every line is good, and names the first that isn't, counting blank lines too. A file with no frames prints nothing, and isn't a mistake.
 - A key is refused by name, and nothing is packed, if its median when fully pressed is no higher than its median at rest. So the rig and the firmware have to invert the readings of a sensor that falls.
 - Only the samples at exactly the deepest travel vote on the fully pressed reading. So a lone sample that's deeper than the rest is that end by itself, and is enough to pass `--min-depth`.
-- Pooling never moves a key's two ends, and keeps the means between them. A wild sample that's outvoted isn't reported. A noisy reading just inside an end decodes to a little inside the range, so a dead zone is left to the firmware.
+- Pooling never moves a key's two ends, and keeps the means between them. A wild sample that's outvoted isn't reported. A noisy reading just inside an end decodes to a little inside the range, unless `--rest-margin` covers it. There's no margin at the fully pressed end.
+- A margin that reaches a key's fully pressed reading is refused, and nothing is packed, since that reading can't decode to both 0 and the full travel (rules 2 and 13). Every such key is named with the largest margin that it could take, in key order and in the same message as the flawed and short sweeps. A flawed or short key is named for that alone.
+- A margin doesn't shift the rest of the curve. Past it, the decoded travel catches up with the true one, so it climbs steeply at first, and it can jump if the margin swallows over a 31st of the key's depth.
+- The travel that a margin swallows is an error like any other, near the trigger or far from it. If it's over the tolerance, the key is packed and named, and the report says that no corrections mend it. That holds even if the margin swallows the trigger.
+- A margin doesn't change the smallest limit. The bases and the corrections are fitted to the raised curves, so their number can change.
 - With `--min-depth`, every key whose deepest sample is short of it is named, in key order and in the same message as the flawed sweeps. A key that has a flaw is named for that alone, and one that's exactly that deep passes. The option changes no block or report that it lets through. Without it, a sweep that stops short is packed as a shallower key. A key with just its two ends is taken to be straight.
 - A key has two tolerances, which limit how far the decoded travel may be from the true one: one in a window around the trigger, and one everywhere else. The truth is the pooled sweep.
 - An error includes what the sensor itself can't resolve. So a key whose sweep is flat or very noisy can miss its tolerance with any amount of memory, and the report says that no corrections mend it. It says so only if none do with any number of bases, and otherwise gives a number of bases that would do.
