@@ -2,7 +2,7 @@
 // tolerance.
 import csv
 import ./accuracy { Goal, Tolerance }
-import ./curve { Micrometers, Reading }
+import ./curve { Micrometers, Reading, Span }
 import ./keyboard { max_keys }
 import ./millimeters
 import ./slots { Slots, keys_among, max_slots }
@@ -11,8 +11,19 @@ import ./sweep { Sample, Sweep }
 // What's wrong with a file, in words for the user.
 pub data Mistake { message: Text }
 
-// One key, and the accuracy that's asked of it.
-pub data Calibration { name: Text, sweep: Sweep, goal: Goal }
+// One key, the accuracy that's asked of it, and how many counts above its resting reading still
+// decode to 0. The sweep stays as it was taken, since errors are measured against it.
+pub data Calibration { name: Text, sweep: Sweep, goal: Goal, rest_margin: Reading = 0 }
+  where rest_margin < sweep.span.pressed - sweep.span.rest
+
+// The readings at which the key's curve starts and ends in the block.
+pub fn Calibration.span(self) -> Span {
+  claim result.rest == @sweep.span.rest + @rest_margin and result.pressed == @sweep.span.pressed
+  claim never panics
+
+  Span.of(@sweep.span.rest + @rest_margin, @sweep.span.pressed)
+    else panic("the margin stops short of fully pressed")
+}
 
 const usual_far_tolerance = 100
 

@@ -1,6 +1,7 @@
 // Finds a few base curves that the keys' shapes gather around, by k-means.
+import ./calibration { Calibration }
 import ./curve { Base, Knots, full_position, knot_count, last_knot }
-import ./sweep { Sweep, parts_per_count }
+import ./sweep { parts_per_count }
 
 // These only limit the search. It settles long before either on a real keyboard.
 const max_rounds = 50
@@ -10,16 +11,17 @@ const max_candidates = 128
 const outlier_ratio = 25.0
 
 // A sweep without its offset and scale: how far its reading has risen at each knot, from 0 to 1.
+// It stays at 0 until the reading has passed the key's margin.
 type Shape = [F64; knot_count]
 
 // Returns a set of one base, then a set of two, and so on up to `most`. It stops sooner if every
 // key already has a base of exactly its shape.
-pub fn base_sets(sweeps: [Sweep], most: Size) -> List<List<Base>> {
-  require sweeps.size > 0
+pub fn base_sets(keys: [Calibration], most: Size) -> List<List<Base>> {
+  require keys.size > 0
   claim 1 <= result.size <= max(most, 1) and every at, bases in result { bases.size == at + 1 }
   claim never panics
 
-  shapes = sweeps.map(sweep => shape_of(sweep))
+  shapes = keys.map(key => shape_of(key))
   var sets = List<List<Base>>(), centers: List<Shape> = [shapes[0]]
   loop {
     invariant centers.size == sets.size + 1 and sets.size < max(most, 1)
@@ -37,12 +39,14 @@ fn shape_by(value_at: fn(Int) -> F64) -> Shape {
   shape
 }
 
-fn shape_of(sweep: Sweep) -> Shape {
-  means = sweep.mean_by_travel()
-  swing = F64(Int(sweep.span.pressed - sweep.span.rest) * parts_per_count)
+fn shape_of(key: Calibration) -> Shape {
+  means = key.sweep.mean_by_travel()
+  span = key.span()
+  start = Int(span.rest) * parts_per_count
+  swing = F64(Int(span.pressed - span.rest) * parts_per_count)
   shape_by(knot => {
-    travel = (knot * sweep.depth() + last_knot / 2) / last_knot
-    F64(means[travel] - means[0]) / swing
+    travel = (knot * key.sweep.depth() + last_knot / 2) / last_knot
+    F64(max(means[travel] - start, 0)) / swing
   })
 }
 

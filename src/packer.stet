@@ -52,14 +52,14 @@ pub fn pack(keys: [Calibration], slots: Slots, limit: Size) -> Packed fails TooS
 
   // No other number of bases that it tries would make fewer keys miss.
   claim if succeeds {
-    every bases in grouping.base_sets(keys.map(key => key.sweep), max_bases) {
+    every bases in grouping.base_sets(keys, max_bases) {
       if plan_with(bases, keys, slots, limit) is some(plan) {
         miss_count(result.keyboard, keys) <= miss_count(plan.keyboard, keys)
       }
     }
   }
 
-  base_sets = grouping.base_sets(keys.map(key => key.sweep), max_bases)
+  base_sets = grouping.base_sets(keys, max_bases)
   plans = base_sets.filter_map(bases => plan_with(bases, keys, slots, limit))
   prove every bases in base_sets {
     block.size_for(ends_of(keys), slots, bases.size, 0) >= smallest_size(keys, slots)
@@ -110,7 +110,7 @@ spec fn miss_count(keyboard: Keyboard, keys: [Calibration]) -> Int {
 }
 
 spec fn ends_of(keys: [Calibration]) -> List<Ends> {
-  keys.map(key => Ends { span: key.sweep.span, depth: key.sweep.depth() })
+  keys.map(key => Ends { span: key.span(), depth: key.sweep.depth() })
 }
 
 // The size of a block with one base and no corrections.
@@ -118,13 +118,16 @@ spec fn smallest_size(keys: [Calibration], slots: Slots) -> Int {
   block.size_for(ends_of(keys), slots, 1, 0)
 }
 
-// Key i has the resting reading, the fully pressed reading and the depth of the i-th sweep, and
-// those two readings decode in its slot to exactly the two ends of its range.
+// Key i has the resting reading of the i-th sweep plus its margin, and that sweep's fully pressed
+// reading and depth. The sweep's own two readings decode in its slot to exactly the two ends of its
+// range.
 pub spec fn keeps_ends(keyboard: Keyboard, keys: [Calibration]) -> Bool {
   keyboard.keys.size == keys.size
     and (every index, key in keys {
       curve = keyboard.keys[index].curve
-      curve.span == key.sweep.span and curve.depth() == key.sweep.depth()
+      curve.span.rest == key.sweep.span.rest + key.rest_margin
+        and curve.span.pressed == key.sweep.span.pressed
+        and curve.depth() == key.sweep.depth()
     })
     and every slot, key in keyboard.slots.key_in {
       if key is some(index) {
@@ -287,7 +290,7 @@ fn choices_aimed(aim: Aim, key: Calibration, bases: [Base]) -> Choices {
   claim never panics
 
   readings = key.sweep.reading_by_travel()
-  targets = bases.map(base => Target(key.sweep.span, readings, base, key.goal, aim))
+  targets = bases.map(base => Target(key.span(), readings, base, key.goal, aim))
   base = targets.find_min_by(target => target.uncorrected_cost()) else panic("there's a base")
   fits = targets[base].fits(last_knot - 1)
   outcomes = fits.map(fit => {
@@ -309,7 +312,7 @@ fn uncorrected(bases: [Base], keys: [Calibration], slots: Slots) -> Keyboard {
 }
 
 spec fn is_key_for(key: Key, calibration: Calibration) -> Bool {
-  key.curve.span == calibration.sweep.span and key.curve.depth() == calibration.sweep.depth()
+  key.curve.span == calibration.span() and key.curve.depth() == calibration.sweep.depth()
 }
 
 fn key_from(key: Calibration, base: Size, corrections: [Correction]) -> Key {
@@ -317,7 +320,7 @@ fn key_from(key: Calibration, base: Size, corrections: [Correction]) -> Key {
   claim is_key_for(result, key) and result.base == base and result.corrections == corrections
   claim never panics
 
-  Key.of(key.sweep.span, key.sweep.depth(), base, corrections) else panic("a fit never falls")
+  Key.of(key.span(), key.sweep.depth(), base, corrections) else panic("a fit never falls")
 }
 
 fn keyboard_from(bases: [Base], take keys: List<Key>, slots: Slots) -> Keyboard {

@@ -59,7 +59,7 @@ fn keys_with_a_dud() -> List<Calibration> {
 
 // The plan with one base and the plan with two, and the limit that only just holds two.
 fn rival_plans(keys: [Calibration], extra_bytes: Size) -> (Plan, Plan, Size) {
-  [one, two] = grouping.base_sets(keys.map(key => key.sweep), 2) else panic("the shapes differ")
+  [one, two] = grouping.base_sets(keys, 2) else panic("the shapes differ")
   slots = Slots.full(keys.size)
   limit = block.encode(uncorrected(two, keys, slots)).size + extra_bytes
   [first, second] =
@@ -143,13 +143,54 @@ test "wherever else a sensor stalls, a few corrections make it precise at its tr
   expect shortfall([straight, straight, stalling], 130).1 == 0
 }
 
-data DrawnKey { stops: List<(u8, u16)>, goal: Goal }
+fn with_margin(keys: [Calibration], rest_margin: u16) -> List<Calibration> {
+  keys.map(key => Calibration { ..key, rest_margin })
+}
+
+// This key has one count for each micrometer, so a margin swallows as many micrometers.
+fn straight_key(asked: Goal = goal) -> Calibration {
+  Calibration { name: "", sweep: sweep_of(x => x), goal: asked }
+}
+
+test "a margin costs the travel that it swallows, and doesn't move the trigger" {
+  margin = each(u16(1), 50, 99, 100, 101, 250, 1000)
+  keys = with_margin([straight_key()], margin)
+  packed = pack_full(keys, each(76, 1024))
+  expect packed.errors == [Errors { near: 0, far: margin }]
+  expect packed.missed(keys).is_empty() == (margin <= 100)
+}
+
+test "travel that's swallowed near the trigger is held to the near tolerance" {
+  keys = with_margin([straight_key(Goal { ..goal, trigger: 100 })], 30)
+  packed = pack_full(keys, 1024)
+  expect packed.errors[0].near == 30 and packed.missed(keys) == [0]
+  expect packed.needs == [:none_found]
+}
+
+test "keys that share a base are corrected for the different travels that a margin swallows" {
+  sweeps = [3100, 3100, 3100, 1000].map(swing => sweep_of(x => x, swing: swing))
+  keys = with_margin(sweeps.map(sweep => Calibration { name: "", sweep, goal }), 30)
+  packed = pack_full(keys, 100)
+  expect packed.keyboard.bases.size == 1 and packed.missed(keys).is_empty()
+  expect packed.errors.map(errors => errors.far) == [30, 30, 30, 94]
+}
+
+test "a margin doesn't change the smallest limit" {
+  keys = sample_keys(5)
+  needed = pack_full(keys, 0).bytes.size catch e { e.bytes_needed }
+  raised = with_margin(keys, each(u16(1), 6, 1000))
+  expect pack_full(raised, needed - 1) fails TooSmall { .. }
+  expect pack_full(raised, needed).bytes.size == needed
+}
+
+data DrawnKey { stops: List<(u8, u16)>, goal: Goal, margin: u16? }
 
 test "any keys keep every rule" (drawn: [DrawnKey; 3], extra_bytes: u8, gaps: [u8?; 3]) {
   keys = drawn.filter_map(key => {
     samples = key.stops.map(((travel, reading)) => Sample { travel, reading })
     sweep = Sweep(samples + [Sample { travel: 0, reading: 0 }]) catch _ { return none }
-    Calibration { name: "", sweep, goal: key.goal }
+    rest_margin = (key.margin else 0) % (sweep.span.pressed - sweep.span.rest)
+    Calibration { name: "", sweep, goal: key.goal, rest_margin }
   })
 
   if keys.is_empty() { return }
@@ -163,6 +204,7 @@ test "any keys keep every rule" (drawn: [DrawnKey; 3], extra_bytes: u8, gaps: [u
   for index, key in keys {
     slot = key_slots[index]
     expect keyboard.travel(slot, key.sweep.span.rest) == 0
+    expect keyboard.travel(slot, key.sweep.span.rest + key.rest_margin) == 0
     expect keyboard.travel(slot, key.sweep.span.pressed) == key.sweep.depth()
     var is_within = true
     for travel, reading in key.sweep.reading_by_travel() {
