@@ -34,6 +34,17 @@ By default, the block may take 1,024 bytes and a key triggers halfway down. It m
     printf 'key,trigger_mm,tolerance_mm\nK3,0.4,\nK7,1.2,0.015\nK9,,0.03\n' > triggers.csv
     ./keycurve pack sweeps.csv -o block.bin --triggers triggers.csv
 
+## Keeping an untouched key at zero
+A sensor's reading wobbles while its key is untouched, and anything above the resting median decodes as travel. `--rest-margin COUNTS` starts every key's curve that many counts higher. With a median of 990 and a margin of 10, every reading up to 1000 decodes to 0.000, and `show` gives 1000 as `rest`. The margin is a whole number from 0 to 65535, and is 0 by default.
+
+Choose about four times the sensor's standard deviation. The sample's is 1.5 counts, so:
+
+    ./keycurve pack sweeps.csv -o block.bin --limit 512 --rest-margin 6
+
+Travel is still measured from the top of the key, so triggers and depths stay where they are. The travel that the margin swallows counts as an error in the report, and no memory can mend it. On the sample, every key still meets its tolerance with a margin of 6, but 21 miss with 10. Past the margin, the curve takes up to about a 31st of the key's depth to catch up, so keep a trigger's window clear of that stretch too.
+
+A margin that reaches a key's fully pressed reading would leave it no travel, so `pack` names each such key, writes nothing and exits with 2. The margin takes no room in the block, and firmware needs no change to honor it.
+
 ## The order that the board scans
 Firmware reads its sensors in wiring order, with unused inputs among them. To number the keys that way, give a layout, which is CSV with just the columns `key` and `slot`, and its rows in any order:
 

@@ -105,6 +105,7 @@ pub fn read_sweeps(
   text: Str,
   min_depth: Micrometers = 0,
   layout: Layout? = none,
+  rest_margin: Reading = 0,
 ) -> Map<Text, Sweep> fails Mistake {
   claim if succeeds {
     every _, sweep in result { sweep.depth() >= min_depth }
@@ -150,6 +151,13 @@ pub fn read_sweeps(
       continue
     }
 
+    // Its fully pressed reading would have to decode to both 0 and its depth.
+    largest_margin = sweep.span.pressed - sweep.span.rest - 1
+    if rest_margin > largest_margin {
+      flaws.push("key {name} has no travel left with a --rest-margin over {largest_margin}")
+      continue
+    }
+
     sweeps[name] = sweep
   }
 
@@ -185,11 +193,12 @@ fn check_trigger_column(name: Str) fails Mistake {
   }
 }
 
-// Gives each key its goal.
+// Gives each key its goal and the margin, which `read_sweeps` has checked.
 pub fn combine(
   sweeps: Map<Text, Sweep>,
   triggers: Map<Text, Trigger>,
   defaults: Defaults,
+  rest_margin: Reading = 0,
 ) -> List<Calibration> fails Mistake {
   claim if succeeds {
     result.size == sweeps.size and every index, entry in sweeps.entry_list() {
@@ -230,7 +239,7 @@ pub fn combine(
     near = own?.tolerance else defaults.near
     far = defaults.far else max(near, usual_far_tolerance)
     goal = Goal { trigger, window: defaults.window, near, far }
-    Calibration { name, sweep, goal }
+    Calibration { name, sweep, goal, rest_margin }
   })
 }
 

@@ -11,8 +11,13 @@ fn mistake_in(action: fn() fails Mistake) -> Text {
   "none"
 }
 
-fn sweeps_mistake(text: Str, min_depth: Micrometers = 0, layout: Layout? = none) -> Text {
-  mistake_in(() => { _ = read_sweeps(text, min_depth, layout) })
+fn sweeps_mistake(
+  text: Str,
+  min_depth: Micrometers = 0,
+  layout: Layout? = none,
+  rest_margin: Reading = 0,
+) -> Text {
+  mistake_in(() => { _ = read_sweeps(text, min_depth, layout, rest_margin) })
 }
 
 fn layout_mistake(text: Str) -> Text {
@@ -103,6 +108,30 @@ test "a least depth names just the keys that are short of it, and changes no swe
   } else {
     expect sweeps_mistake(text, least) == named.join("; ")
   }
+}
+
+test "a margin names just the keys whose travel it would swallow whole, and changes no sweep" {
+  margin = each(u16(0), 1, 699, 700, 701, 65534, 65535)
+  swings = [("W", 700), ("A", 700), ("S", 701), ("D", 65535)]
+  text = "{two_keys}S,0,64834\nS,4,65535\nD,0,0\nD,4,65535\n"
+  named = swings.filter(((_, swing)) => swing <= margin).map(((name, swing)) => {
+    "key {name} has no travel left with a --rest-margin over {swing - 1}"
+  })
+
+  if named.is_empty() {
+    expect read_sweeps(text, rest_margin: margin).entry_list() == read_sweeps(text).entry_list()
+  } else {
+    expect sweeps_mistake(text, rest_margin: margin) == named.join("; ")
+  }
+}
+
+test "swallowed keys are named among the others, and a flawed or short key for that alone" {
+  layout = read_layout("key,slot\nA,0\nB,1\nW,2")
+  expect sweeps_mistake("{two_keys}B,0,9\nB,4,2\nC,0,1\nC,4,2\n", 4000, layout, 700)
+    == "key A has no travel left with a --rest-margin over 699; "
+      + "key B reads no higher when it's fully pressed than at rest; "
+      + "key W was only swept to 3.500 mm, which is short of --min-depth; "
+      + "key C has a sweep but no slot"
 }
 
 test "a layout runs to its highest slot, and one that's blank or left out is empty" {

@@ -40,6 +40,8 @@ data Pack {
   // the error that's allowed elsewhere (by default 0.100, or the near tolerance if that's looser)
   far_tolerance: Length?,
   min_depth: Length?,  // refuse the sweeps if any key's deepest sample is short of this
+  // a reading up to this far above a key's resting one still decodes to 0
+  rest_margin: Reading = 0,
 }
   where tolerance.micrometers > 0 and far_tolerance?.micrometers != 0,
     "a tolerance must be at least 0.001"
@@ -62,7 +64,8 @@ Pack is cli.Cli {
   window as "--window MM",
   tolerance as "--tolerance MM",
   far_tolerance as "--far-tolerance MM",
-  min_depth as "--min-depth MM"
+  min_depth as "--min-depth MM",
+  rest_margin as "--rest-margin COUNTS"
 }
 
 // Why a command couldn't do its job, in words for the user.
@@ -111,8 +114,10 @@ fn read_keys(sweeps_file: cli.File, layout: Layout?, options: Pack) -> List<Cali
   claim if succeeds and layout is some(given) { result.map(key => key.name) == given.key_names() }
 
   min_depth = options.min_depth?.micrometers else 0
-  sweeps =
-    read_csv(sweeps_file, options.out, text => calibration.read_sweeps(text, min_depth, layout))
+  sweeps = read_csv(sweeps_file, options.out, text => {
+    calibration.read_sweeps(text, min_depth, layout, options.rest_margin)
+  })
+
   var triggers = Map<Text, calibration.Trigger>()
   if options.triggers is some(file) {
     triggers = read_csv(file, options.out, text => calibration.read_triggers(text))
@@ -125,7 +130,7 @@ fn read_keys(sweeps_file: cli.File, layout: Layout?, options: Pack) -> List<Cali
     far: options.far_tolerance.map(far => Tolerance(far.micrometers)),
   }
 
-  calibration.combine(sweeps, triggers, defaults) catch mistake {
+  calibration.combine(sweeps, triggers, defaults, options.rest_margin) catch mistake {
     fail Refusal { message: mistake.message }
   }
 }

@@ -342,6 +342,119 @@ test "a layout that's refused leaves the old block and itself alone" with scenar
   })
 }
 
+test "--rest-margin starts each key's curve that far above its resting median" with scenarios {
+  with_tool(() => {
+    write_file(
+      "sweeps",
+      "{header}W,0,1990\nW,0.001,2001\nW,4,6000\n"
+        + "Esc,0,988\nEsc,0,990\nEsc,0,997\nEsc,0.001,1001\nEsc,4,5000\n"
+        + "A,0,1490\nA,0.001,1501\nA,4,5500\n",
+    )
+    write_file("layout", "key,slot\nEsc,0\nW,2\nA,3\n")
+    reported = """
+      key  name  base  corrections  trigger  near error  allowed  far error  allowed
+        0  Esc      0            0    2.000       0.000    0.020      0.000    0.100
+        2  W        0            0    2.000       0.000    0.020      0.000    0.100
+        3  A        0            0    2.000       0.000    0.020      0.000    0.100
+
+      Packed 3 keys into 80 of 80 bytes, with 1 base and 0 corrections.
+      Empty slots: 1.
+      Every key meets its tolerance.
+
+      """
+    expect run_command("pack sweeps -o block --layout layout --rest-margin 10 --limit 80")
+      == CommandResult { stdout: reported }
+
+    shown = """
+      key  rest  pressed  depth  base  corrections
+        0  1000     5000  4.000     0
+        2  2000     6000  4.000     0
+        3  1500     5500  4.000     0
+      Empty slots: 1.
+
+      """
+    expect run_command("show block") == CommandResult { stdout: shown }
+    write_file(
+      "frames",
+      "990,3000,1990,1490\n1000,3000,1995,1500\n1001,3000,2002,3500\n5000,3000,6000,5500\n",
+    )
+    scanned = """
+      0.000,0.000,0.000,0.000
+      0.000,0.000,0.000,0.000
+      0.001,0.000,0.002,2.000
+      4.000,0.000,4.000,4.000
+
+      """
+    expect run_command("scan block frames") == CommandResult { stdout: scanned }
+  })
+}
+
+const one_key = "{header}A,0,1000\nA,4,5000\n"
+
+test "the travel that a margin swallows is an error, and the trigger stays put" with scenarios {
+  with_tool(() => {
+    write_file("sweeps", one_key)
+    expected = """
+      key  name  base  corrections  trigger  near error  allowed  far error  allowed
+        0  A        0            0    2.000       0.000    0.020      0.110    0.100
+
+      Packed 1 key into 76 of 76 bytes, with 1 base and 0 corrections.
+      1 key misses its tolerance:
+        A is off by 0.110 mm far from its trigger. No corrections were found that mend it, so check its sweep and its tolerance.
+
+      """
+    expect run_command("pack sweeps -o block --rest-margin 110 --limit 76")
+      == CommandResult { exit_code: 1, stdout: expected }
+    expect run_command("decode block 0 1000 1110 3000 5000").stdout
+      == "1000 0.000\n1110 0.000\n3000 2.000\n5000 4.000\n"
+  })
+}
+
+test "a margin of 0 is the same as none" with scenarios {
+  with_tool(() => {
+    write_file("sweeps", one_key)
+    expected = """
+      key  name  base  corrections  trigger  near error  allowed  far error  allowed
+        0  A        0            0    2.000       0.000    0.020      0.000    0.100
+
+      Packed 1 key into 76 of 76 bytes, with 1 base and 0 corrections.
+      Every key meets its tolerance.
+
+      """
+    passed = CommandResult { stdout: expected }
+    expect run_command("pack sweeps -o block --rest-margin 0 --limit 76") == passed
+    expect run_command("pack sweeps -o plain --limit 76") == passed
+    expect read_file_bytes("block") == read_file_bytes("plain")
+  })
+}
+
+test "a margin has to stop short of each key's fully pressed reading" with scenarios {
+  with_tool(() => {
+    write_file("sweeps", one_key)
+    write_file("block", "old")
+    expect run_command("pack sweeps -o block --rest-margin {each(4000, 4001, 64536, 65535)}")
+      == refusal("sweeps: key A has no travel left with a --rest-margin over 3999")
+    expect read_file("block") == "old"
+    expect run_command("pack sweeps -o block --rest-margin 3999").exit_code == 1
+    expect run_command("decode block 0 4999 5000").stdout == "4999 0.000\n5000 4.000\n"
+  })
+}
+
+test "--rest-margin is a whole number from 0 to 65535, and is in the help" with scenarios {
+  with_tool(() => {
+    write_file("sweeps", one_key)
+    write_file("block", "old")
+    expect run_command("pack sweeps -o block --rest-margin {each("1.5", "1e1", "wide")}")
+      == refusal("--rest-margin has to be an integer (see --help)")
+    expect run_command("pack sweeps -o block --rest-margin {each("65536", "-1")}")
+      == refusal("--rest-margin must be from 0 to 65535 (see --help)")
+    huge = run_command("pack sweeps -o block --rest-margin 99999999999999999999")
+    expect huge.exit_code == 2 and huge.stdout == "" and huge.stderr.contains("--rest-margin")
+    expect read_file("block") == "old"
+    expect run_command("pack --help").stdout.contains("--rest-margin COUNTS")
+  })
+}
+
 test "when pack refuses, it leaves the old block and its inputs alone" with scenarios {
   with_tool(() => {
     write_file("sweeps", sweeps)
