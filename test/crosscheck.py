@@ -87,7 +87,7 @@ def micrometers(lengths):
     return [int(length.replace(".", "")) for length in lengths]
 
 
-def check(noise, limit, trigger, slot_count=None):
+def check(noise, limit, trigger, slot_count=None, margin=None):
     """Packs 12 keys, checks every rule, and returns how many of them miss their tolerance.
 
     With a slot count, a layout scatters them over that many slots.
@@ -107,6 +107,8 @@ def check(noise, limit, trigger, slot_count=None):
         random.Random(slot_count).shuffle(names)
         write_csv("layout.csv", "key,slot", [f"{name},{slot}" for slot, name in enumerate(names)])
         options += ["--layout", "layout.csv"]
+    if margin is not None:
+        options += ["--rest-margin", margin]
 
     report = run("pack", "sweeps.csv", "-o", "block", *options)
     with open("block", "rb") as file:
@@ -133,6 +135,10 @@ def check(noise, limit, trigger, slot_count=None):
         readings = pooled_readings(keys[name])
         assert decoded == sorted(decoded)
         assert decoded[readings[0]] == 0 and decoded[readings[-1]] == 4000
+
+        # The curve starts just where the margin ends.
+        start = readings[0] + (margin or 0)
+        assert decoded[start] == 0 and exact_travel(start) == 0 < exact_travel(start + 1)
 
         # The routine rounds each knot and its answer to a micrometer, and floors its position.
         assert all(abs(decoded[r] - exact_travel(r)) <= 1.5 for r in set(readings))
@@ -185,5 +191,7 @@ assert 0 < check(noise=1.5, limit=120, trigger=1200) < 12
 assert 0 < check(noise=5, limit=4000, trigger=400)
 assert check(noise=1.5, limit=400, trigger=2000, slot_count=12) == 0
 assert 0 < check(noise=1.5, limit=123, trigger=1200, slot_count=21) < 12
+assert check(noise=1.5, limit=400, trigger=2000, margin=6) == 0
+assert 0 < check(noise=1.5, limit=400, trigger=1200, slot_count=21, margin=11) < 12
 for seed in range(3):
     check_row_order(seed)

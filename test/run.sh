@@ -28,6 +28,20 @@ expect_text out 'Every key meets its tolerance.'
 expect_exit 0 "$PROGRAM" pack sweeps.csv -o again --limit 512
 cmp block again
 
+# A margin of 0 changes nothing, and they still fit with the one that README.md advises.
+mv out report
+expect_exit 0 "$PROGRAM" pack sweeps.csv -o steady --limit 512 --rest-margin 0
+cmp block steady
+cmp report out
+expect_exit 0 "$PROGRAM" pack sweeps.csv -o steady --limit 512 --rest-margin 6
+
+# With that margin, no sample that was taken at rest reads as travel.
+for pass in 1 2 3 4; do
+  awk -F, -v pass=$pass '$2 == "0.000" && ++seen[$1] == pass { print $3 }' sweeps.csv | paste -sd,
+done > resting.txt
+expect_exit 0 "$PROGRAM" scan steady resting.txt
+[ "$(tr , '\n' < out | grep -cx 0.000)" -eq 400 ]
+
 # With K7 swept last, a layout gives the same block as before.
 { grep -v '^K7,' sweeps.csv; grep '^K7,' sweeps.csv; } > late.csv
 { echo key,slot; seq 0 99 | awk '{ print "K" $1 "," $1 }'; } > layout.csv
@@ -86,6 +100,9 @@ expect_exit 0 "$PROGRAM" show block
 
 expect_exit 2 "$PROGRAM" pack most.csv -o block --limit 200000 --min-depth 4.001
 [ "$(grep -o 'was only swept to 4.000 mm' err | wc -l)" -eq 65535 ]
+
+expect_exit 2 "$PROGRAM" pack most.csv -o block --limit 200000 --rest-margin 65535
+[ "$(grep -o 'has no travel left' err | wc -l)" -eq 65535 ]
 
 # The most slots, with the keys in reverse order and one slot empty, and then with just one key.
 # These keys are shallow, since those are quicker to pack.
