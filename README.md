@@ -91,16 +91,17 @@ For any samples of a key:
 For any options and triggers, once they're read:
 - Each key is held to the trigger, the window and the two tolerances that were asked for it. With a triggers file, the proof of the trigger and the near tolerance starts at `calibration.combine`, and that `pack` gives it the right rows and options is only tested.
 - With `--min-depth`, no block is written that holds a shallower key. That just the short keys are named, and that the option changes nothing else, is only tested.
+- In the block that's written, no reading up to `--rest-margin` counts above a key's resting median decodes to anything but 0. That just the keys with no travel left are refused is only tested.
 
 For any layout, once it's read:
 - In the block that's written, each slot holds the key that the layout names for it, and the other slots are empty. Without a layout, none is empty. That each name is given its own samples is only tested.
 
-For any 1 to 65,535 pooled sweeps, in any slots, and any tolerances and limit:
+For any 1 to 65,535 pooled sweeps, in any slots, with any margin that leaves them some travel, and any tolerances and limit:
 - Packing ends without crashing. It makes a block whenever the limit holds one base, each key's offset, scale and depth, and a bit for each slot if any is empty. Otherwise it gives the smallest limit that does.
 - The block that's written is within the limit, and loads. A block loads as just what was encoded, whatever follows it in memory.
 - The block starts with 0xc1 just when no slot is empty.
-- Each key of that block has the resting reading, the fully pressed reading and the depth of its sweep. So in its slot, those two readings decode to exactly 0 and that depth.
-- The report is given exactly the keys for which, at some micrometer of the pooled sweep, a scan with that block gives a travel that's out of tolerance. The block isn't written until that report is printed. Once both are done, the exit code is 0 if there are no such keys, and 1 otherwise.
+- Each key of that block has its sweep's resting reading plus the margin, and its sweep's fully pressed reading and depth. So in its slot, the sweep's own two ends decode to exactly 0 and that depth.
+- The report is given exactly the keys for which, at some micrometer of the pooled sweep, even one that the margin swallows, a scan with that block gives a travel that's out of tolerance. The block isn't written until that report is printed. Once both are done, the exit code is 0 if there are no such keys, and 1 otherwise.
 - Of the plans that it makes, one for each number of bases, it takes one in which the fewest keys miss. How a tie is settled is only tested.
 - No command writes any file but the block that `pack` is told to.
 
@@ -109,6 +110,7 @@ For any 1 to 65,535 pooled sweeps, in any slots, and any tolerances and limit:
 - Reading the options and the CSV files, which gives each key its slot, its samples and any trigger or tolerance of its own.
 - That every mismatch between a layout and the sweeps is named, and in what order.
 - That with a layout, the order of the inputs' rows changes neither the block nor the report, and that a layout with no empty slot gives the same bytes as sweeps in that order.
+- That a margin doesn't change the smallest limit, and that a margin of 0 gives the same block and report as none.
 - The report's text, with the slots, the names, the errors and the advice in it, and what `show`, `decode` and `scan` print.
 - That a damaged block is refused: one that's cut short, has a bit flipped, or holds an impossible value under a right checksum.
 - That the bits are laid out as src/block.stet describes, and that a decoded travel is close to the curve that those describe. test/crosscheck.py compares real blocks and reports with a separate implementation.

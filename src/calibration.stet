@@ -99,6 +99,11 @@ fn check_layout_column(name: Str) fails Mistake {
   }
 }
 
+// Each key reads more than the margin higher when it's fully pressed than at rest.
+spec fn all_rise_past(rest_margin: Reading, sweeps: Map<Text, Sweep>) -> Bool {
+  every _, sweep in sweeps { sweep.span.rest + rest_margin < sweep.span.pressed }
+}
+
 // Returns each key's sweep, in slot order. With no layout, that's the order in which the keys first
 // appear.
 pub fn read_sweeps(
@@ -110,6 +115,8 @@ pub fn read_sweeps(
   claim if succeeds {
     every _, sweep in result { sweep.depth() >= min_depth }
   }
+
+  claim if succeeds { all_rise_past(rest_margin, result) }
 
   claim if succeeds and layout is some(given) { result.keys() == given.key_names() }
 
@@ -193,17 +200,18 @@ fn check_trigger_column(name: Str) fails Mistake {
   }
 }
 
-// Gives each key its goal and the margin, which `read_sweeps` has checked.
+// Gives each key its goal and the margin.
 pub fn combine(
   sweeps: Map<Text, Sweep>,
   triggers: Map<Text, Trigger>,
   defaults: Defaults,
   rest_margin: Reading = 0,
 ) -> List<Calibration> fails Mistake {
+  proved require all_rise_past(rest_margin, sweeps)
   claim if succeeds {
     result.size == sweeps.size and every index, entry in sweeps.entry_list() {
       key = result[index]
-      key.name == entry.key and key.sweep == entry.value
+      key.name == entry.key and key.sweep == entry.value and key.rest_margin == rest_margin
     }
   }
 

@@ -111,6 +111,10 @@ fn read_keys(sweeps_file: cli.File, layout: Layout?, options: Pack) -> List<Cali
     every key in result { key.sweep.depth() >= least.micrometers }
   }
 
+  claim if succeeds {
+    every key in result { key.rest_margin == options.rest_margin }
+  }
+
   claim if succeeds and layout is some(given) { result.map(key => key.name) == given.key_names() }
 
   min_depth = options.min_depth?.micrometers else 0
@@ -174,6 +178,19 @@ fn pack(sweeps_file: cli.File, options: Pack) -> u8 {
     block.load(saved) returns keyboard
       and if options.min_depth is some(least) {
         every key in keyboard.keys { key.curve.depth() >= least.micrometers }
+      }
+  }
+
+  // Each key's curve starts the margin above its resting median, and it reads 0 up to there.
+  claim before io.save(_, saved, _) {
+    last read_keys returned keys
+      and block.load(saved) returns keyboard
+      and every slot, key in keyboard.slots.key_in {
+        if key is some(index) {
+          start = keys[index].sweep.span.rest + options.rest_margin
+          keyboard.keys[index].curve.span.rest == start
+            and every reading: Reading { reading > start or keyboard.travel(slot, reading) == 0 }
+        }
       }
   }
 
