@@ -74,40 +74,45 @@ A block with no empty slot starts with the tag 0xc1. One with empty slots starts
 - A scan takes a reading for every slot, and gives 0 for an empty one.
 
 ## What's proved
-The proofs take the claims of Stet's own libraries as given, and don't cover running out of RAM.
+The proofs start once the input has been read, and stop short of the text that's printed. So it's only tested that each key gets its own samples, slot and trigger from the files, and that the report prints the right names and numbers. The proofs don't cover a port of the loader or the scan, or running out of RAM, and they take the claims of Stet's own libraries as given.
 
-For any block that loads, and any readings:
+Decoding, for any block that loads and any readings:
 - A higher reading never decodes to less travel.
-- A reading at or below the key's stored resting reading decodes to exactly 0, and one at or above its stored fully pressed reading to exactly its stored depth.
+- A reading at or below a key's stored `rest` decodes to exactly 0. One at or above its stored `pressed` decodes to exactly its depth.
 - An empty slot decodes to exactly 0.
-- A scan ends, and never crashes or allocates. No bytes can crash or hang the loader.
+- The scan routine ends, and never crashes or allocates. No bytes can crash or hang the loader.
 
-For any samples of a key:
-- Its resting and fully pressed readings are the medians of its samples at 0 mm and at its deepest travel. With an even number of samples, that's the mean of the middle two, and a half rounds up. Its sweep is only refused for the flaw that's named.
-- With three or more samples at an end, no single one, however wild its reading, takes that end's reading outside the range of the others.
-- Its pooled sweep never falls, and has a reading for each micrometer from rest to fully pressed. Between two travels that were sampled, it's a straight line, to the nearest count.
-- Pooling raises a mean no higher than some earlier one, and lowers it no further than some later one, except to keep it between the two ends. So a mean that agrees with the others isn't moved. That the result is the closest such curve is only tested.
+Pooling, for any samples of a key:
+- Its resting and fully pressed readings are the medians of its samples at 0 mm and at its deepest travel. With an even number of samples, that's the mean of the middle two, and a half rounds up.
+- With three or more samples at an end, one wild reading can't take that end outside the range of the others. Only samples at exactly that travel count, so a lone sample that's deeper than the rest sets the end by itself.
+- The pooled sweep never falls. Between two travels that were sampled, it's a straight line, to the nearest count.
+- Between the ends, pooling never raises a travel's mean above every earlier mean, or lowers it below every later one, except to keep it between the two ends. So a mean that agrees with the others isn't moved. That the result is the closest curve that never falls is only tested.
+- If pooling refuses a sweep, the sweep has the flaw that's named.
 
-For any options and triggers, once they're read:
-- Each key is held to the trigger, the window and the two tolerances that were asked for it. With a triggers file, the proof of the trigger and the near tolerance starts at `calibration.combine`, and that `pack` gives it the right rows and options is only tested.
-- With `--min-depth`, no block is written that holds a shallower key. That just the short keys are named, and that the option changes nothing else, is only tested.
-- In the block that's written, no reading up to `--rest-margin` counts above a key's resting median decodes to anything but 0. That just the keys with no travel left are refused is only tested.
-
-For any layout, once it's read:
-- In the block that's written, each slot holds the key that the layout names for it, and the other slots are empty. Without a layout, none is empty. That each name is given its own samples is only tested.
-
-For any 1 to 65,535 pooled sweeps, in any slots, with any margin that leaves them some travel, and any tolerances and limit:
+Packing, for any 1 to 65,535 pooled sweeps and any options that are accepted:
 - Packing ends without crashing. It makes a block whenever the limit holds one base, each key's offset, scale and depth, and a bit for each slot if any is empty. Otherwise it gives the smallest limit that does.
-- The block that's written is within the limit, and loads. A block loads as just what was encoded, whatever follows it in memory.
-- The block starts with 0xc1 just when no slot is empty.
-- Each key of that block has its sweep's resting reading plus the margin, and its sweep's fully pressed reading and depth. So in its slot, the sweep's own two ends decode to exactly 0 and that depth.
-- The report is given exactly the keys for which, at some micrometer of the pooled sweep, even one that the margin swallows, a scan with that block gives a travel that's out of tolerance. The block isn't written until that report is printed. Once both are done, the exit code is 0 if there are no such keys, and 1 otherwise.
-- Of the plans that it makes, one for each number of bases, it takes one in which the fewest keys miss. How a tie is settled is only tested.
-- No command writes any file but the block that `pack` is told to.
+- Each key is held to the trigger, the window and the two tolerances that were asked for. With a triggers file, the rule that a key's own trigger and tolerance come before the options is proved, but that `pack` applies it to the right rows and options is only tested.
+- Of the sets of bases that it tries, it takes one with which the fewest keys miss. Which sets it tries, and how it settles a tie, are only tested.
+
+The block that's written:
+- It's within the limit, and loads as just what was packed, whatever follows it in memory.
+- Each key has its sweep's depth and fully pressed reading, and that reading decodes to exactly that depth.
+- Each key's `rest` is its resting median plus `--rest-margin`, and every reading up to there decodes to 0.
+- With `--min-depth`, it holds no shallower key.
+- Each slot holds the key that the layout names for it, and the other slots are empty. Without a layout, none is empty.
+- It starts with 0xc1 if no slot is empty, and never otherwise.
+- No command writes any other file.
+
+The report:
+- The keys that it's given to name are exactly those that miss their tolerance. A key misses if the block decodes any micrometer of its pooled sweep out of tolerance, even one that the margin swallows. So a wild sample that bends the pooled sweep needn't cause a miss.
+- The block isn't written until the report is printed. Once both are done, the exit code is 0 if no key misses, and 1 otherwise.
+
+None of these rules rests on a check at run time. Reading, pooling and printing do keep Stet's guards on sums and indexes, which would stop the command if one failed.
 
 ## What's only tested
 - Reading the frames for `scan`.
 - Reading the options and the CSV files, which gives each key its slot, its samples and any trigger or tolerance of its own.
+- That `--min-depth` and `--rest-margin` refuse just the keys that are too short or have no travel left, and that `--min-depth` changes nothing else.
 - That every mismatch between a layout and the sweeps is named, and in what order.
 - That with a layout, the order of the inputs' rows changes neither the block nor the report, and that a layout with no empty slot gives the same bytes as sweeps in that order.
 - That a margin doesn't change the smallest limit, and that a margin of 0 gives the same block and report as none.
@@ -118,5 +123,3 @@ For any 1 to 65,535 pooled sweeps, in any slots, with any margin that leaves the
 - That the block and the report never share a place. It's proved that no block is saved unless a check finds them apart, but what that check sees through, such as links and pipes, is only tested.
 - A crash or a full disk while the block is saved, and that the same input gives the same block.
 - How good the searches are. The corrections that are shared out are proved to fit, but that they bring the most keys within tolerance is only tested. So is that a key which can't be mended is still kept within tolerance near its trigger, where a fit and the memory allow. The grouping and the placing of corrections needn't find the best block there is, so a key that's named might have fitted in some other block of that size.
-
-None of the rules above rests on a check at run time. Reading, pooling and printing do keep Stet's guards on sums and indexes, which would stop the command if one failed.
