@@ -117,13 +117,13 @@ const blind = "D,0,1000\nD,1.4,2500\nD,1.6,2500\nD,3.1,4100\n"
 const header = "key,travel_mm,reading\n"
 
 // The report on two straight keys, A and B.
-fn exact_report(trigger: Str) -> Text {
+fn exact_report(trigger: Str, limit: Int = 1024) -> Text {
   """
     key  name  base  corrections  trigger  near error  allowed  far error  allowed
       0  A        0            0    {trigger}       0.000    0.020      0.000    0.100
       1  B        0            0    {trigger}       0.000    0.020      0.000    0.100
 
-    Packed 2 keys into 78 of 1024 bytes, with 1 base and 0 corrections.
+    Packed 2 keys into 78 of {limit} bytes, with 1 base and 0 corrections.
     Every key meets its tolerance.
 
     """
@@ -212,6 +212,20 @@ test "one wild sample at each end doesn't move it" with scenarios {
 
       """
     expect run_command("show block") == CommandResult { stdout: expected }
+  })
+}
+
+test "one wild sample between the ends doesn't move the trigger" with scenarios {
+  with_tool(() => {
+    spike = "A,0,1000\nA,1,2000\nA,2,4095\nA,3,4000\nA,4,5000\n"
+    dropout = "A,0,1000\nA,1,0\nA,2,3000\nA,3,4000\nA,4,5000\n"
+    clean = "A,0,1000\nA,1,2000\nA,2,3000\nA,3,4000\nA,4,5000\n"
+    even = "B,0,2000\nB,2,0\nB,2,3990\nB,2,4010\nB,2,4030\nB,4,6000\n"
+    write_file("sweeps", "{header}{spike}{dropout}{clean}{even}")
+    expect run_command("pack sweeps -o block --limit 78")
+      == CommandResult { stdout: exact_report("2.000", limit: 78) }
+    expect run_command("decode block 0 1000 2000 3000 5000").stdout
+      == "1000 0.000\n2000 1.000\n3000 2.000\n5000 4.000\n"
   })
 }
 
