@@ -70,16 +70,16 @@ spec fn is_median(reading: Int, samples: [Sample], travel: Int) -> Bool {
 }
 
 // If this travel has three or more samples, then whichever one of them is wild, the reading is
-// within the range of the others.
-spec fn outvotes_any_one(reading: Int, samples: [Sample], travel: Int) -> Bool {
+// within the range of the others. It's in parts of a count.
+spec fn outvotes_any_one(parts: Int, samples: [Sample], travel: Int) -> Bool {
   opaque
 
   count_at(samples, travel) < 3 or every wild in 0..samples.size {
     (any at, other in samples {
-      at != wild and other.travel == travel and other.reading <= reading
+      at != wild and other.travel == travel and other.reading * parts_per_count <= parts
     })
       and any at, other in samples {
-        at != wild and other.travel == travel and other.reading >= reading
+        at != wild and other.travel == travel and other.reading * parts_per_count >= parts
       }
   }
 }
@@ -96,8 +96,8 @@ pub fn Sweep.new(samples: [Sample]) -> Sweep fails Flaw {
 
   // One wild sample can't carry an end away.
   claim if succeeds {
-    outvotes_any_one(result.span.rest, samples, 0)
-      and outvotes_any_one(result.span.pressed, samples, result.depth())
+    outvotes_any_one(result.span.rest * parts_per_count, samples, 0)
+      and outvotes_any_one(result.span.pressed * parts_per_count, samples, result.depth())
   }
 
   // It has a mean for just the travels that were sampled.
@@ -176,6 +176,9 @@ fn median_at(samples: [Sample], travel: Micrometers) -> Reading {
 // Returns each travel that was sampled, from the shallowest, and a pool of its samples.
 fn gather(samples: [Sample]) -> (List<Micrometers>, List<Pool>) {
   claim always_rise(result.0) and are_pools_of(samples, result.0, result.1)
+
+  // One wild sample can't carry any travel's reading away.
+  claim every at, stop in result.1 { outvotes_any_one(stop.exact_mean(), samples, result.0[at]) }
 
   in_order = samples.sorted_by(sample => sample.travel)
   var travels = List<Micrometers>(), stops = List<Pool>()

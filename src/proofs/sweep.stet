@@ -88,6 +88,6 @@ proof fn median_is_unique(samples: [Sample], travel: Int, one: Int, other: Int) 
 proof fn median_outvotes(median: Int, samples: [Sample], travel: Int) {
   about is_median(median, samples, travel)
   claim if is_median(median, samples, travel) {
-    count_at(samples, travel) > 0 and outvotes_any_one(median, samples, travel)
+    count_at(samples, travel) > 0 and outvotes_any_one(median * parts_per_count, samples, travel)
   }
 }
