@@ -11,13 +11,13 @@ None.
 5. A scan never crashes, allocates or hangs, whatever the sensors read, and a damaged block is refused when it's loaded.
 6. However noisy a sweep is, the curve that's made from it never falls.
 7. With `--min-depth`, no block is written that holds a shallower key.
-8. With three or more samples at an end, no single one, however wild, takes that end's reading outside the range of the others.
+8. With three or more samples at any travel, no single one, however wild, takes that travel's reading, before pooling, outside the range of the others.
 9. The block and the report never mix with or replace each other.
 10. With a layout, each key's curve is in that key's slot, and reordering the rows of any input changes neither the block nor the report.
 11. An empty slot reads exactly 0, whatever its sensor says.
 12. A loader that doesn't know of empty slots refuses a block that has any.
 13. In a block that's packed with a margin, no reading up to that many counts above a key's resting median decodes to anything but 0.
-14. With a margin of 0, or without `--rest-margin`, the block and the report are just as they were before there was a margin.
+14. A margin of 0 gives just the block and the report that no `--rest-margin` gives.
 
 ## Other rules
 - A key's range is from 0 to its own deepest sample. Every length, even a tolerance, is rounded to a micrometer as it's read, and can't exceed 65.535 mm. A block holds up to 65,535 keys.
@@ -29,7 +29,7 @@ None.
 - `scan` prints nothing unless every line is good, and names the first that isn't, counting blank lines too. A file with no frames prints nothing, and isn't a mistake.
 - A key is refused by name, and nothing is packed, if its median when fully pressed is no higher than its median at rest. So the rig and the firmware have to invert the readings of a sensor that falls.
 - Only the samples at exactly the deepest travel vote on the fully pressed reading. So a lone sample that's deeper than the rest is that end by itself, and is enough to pass `--min-depth`.
-- Pooling never moves a key's two ends, and keeps the means between them. A wild sample that's outvoted isn't reported. A noisy reading just inside an end decodes to a little inside the range, unless `--rest-margin` covers it. There's no margin at the fully pressed end.
+- Pooling never moves a key's two ends, and keeps the other travels' readings between them. A wild sample that's outvoted isn't reported, and one of just two at a travel between the ends moves its reading halfway. A noisy reading just inside an end decodes to a little inside the range, unless `--rest-margin` covers it. There's no margin at the fully pressed end.
 - A margin that reaches a key's fully pressed reading is refused, and nothing is packed, since that reading can't decode to both 0 and the full travel (rules 2 and 13). Every such key is named with the largest margin that it could take, in key order and in the same message as the flawed and short sweeps. A flawed or short key is named for that alone.
 - A margin doesn't shift the rest of the curve. Past it, the decoded travel catches up with the true one, so it climbs steeply at first, and it can jump if the margin swallows over a 31st of the key's depth. A trigger's window that reaches into that stretch can miss, even if none of it is swallowed.
 - The travel that a margin swallows is an error like any other, near the trigger or far from it. If it's over the tolerance, the key is packed and named, and the report says that no corrections mend it. That holds even if the margin swallows the trigger.

@@ -17,15 +17,15 @@ The report has a row for each key, with its worst errors in millimeters. With `-
 
     Packed 100 keys into 490 of 490 bytes, with 1 base and 89 corrections.
     2 keys miss their tolerance:
-      K64 is off by 0.242 mm near its trigger and 0.242 mm far from its trigger. It needs 2 corrections, and memory left it 0.
-      K83 is off by 0.277 mm near its trigger and 0.276 mm far from its trigger. It needs 3 corrections, and memory left it 0.
+      K64 is off by 0.245 mm near its trigger and 0.242 mm far from its trigger. It needs 2 corrections, and memory left it 0.
+      K99 is off by 0.177 mm near its trigger and 0.175 mm far from its trigger. It needs 1 correction, and memory left it 0.
 
 `pack` exits with 0 if every key meets its tolerance, with 1 if the block was written but some keys don't, and with 2 if it couldn't do its job. The report goes to standard output, so an `-o` that leads to the same place is refused. For just the report, use `-o /dev/null`.
 
 ## Input
 The sweeps are CSV with the columns `key`, `travel_mm` and `reading`, in any order and from any number of passes. Readings are from 0 to 65535. Each key needs a sample at 0 mm, and its deepest sample counts as fully pressed. Without a layout, the block numbers the keys from 0, in the order that they first appear.
 
-A key's resting reading is the median of its samples at 0 mm, and its fully pressed reading is the median of those at its deepest travel. It takes three samples at an end to outvote a wild one, so make at least three passes that reach both ends. The travels between them use their means.
+A key's reading at each travel is the median of its samples there. So its resting reading is the median at 0 mm, and its fully pressed reading is the median at its deepest travel. It takes three samples at a travel to outvote a wild one, so make at least three passes that stop at the same travels and reach both ends.
 
 A sweep that stops short, as when a rig stalls, looks just like a shallower switch. To catch that, give the depth that every key should reach, as in `--min-depth 3.9`. If any key's deepest sample is short of it, `pack` names each such key, writes nothing and exits with 2.
 
@@ -41,7 +41,7 @@ Choose about four times the sensor's standard deviation. The sample's is 1.5 cou
 
     ./keycurve pack sweeps.csv -o block.bin --limit 512 --rest-margin 6
 
-Travel is still measured from the top of the key, so triggers and depths stay where they are. The travel that the margin swallows counts as an error in the report, and no memory can mend it. On the sample, every key still meets its tolerance with a margin of 6, but 21 miss with 10. Past the margin, the curve takes up to about a 31st of the key's depth to catch up, so keep a trigger's window clear of that stretch too.
+Travel is still measured from the top of the key, so triggers and depths stay where they are. The travel that the margin swallows counts as an error in the report, and no memory can mend it. On the sample, every key still meets its tolerance with a margin of 6, but 20 miss with 10. Past the margin, the curve takes up to about a 31st of the key's depth to catch up, so keep a trigger's window clear of that stretch too.
 
 A margin that reaches a key's fully pressed reading would leave it no travel, so `pack` names each such key, writes nothing and exits with 2. The margin takes no room in the block, and firmware needs no change to honor it.
 
@@ -84,9 +84,9 @@ Decoding, for any block that loads and any readings:
 
 Pooling, for any samples of a key:
 - Its resting and fully pressed readings are the medians of its samples at 0 mm and at its deepest travel. With an even number of samples, that's the mean of the middle two, and a half rounds up.
-- With three or more samples at an end, one wild reading can't take that end outside the range of the others. Only samples at exactly that travel count, so a lone sample that's deeper than the rest sets the end by itself.
+- With three or more samples at any travel, one wild reading can't take that travel's reading, before pooling, outside the range of the others. Only samples at exactly that travel count, so a lone sample that's deeper than the rest sets the end by itself.
 - The pooled sweep never falls. Between two travels that were sampled, it's a straight line, to the nearest count.
-- Between the ends, pooling never raises a travel's mean above every earlier mean, or lowers it below every later one, except to keep it between the two ends. So a mean that agrees with the others isn't moved. That the result is the closest curve that never falls is only tested.
+- Between the ends, each travel starts from its median, which isn't rounded. Pooling never raises that above every earlier median, or lowers it below every later one, except to keep it between the two ends. So a median that agrees with the others isn't moved. That the result is the closest curve that never falls, with each median weighted by its number of samples, is only tested.
 - If pooling refuses a sweep, the sweep has the flaw that's named.
 
 Packing, for any 1 to 65,535 pooled sweeps and any options that are accepted:

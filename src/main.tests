@@ -199,7 +199,7 @@ test "a far tolerance is kept even if the near one is looser" with scenarios {
 test "one wild sample at each end doesn't move it" with scenarios {
   with_tool(() => {
     at_rest = "A,0,1000\nA,0,0\nA,0,1001\nA,0,1003\n"
-    halfway = "A,2,2901\nA,2,3051\nA,2,3051\n"
+    halfway = "A,2,2901\nA,2,3001\nA,2,3051\n"
     pressed = "A,4,5001\nA,4,65535\nA,4,4999\n"
     write_file("sweeps", "{header}{at_rest}{halfway}{pressed}B,0,2000\nB,0,2005\nB,4,6003\n")
     expect run_command("pack sweeps -o block") == CommandResult { stdout: exact_report("2.000") }

@@ -15,8 +15,8 @@ pub table Flaw | message: Str {
   doesnt_rise  | "reads no higher when it's fully pressed than at rest"
 }
 
-// The median reading at each end and the mean at each travel that was sampled between them, joined
-// by straight lines.
+// The median reading at each end and the mean of each travel's pool between them, joined by
+// straight lines.
 pub type Sweep { pub readonly span: Span, travels: List<Micrometers>, means: List<Mean> }
   where travels.size == means.size, travels.size >= 2
   claim @means.is_sorted()
@@ -30,24 +30,27 @@ spec fn always_rise(travels: [Micrometers]) -> Bool {
   }
 }
 
-// Samples that have been merged.
+// The middle two readings of the samples at one travel. With an odd number of samples, those two
+// are the same one.
+data Middle { low: Reading, high: Reading, samples: Size } where low <= high, samples >= 1
+
+// In parts of a count, so it isn't rounded.
+fn Middle.median(self) -> Mean { (Int(@low) + @high) * parts_per_count / 2 }
+
+fn Middle.rounded_median(self) -> Reading { u16((Int(@low) + @high + 1) / 2) }
+
+fn Middle.pool(self) -> Pool { Pool { total: @median() * @samples, samples: @samples } }
+
+// Samples that have been merged. Each adds its travel's median to the total.
 data Pool { total: Size, samples: Size } where samples >= 1
 
-fn Pool.mean(self) -> Mean { @total * parts_per_count / @samples }
+fn Pool.mean(self) -> Mean { @total / @samples }
 
 fn Pool.plus(self, other: Pool) -> Pool {
   Pool { total: @total + other.total, samples: @samples + other.samples }
 }
 
 spec fn count_at(samples: [Sample], travel: Int) -> Int { samples.count(it => it.travel == travel) }
-
-spec fn total_at(samples: [Sample], travel: Int) -> Int {
-  samples.sum(it => if it.travel == travel { Int(it.reading) } else { 0 })
-}
-
-spec fn mean_at(samples: [Sample], travel: Int) -> Int {
-  total_at(samples, travel) * parts_per_count / max(count_at(samples, travel), 1)
-}
 
 // With the samples at this travel in order, this is the reading that has `rank` of them before it.
 spec fn has_rank(reading: Int, rank: Int, samples: [Sample], travel: Int) -> Bool {
@@ -56,16 +59,29 @@ spec fn has_rank(reading: Int, rank: Int, samples: [Sample], travel: Int) -> Boo
     < samples.count(it => it.travel == travel and it.reading <= reading)
 }
 
-// The reading is the mean of the middle two samples at this travel, and a half rounds up. With an
-// odd number of samples, those two are the same one.
-spec fn is_median(reading: Int, samples: [Sample], travel: Int) -> Bool {
+// With an odd number of samples at this travel, the middle two are the same one.
+spec fn are_middle_two(low: Int, high: Int, samples: [Sample], travel: Int) -> Bool {
   opaque
 
   count = count_at(samples, travel)
+  has_rank(low, (count - 1) / 2, samples, travel) and has_rank(high, count / 2, samples, travel)
+}
+
+// This many parts of a count is exactly halfway between the middle two samples at this travel.
+spec fn is_median(parts: Int, samples: [Sample], travel: Int) -> Bool {
+  opaque
+
   any low: Reading, high: Reading {
-    has_rank(low, (count - 1) / 2, samples, travel)
-      and has_rank(high, count / 2, samples, travel)
-      and 0 <= 2 * reading - (low + high) <= 1
+    are_middle_two(low, high, samples, travel) and 2 * parts == (low + high) * parts_per_count
+  }
+}
+
+// The reading is the mean of the middle two samples at this travel, and a half rounds up.
+spec fn is_rounded_median(reading: Int, samples: [Sample], travel: Int) -> Bool {
+  opaque
+
+  any low: Reading, high: Reading {
+    are_middle_two(low, high, samples, travel) and 0 <= 2 * reading - (low + high) <= 1
   }
 }
 
@@ -90,8 +106,8 @@ pub fn Sweep.new(samples: [Sample]) -> Sweep fails Flaw {
   claim if succeeds {
     count_at(samples, result.depth()) > 0
       and samples.all(sample => sample.travel <= result.depth())
-      and is_median(result.span.rest, samples, 0)
-      and is_median(result.span.pressed, samples, result.depth())
+      and is_rounded_median(result.span.rest, samples, 0)
+      and is_rounded_median(result.span.pressed, samples, result.depth())
   }
 
   // One wild sample can't carry an end away.
@@ -107,8 +123,8 @@ pub fn Sweep.new(samples: [Sample]) -> Sweep fails Flaw {
     }
   }
 
-  // A mean is raised no higher than the samples read at some earlier travel, and lowered no further
-  // than they read at some later one. So a mean that agrees with the others isn't moved.
+  // A travel's median is raised no higher than some earlier one, and lowered no further than some
+  // later one. So a median that agrees with the others isn't moved.
   claim if succeeds {
     every stop in 1..result.travels.size - 1 { result.stays_with(samples, stop) }
   }
@@ -118,20 +134,34 @@ pub fn Sweep.new(samples: [Sample]) -> Sweep fails Flaw {
   claim if fails :never_moves { samples.all(sample => sample.travel == 0) }
   claim if fails :doesnt_rise { ends_dont_rise(samples) }
 
-  (travels, stops) = gather(samples)
+  (travels, middles) = gather(samples)
   if travels.first() != 0 { fail Flaw.no_rest }
   if travels.size < 2 { fail Flaw.never_moves }
-  last = stops.size - 1
-  span =
-    Span.of(median_at(samples, 0), median_at(samples, travels[last])) else fail Flaw.doesnt_rise
+  last = middles.size - 1
+  (rest, pressed) = (middles[0], middles[last])
+  proof middle_gives_medians(rest, samples, 0)
+  proof middle_gives_medians(pressed, samples, travels[last])
+  prove every depth: Micrometers {
+    if samples.all(sample => sample.travel <= depth) and count_at(samples, depth) > 0 {
+      depth == travels[last]
+    }
+  }
+
+  span = Span.of(rest.rounded_median(), pressed.rounded_median()) else fail Flaw.doesnt_rise
 
   // The two ends stay out of the pools. Otherwise a low neighbor would drag the resting reading
   // down, and a key that nobody is touching would read as slightly pressed.
-  pooled = pool_neighbors(stops[1..last])
+  stops = middles[1..last].map(middle => middle.pool())
+  pooled = pool_neighbors(stops)
   sweep = Sweep { span, travels, means: between_ends(span, pooled) }
+  prove every at, stop in stops {
+    is_median(stop.exact_mean(), samples, sweep.travels[at + 1])
+  } by {
+    middle_gives_medians(middles[at + 1], samples, sweep.travels[at + 1])
+  }
+
   prove every stop in 1..last { sweep.stays_with(samples, stop) } by {
-    prove lies_between_neighbors(pooled[stop - 1], stops[1..stops.size - 1], stop - 1)
-    prove are_pools_of(samples, sweep.travels, stops)
+    prove lies_between_neighbors(pooled[stop - 1], stops, stop - 1)
     pooled_stop_stays(sweep, samples, stops, stop, pooled[stop - 1])
   }
 
@@ -144,62 +174,72 @@ spec fn Sweep.stays_with(self, samples: [Sample], stop: Int) -> Bool {
   require 0 <= stop < @travels.size
 
   mean = @means[stop]
-  isnt_too_high = mean == @means[0]
-    or any earlier in 1..stop + 1 { mean <= mean_at(samples, @travels[earlier]) }
-  isnt_too_low = mean == @means[@means.size - 1]
-    or any later in stop..@travels.size - 1 { mean >= mean_at(samples, @travels[later]) }
+  isnt_too_high = mean == @means[0] or any earlier in 1..stop + 1 {
+    any median: Int {
+      is_median(median, samples, @travels[earlier]) and mean <= median
+    }
+  }
+
+  isnt_too_low = mean == @means[@means.size - 1] or any later in stop..@travels.size - 1 {
+    any median: Int {
+      is_median(median, samples, @travels[later]) and mean >= median
+    }
+  }
+
   isnt_too_high and isnt_too_low
 }
 
 spec fn ends_dont_rise(samples: [Sample]) -> Bool {
   every depth: Micrometers, rest: Reading, pressed: Reading {
     if samples.all(sample => sample.travel <= depth)
-        and is_median(rest, samples, 0)
-        and is_median(pressed, samples, depth) {
+        and is_rounded_median(rest, samples, 0)
+        and is_rounded_median(pressed, samples, depth) {
       pressed <= rest
     }
   }
 }
 
-fn median_at(samples: [Sample], travel: Micrometers) -> Reading {
-  proved require count_at(samples, travel) > 0
-  claim is_median(result, samples, travel)
-
-  in_order = samples.filter(it => it.travel == travel).sorted_by(it => it.reading)
-  (low, high) = (in_order[(in_order.size - 1) / 2].reading, in_order[in_order.size / 2].reading)
-  proof sorting_ranks(samples, travel, in_order, (in_order.size - 1) / 2)
-  proof sorting_ranks(samples, travel, in_order, in_order.size / 2)
-  proof middle_two_give_median(samples, travel, low, high)
-  u16((Int(low) + high + 1) / 2)
-}
-
-// Returns each travel that was sampled, from the shallowest, and a pool of its samples.
-fn gather(samples: [Sample]) -> (List<Micrometers>, List<Pool>) {
-  claim always_rise(result.0) and are_pools_of(samples, result.0, result.1)
+// Returns each travel that was sampled, from the shallowest, and the middle of its samples.
+fn gather(samples: [Sample]) -> (List<Micrometers>, List<Middle>) {
+  claim always_rise(result.0) and are_middles_of(samples, result.0, result.1)
+  claim every sample in samples { result.0.has(sample.travel) }
 
   // One wild sample can't carry any travel's reading away.
-  claim every at, stop in result.1 { outvotes_any_one(stop.exact_mean(), samples, result.0[at]) }
+  claim every at, middle in result.1 { outvotes_any_one(middle.median(), samples, result.0[at]) }
 
   in_order = samples.sorted_by(sample => sample.travel)
-  var travels = List<Micrometers>(), stops = List<Pool>()
-  for done, sample in in_order {
-    invariant always_rise(travels) and are_pools_of(in_order[..done], travels, stops)
-    invariant if done == 0 {
-      travels.is_empty()
-    } else {
-      travels.last() == in_order[done - 1].travel
+  var travels = List<Micrometers>(), middles = List<Middle>(), start = 0
+  for at, sample in in_order {
+    invariant always_rise(travels) and are_middles_of(samples, travels, middles)
+    invariant 0 <= start <= at and (start == at or at < in_order.size)
+    invariant every done in 0..start { travels.has(in_order[done].travel) }
+    invariant if start < in_order.size {
+      in_order[start].travel == in_order[at].travel
+        and (start == 0 or in_order[start - 1].travel < in_order[start].travel)
+        and every travel in travels { travel < in_order[start].travel }
     }
 
-    alone = Pool { total: sample.reading, samples: 1 }
-    if travels.last() == sample.travel {
-      stops[stops.size - 1] = stops[stops.size - 1].plus(alone)
-    } else {
-      travels.push(sample.travel)
-      stops.push(alone)
-    }
+    end = at + 1
+    if end < in_order.size and in_order[end].travel == sample.travel { continue }
+    middle = middle_of(in_order[start..end])
+    proof run_is_whole(middle, samples, in_order, start, end)
+    travels.push(sample.travel)
+    middles.push(middle)
+    start = end
   }
 
-  (travels, stops)
+  (travels, middles)
+}
+
+fn middle_of(samples: [Sample]) -> Middle {
+  proved require samples.size > 0, every sample in samples { sample.travel == samples[0].travel }
+  claim result.is_of(samples, samples[0].travel)
+
+  in_order = samples.sorted_by(sample => sample.reading)
+  (low, high) = ((samples.size - 1) / 2, samples.size / 2)
+  proof sorting_ranks(samples, samples[0].travel, in_order, low)
+  proof sorting_ranks(samples, samples[0].travel, in_order, high)
+  Middle { low: in_order[low].reading, high: in_order[high].reading, samples: samples.size }
 }
 
 // The stops from `start` up to, but not including, `end`, which share one mean.

@@ -34,10 +34,20 @@ test "an end with an even number of samples is the mean of the middle two, and a
   expect sweep.span.rest == 12 and sweep.span.pressed == 65535
 }
 
-test "a travel between the ends keeps its mean, as far as the medians allow" {
+test "a travel between the ends takes its median, as far as the ends allow" {
   ends = at_travel(0, [100, 0, 100]) + at_travel(4, [200, 200, 900])
-  inner = at_travel(1, [90]) + at_travel(2, [120, 120, 180]) + at_travel(3, [210])
-  expect Sweep(ends + inner).reading_by_travel() == [100, 100, 140, 200, 200]
+  inner = at_travel(1, [90]) + at_travel(2, [120, 180, 120]) + at_travel(3, [210])
+  expect Sweep(ends + inner).reading_by_travel() == [100, 100, 120, 200, 200]
+}
+
+test "between the ends, a median isn't rounded, and is pooled by its number of samples" {
+  ends = at_travel(0, [0]) + at_travel(3, [100])
+  even = at_travel(1, [51, 900, 0, 50])
+  expect Sweep(ends + even).means[1] == 101 * parts_per_count / 2
+
+  // Four samples at 50.5 and three at 47 come to 49.
+  expect Sweep(ends + even + at_travel(2, [47, 0, 47])).means[1..3]
+    == List.filled(2, 49 * parts_per_count)
 }
 
 test "a key rises just when its medians do, whatever its means do" {
@@ -57,7 +67,7 @@ test "a sweep without two distinct ends is refused" {
 // smallest over k >= i of the mean from j to k.
 test "pooling matches the max-min formula" (drawn: List<(u16, List<u16>)>) {
   stops = drawn.map(((first, more)) => Pool {
-    total: first + more.sum(it => Int(it)),
+    total: (first + more.sum(it => Int(it))) * parts_per_count,
     samples: 1 + more.size,
   })
 
@@ -65,7 +75,7 @@ test "pooling matches the max-min formula" (drawn: List<(u16, List<u16>)>) {
     lowest_means = List.filled_by(i + 1, j => {
       means = List.filled_by(stops.size - i, extra => {
         run = stops[j..i + extra + 1]
-        run.sum(it => Int(it.total)) * parts_per_count / run.sum(it => Int(it.samples))
+        run.sum(it => Int(it.total)) / run.sum(it => Int(it.samples))
       })
 
       means.min() else panic("not empty")

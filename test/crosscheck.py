@@ -26,7 +26,8 @@ def pooled_readings(samples):
     rest, pressed = (nearest(median(map(Fraction, samples[t]))) for t in (0, travels[-1]))
     pools = []
     for travel in travels[1:-1]:
-        pools.append((sum(samples[travel]), len(samples[travel]), 1))
+        count = len(samples[travel])
+        pools.append((median(map(Fraction, samples[travel])) * count, count, 1))
         while len(pools) > 1 and Fraction(*pools[-2][:2]) > Fraction(*pools[-1][:2]):
             pools[-2:] = [tuple(a + b for a, b in zip(*pools[-2:]))]
     inner = [total * 256 // count for total, count, width in pools for _ in range(width)]

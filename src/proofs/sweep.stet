@@ -1,15 +1,15 @@
 // What holds while the samples are gathered and pooled, and of their medians.
 part of sweep
 
-spec fn Pool.exact_mean(self) -> Int { @total * parts_per_count / @samples }
+spec fn Pool.exact_mean(self) -> Int { @total / @samples }
 
-spec fn are_pools_of(samples: [Sample], travels: [Micrometers], stops: [Pool]) -> Bool {
-  travels.size == stops.size
-    and (every sample in samples { travels.has(sample.travel) })
-    and every at, travel in travels {
-      stops[at].samples == count_at(samples, travel)
-        and stops[at].total == total_at(samples, travel)
-    }
+spec fn Middle.is_of(self, samples: [Sample], travel: Int) -> Bool {
+  @samples == count_at(samples, travel) and are_middle_two(@low, @high, samples, travel)
+}
+
+spec fn are_middles_of(samples: [Sample], travels: [Micrometers], middles: [Middle]) -> Bool {
+  travels.size == middles.size
+    and every at, middle in middles { middle.is_of(samples, travels[at]) }
 }
 
 spec fn lies_between_neighbors(mean: Int, stops: [Pool], at: Int) -> Bool {
@@ -41,14 +41,15 @@ spec fn are_runs_of(stops: [Pool], runs: [Run], count: Int) -> Bool {
 proof fn merged_mean_lies_between(low: Pool, high: Pool) {
   require low.exact_mean() < high.exact_mean()
   claim low.exact_mean()
-    <= (low.total + high.total) * parts_per_count / (low.samples + high.samples)
+    <= (low.total + high.total) / (low.samples + high.samples)
     <= high.exact_mean()
 }
 
 proof fn pooled_stop_stays(sweep: Sweep, samples: [Sample], stops: [Pool], stop: Int, pooled: Int) {
-  require are_pools_of(samples, sweep.travels, stops), 1 <= stop < stops.size - 1
-  require lies_between_neighbors(pooled, stops[1..stops.size - 1], stop - 1)
-  require sweep.means[stop] == min(max(pooled, sweep.means[0]), sweep.means[stops.size - 1])
+  require sweep.travels.size == stops.size + 2, 1 <= stop <= stops.size
+  require every at, pool in stops { is_median(pool.exact_mean(), samples, sweep.travels[at + 1]) }
+  require lies_between_neighbors(pooled, stops, stop - 1)
+  require sweep.means[stop] == min(max(pooled, sweep.means[0]), sweep.means[stops.size + 1])
   claim sweep.stays_with(samples, stop)
 }
 
@@ -74,20 +75,40 @@ proof fn sorting_ranks(samples: [Sample], travel: Int, in_order: [Sample], rank:
     == samples.count(it => it.travel == travel and it.reading <= reading)
 }
 
-proof fn middle_two_give_median(samples: [Sample], travel: Int, low: Reading, high: Reading) {
-  require has_rank(low, (count_at(samples, travel) - 1) / 2, samples, travel)
-  require has_rank(high, count_at(samples, travel) / 2, samples, travel)
-  claim is_median((low + high + 1) / 2, samples, travel)
+// Once the samples are in order of travel, a run with other travels on both sides has all of its
+// own.
+proof fn run_is_whole(middle: Middle, samples: [Sample], in_order: [Sample], start: Int, end: Int) {
+  require is_permutation(in_order, samples), 0 <= start < end <= in_order.size
+  require every at, sample in in_order {
+    (sample.travel == in_order[start].travel) == (start <= at < end)
+  }
+
+  require middle.is_of(in_order[start..end], in_order[start].travel)
+  claim middle.is_of(samples, in_order[start].travel)
+
+  travel = in_order[start].travel
+  prove in_order == in_order[..start] + in_order[start..end] + in_order[end..]
+  prove middle.is_of(in_order, travel)
+}
+
+proof fn middle_gives_medians(middle: Middle, samples: [Sample], travel: Int) {
+  require middle.is_of(samples, travel)
+  claim is_median(middle.median(), samples, travel)
+  claim is_rounded_median(middle.rounded_median(), samples, travel)
+  claim outvotes_any_one(middle.rounded_median() * parts_per_count, samples, travel)
 }
 
 proof fn median_is_unique(samples: [Sample], travel: Int, one: Int, other: Int) {
-  about is_median(one, samples, travel), is_median(other, samples, travel)
-  claim if is_median(one, samples, travel) and is_median(other, samples, travel) { one == other }
+  about is_rounded_median(one, samples, travel), is_rounded_median(other, samples, travel)
+  claim if is_rounded_median(one, samples, travel) and is_rounded_median(other, samples, travel) {
+    one == other and count_at(samples, travel) > 0
+  }
 }
 
-proof fn median_outvotes(median: Int, samples: [Sample], travel: Int) {
-  about is_median(median, samples, travel)
-  claim if is_median(median, samples, travel) {
-    count_at(samples, travel) > 0 and outvotes_any_one(median * parts_per_count, samples, travel)
+proof fn middle_outvotes(low: Int, high: Int, parts: Int, samples: [Sample], travel: Int) {
+  about are_middle_two(low, high, samples, travel), outvotes_any_one(parts, samples, travel)
+  claim if are_middle_two(low, high, samples, travel)
+      and low * parts_per_count <= parts <= high * parts_per_count {
+    outvotes_any_one(parts, samples, travel)
   }
 }
