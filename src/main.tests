@@ -237,6 +237,20 @@ test "wild samples don't make a dead sensor pass" with scenarios {
   })
 }
 
+test "passes that disagree at an end are refused, and leave the old block" with scenarios {
+  with_tool(() => {
+    write_file("dropout", "{header}A,0,1000\nA,4,5000\nA,0,0\nA,4,5000\n")
+    tab = "Tab,0,1000\nTab,4,4890\nTab,4,4899\nTab,4,5100\nTab,4,5110\n"
+    write_file("apart", "{header}Esc,0,1000\nEsc,4,5000\n{tab}")
+    write_file("block", "old")
+    expect run_command("pack dropout -o block --rest-margin 6")
+      == refusal("dropout: key A has samples that disagree at rest")
+    expect run_command("pack apart -o block")
+      == refusal("apart: key Tab has samples that disagree when it's fully pressed")
+    expect read_file("block") == "old"
+  })
+}
+
 test "--min-depth names every key that's short of it, and leaves the old block" with scenarios {
   with_tool(() => {
     write_file(
