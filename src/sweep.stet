@@ -100,6 +100,17 @@ spec fn outvotes_any_one(parts: Int, samples: [Sample], travel: Int) -> Bool {
   }
 }
 
+// Over half of the samples at each end are beyond that end, or within a fortieth of the span of it,
+// to the nearest count.
+spec fn most_reach_the_ends(span: Span, depth: Int, samples: [Sample]) -> Bool {
+  opaque
+
+  slack = (span.pressed - span.rest + 20) / 40
+  at_rest = samples.count(it => it.travel == 0 and it.reading <= span.rest + slack)
+  not_pressed = samples.count(it => it.travel == depth and it.reading < span.pressed - slack)
+  2 * at_rest > count_at(samples, 0) and 2 * not_pressed < count_at(samples, depth)
+}
+
 // The samples may be in any order, and from any number of passes over the key.
 pub fn Sweep.new(samples: [Sample]) -> Sweep fails Flaw {
   // The ends are those of the samples.
@@ -115,6 +126,9 @@ pub fn Sweep.new(samples: [Sample]) -> Sweep fails Flaw {
     outvotes_any_one(result.span.rest * parts_per_count, samples, 0)
       and outvotes_any_one(result.span.pressed * parts_per_count, samples, result.depth())
   }
+
+  // On most passes, an untouched key reads as close to rest, and a pressed one as close to its end.
+  claim if succeeds { most_reach_the_ends(result.span, result.depth(), samples) }
 
   // It has a mean for just the travels that were sampled.
   claim if succeeds {
