@@ -1,7 +1,7 @@
 # Notes
 
 ## Open questions
-None.
+- Does "an older flaw" include being short of `--min-depth`, or having no travel left past the margin? It's taken to mean just the flaws of the sweep itself, as "flawed" does below. So a key whose samples disagree, and that's also short or swallowed, is named for disagreeing.
 
 ## Rules that must always hold
 1. A higher sensor reading never decodes to less travel.
@@ -28,6 +28,7 @@ None.
 - Every key that's in just one of the layout and the sweeps is named, in the same message as the flawed and short sweeps, even if the sweeps have no samples or too many keys. The layout's keys come first, in slot order, and then the others as they first appear. A key with no slot is named for that alone.
 - `scan` prints nothing unless every line is good, and names the first that isn't, counting blank lines too. A file with no frames prints nothing, and isn't a mistake.
 - A key is refused by name, and nothing is packed, if its median when fully pressed is no higher than its median at rest. So the rig and the firmware have to invert the readings of a sensor that falls.
+- Samples that disagree at an end are a flaw, and a key that disagrees at both ends is named once, for both. A key that lacks an end, or whose ends don't rise, is named for that alone. Samples that are exactly a twentieth of the span apart pass.
 - Only the samples at exactly the deepest travel vote on the fully pressed reading. So a lone sample that's deeper than the rest is that end by itself, and is enough to pass `--min-depth`.
 - Pooling never moves a key's two ends, and keeps the other travels' readings between them. A wild sample that's outvoted isn't reported, and one of just two at a travel between the ends moves its reading halfway. A noisy reading just inside an end decodes to a little inside the range, unless `--rest-margin` covers it. There's no margin at the fully pressed end.
 - A margin that reaches a key's fully pressed reading is refused, and nothing is packed, since that reading can't decode to both 0 and the full travel (rules 2 and 13). Every such key is named with the largest margin that it could take, in key order and in the same message as the flawed and short sweeps. A flawed or short key is named for that alone.

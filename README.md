@@ -27,6 +27,8 @@ The sweeps are CSV with the columns `key`, `travel_mm` and `reading`, in any ord
 
 A key's reading at each travel is the median of its samples there. So its resting reading is the median at 0 mm, and its fully pressed reading is the median at its deepest travel. It takes three samples at a travel to outvote a wild one, so make at least three passes that stop at the same travels and reach both ends.
 
+Passes can also disagree, as when two boards are logged to one file, or one of just two passes has a dropout. A key is refused if either end has an even number of samples, and the middle two differ by more than a twentieth of its span, which is its fully pressed reading less its resting one, before any margin. `pack` names each such key and the end, writes nothing and exits with 2. Smaller disagreements pass unseen, and so do any between the ends, or among an odd number of samples.
+
 A sweep that stops short, as when a rig stalls, looks just like a shallower switch. To catch that, give the depth that every key should reach, as in `--min-depth 3.9`. If any key's deepest sample is short of it, `pack` names each such key, writes nothing and exits with 2.
 
 By default, the block may take 1,024 bytes and a key triggers halfway down. It may be off by 0.02 mm within 0.25 mm of its trigger, and by 0.1 mm elsewhere. `pack --help` lists the options that change those. To give some keys their own trigger or tolerance:
@@ -87,6 +89,7 @@ Pooling, for any samples of a key:
 - With three or more samples at any travel, one wild reading can't take that travel's reading, before pooling, outside the range of the others. Only samples at exactly that travel count, so a lone sample that's deeper than the rest sets the end by itself.
 - The pooled sweep never falls. Between two travels that were sampled, it's a straight line, to the nearest count.
 - Between the ends, each travel starts from its median, which isn't rounded. Pooling never raises that above every earlier median, or lowers it below every later one, except to keep it between the two ends. So a median that agrees with the others isn't moved. That the result is the closest curve that never falls, with each median weighted by its number of samples, is only tested.
+- A sweep whose samples disagree at an end, by the limit above, is refused. In one that isn't, over half of the samples at each end are beyond that end or within a fortieth of the span of it, to the nearest count.
 - If pooling refuses a sweep, the sweep has the flaw that's named.
 
 Packing, for any 1 to 65,535 pooled sweeps and any options that are accepted:

@@ -49,8 +49,13 @@ test "each key gets its own samples, however the rows are mixed" (drawn: List<(N
     samples.get_or_insert(name.name, []).push(sample)
   }
 
-  expected = samples.map((name, own) => (name, Sweep(own))) catch _ {
-    expect sweeps_mistake(text).ends_with("reads no higher when it's fully pressed than at rest")
+  var expected = List<(Text, Sweep)>(), flaws = List<Text>()
+  for name, own in samples {
+    expected.push((name, Sweep(own))) catch flaw { flaws.push("key {name} {flaw.message}") }
+  }
+
+  if not flaws.is_empty() {
+    expect sweeps_mistake(text) == flaws.join("; ")
     return
   }
 
@@ -76,6 +81,23 @@ test "a mistake in the sweeps says where it is" {
 test "every key whose sweep can't be used is named" {
   expect sweeps_mistake("{two_keys}B,0,9\nB,4,2\nC,1,5\n")
     == "key B reads no higher when it's fully pressed than at rest; key C has no sample at 0 mm"
+}
+
+test "keys whose samples disagree are named among the flawed ones, and for just one flaw" {
+  at_rest = "B,0,0\nB,0,1000\nB,4,5000\n"
+  falling = "C,0,0\nC,0,1000\nC,4,500\n"
+  at_both = "D,0,0\nD,0,1000\nD,4,4000\nD,4,5000\n"
+  unmoved = "E,0,0\nE,0,1000\n"
+  text = "{header}{at_rest}{falling}{at_both}{unmoved}"
+  expect sweeps_mistake(text, min_depth: each(u16(0), 4001), rest_margin: each(u16(0), 9000))
+    == "key B has samples that disagree at rest; "
+      + "key C reads no higher when it's fully pressed than at rest; "
+      + "key D has samples that disagree both at rest and when it's fully pressed; "
+      + "key E has no sample beyond 0 mm"
+}
+
+test "a margin doesn't narrow how far an end's samples may be apart" {
+  expect sweeps_mistake("{header}A,0,900\nA,0,1100\nA,4,5000\n", rest_margin: 3000) == "none"
 }
 
 test "short keys are named among the flawed ones, and a flawed key for its flaw alone" {

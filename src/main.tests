@@ -438,18 +438,28 @@ test "the travel that a margin swallows is an error, and the trigger stays put" 
   })
 }
 
+const one_key_report = """
+  key  name  base  corrections  trigger  near error  allowed  far error  allowed
+    0  A        0            0    2.000       0.000    0.020      0.000    0.100
+
+  Packed 1 key into 76 of 76 bytes, with 1 base and 0 corrections.
+  Every key meets its tolerance.
+
+  """
+
+test "ends whose samples are just close enough are packed" with scenarios {
+  with_tool(() => {
+    pressed = "A,4,0\nA,4,4900\nA,4,5100\nA,4,65535\n"
+    write_file("sweeps", "{header}A,0,900\nA,0,1100\nA,2,2500\nA,2,3500\n{pressed}")
+    expect run_command("pack sweeps -o block --limit 76")
+      == CommandResult { stdout: one_key_report }
+  })
+}
+
 test "a margin of 0 is the same as none" with scenarios {
   with_tool(() => {
     write_file("sweeps", one_key)
-    expected = """
-      key  name  base  corrections  trigger  near error  allowed  far error  allowed
-        0  A        0            0    2.000       0.000    0.020      0.000    0.100
-
-      Packed 1 key into 76 of 76 bytes, with 1 base and 0 corrections.
-      Every key meets its tolerance.
-
-      """
-    passed = CommandResult { stdout: expected }
+    passed = CommandResult { stdout: one_key_report }
     expect run_command("pack sweeps -o block --rest-margin 0 --limit 76") == passed
     expect run_command("pack sweeps -o plain --limit 76") == passed
     expect read_file_bytes("block") == read_file_bytes("plain")

@@ -9,10 +9,13 @@ type Mean = Int where 0 <= it <= 0xffff * parts_per_count
 
 pub data Sample { travel: Micrometers, reading: Reading }
 
-pub table Flaw | message: Str {
-  no_rest      | "has no sample at 0 mm"
-  never_moves  | "has no sample beyond 0 mm"
-  doesnt_rise  | "reads no higher when it's fully pressed than at rest"
+pub table Flaw      | message: Str {
+  no_rest           | "has no sample at 0 mm"
+  never_moves       | "has no sample beyond 0 mm"
+  doesnt_rise       | "reads no higher when it's fully pressed than at rest"
+  rest_disagrees    | "has samples that disagree at rest"
+  pressed_disagrees | "has samples that disagree when it's fully pressed"
+  both_disagree     | "has samples that disagree both at rest and when it's fully pressed"
 }
 
 // The median reading at each end and the mean of each travel's pool between them, joined by
@@ -38,6 +41,9 @@ data Middle { low: Reading, high: Reading, samples: Size } where low <= high, sa
 fn Middle.median(self) -> Mean { (Int(@low) + @high) * parts_per_count / 2 }
 
 fn Middle.rounded_median(self) -> Reading { u16((Int(@low) + @high + 1) / 2) }
+
+// The median would then fall between two camps of samples, and be close to neither.
+fn Middle.disagrees(self, span: Span) -> Bool { 20 * Int(@high - @low) > span.pressed - span.rest }
 
 fn Middle.pool(self) -> Pool { Pool { total: @median() * @samples, samples: @samples } }
 
@@ -100,6 +106,16 @@ spec fn outvotes_any_one(parts: Int, samples: [Sample], travel: Int) -> Bool {
   }
 }
 
+// This travel has an even number of samples, and the middle two are over a twentieth of the span
+// apart.
+spec fn disagree_at(samples: [Sample], travel: Int, span_size: Int) -> Bool {
+  opaque
+
+  count_at(samples, travel) % 2 == 0 and any low: Reading, high: Reading {
+    are_middle_two(low, high, samples, travel) and 20 * (high - low) > span_size
+  }
+}
+
 // Over half of the samples at each end are beyond that end, or within a fortieth of the span of it,
 // to the nearest count.
 spec fn most_reach_the_ends(span: Span, depth: Int, samples: [Sample]) -> Bool {
@@ -147,6 +163,12 @@ pub fn Sweep.new(samples: [Sample]) -> Sweep fails Flaw {
   claim if fails :no_rest { count_at(samples, 0) == 0 }
   claim if fails :never_moves { samples.all(sample => sample.travel == 0) }
   claim if fails :doesnt_rise { ends_dont_rise(samples) }
+  claim if fails :rest_disagrees { ends_disagree(samples, at_rest: true, when_pressed: false) }
+  claim if fails :pressed_disagrees { ends_disagree(samples, at_rest: false, when_pressed: true) }
+  claim if fails :both_disagree { ends_disagree(samples, at_rest: true, when_pressed: true) }
+
+  // One whose samples disagree at an end is always refused.
+  claim if succeeds { ends_disagree(samples, at_rest: false, when_pressed: false) }
 
   (travels, middles) = gather(samples)
   if travels.first() != 0 { fail Flaw.no_rest }
@@ -162,6 +184,16 @@ pub fn Sweep.new(samples: [Sample]) -> Sweep fails Flaw {
   }
 
   span = Span.of(rest.rounded_median(), pressed.rounded_median()) else fail Flaw.doesnt_rise
+  proof middle_shows_disagreement(rest, span, samples, 0)
+  proof middle_shows_disagreement(pressed, span, samples, travels[last])
+  match (rest.disagrees(span), pressed.disagrees(span)) {
+    (true, true) => fail Flaw.both_disagree
+    (true, false) => fail Flaw.rest_disagrees
+    (false, true) => fail Flaw.pressed_disagrees
+    (false, false) => {}
+  }
+
+  proof agreeing_ends_are_reached(span, rest, pressed, samples, travels[last])
 
   // The two ends stay out of the pools. Otherwise a low neighbor would drag the resting reading
   // down, and a key that nobody is touching would read as slightly pressed.
@@ -210,6 +242,18 @@ spec fn ends_dont_rise(samples: [Sample]) -> Bool {
         and is_rounded_median(pressed, samples, depth) {
       pressed <= rest
     }
+  }
+}
+
+// The sweep has two ends that rise, and its samples disagree at just these.
+spec fn ends_disagree(samples: [Sample], at_rest: Bool, when_pressed: Bool) -> Bool {
+  any depth: Micrometers, rest: Reading, pressed: Reading {
+    samples.all(sample => sample.travel <= depth)
+      and is_rounded_median(rest, samples, 0)
+      and is_rounded_median(pressed, samples, depth)
+      and rest < pressed
+      and disagree_at(samples, 0, pressed - rest) == at_rest
+      and disagree_at(samples, depth, pressed - rest) == when_pressed
   }
 }
 

@@ -55,6 +55,23 @@ test "a key rises just when its medians do, whatever its means do" {
   expect Sweep(at_travel(0, [5, 6]) + at_travel(1, [6, 6, 900])) fails :doesnt_rise
 }
 
+test "the middle two samples at an end may be a twentieth of the span apart, and no more" {
+  (rest, pressed) = (at_travel(0, [900, 1100]), at_travel(1, [0, 4900, 5100, 65535]))
+  (wider_rest, wider_pressed) = (at_travel(0, [899, 1100]), at_travel(1, [4899, 5100]))
+  expect Sweep(rest + pressed).reading_by_travel() == [1000, 5000]
+  expect Sweep(wider_rest + pressed) fails :rest_disagrees
+  expect Sweep(rest + wider_pressed) fails :pressed_disagrees
+  expect Sweep(wider_rest + wider_pressed) fails :both_disagree
+
+  // A twentieth of 3,999 is short of 200.
+  expect Sweep(rest + at_travel(1, [4999])) fails :rest_disagrees
+}
+
+test "an odd number of samples never disagree, and nor do those between the ends" {
+  ends = at_travel(0, [0, 1000, 4000]) + at_travel(2, [2000, 5000, 9000])
+  expect Sweep(ends + at_travel(1, [0, 6000])).reading_by_travel() == [1000, 3000, 5000]
+}
+
 test "a sweep without two distinct ends is refused" {
   expect Sweep([]) fails :no_rest
   expect Sweep(one_pass([1, 2, 3])[1..]) fails :no_rest

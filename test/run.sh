@@ -66,6 +66,13 @@ for wild in 'K0,0.000,2038 K0,0.000,0' 'K0,4.000,3549 K0,4.000,4095'; do
   printf '2039 0.000\n3549 4.000\n' | diff - out
 done
 
+# A second board in the same file is refused, for the 78 keys that differ most.
+{ cat sweeps.csv; "$PROGRAM" sample --seed 2 | tail -n +2; } > two_boards.csv
+expect_exit 2 "$PROGRAM" pack two_boards.csv -o block
+[ ! -s out ]
+[ "$(grep -o 'has samples that disagree' err | wc -l)" -eq 78 ]
+cmp block again
+
 # If the report can't be printed, the old block stays, since the new one's misses weren't named.
 without_stdout() { "$@" >&-; }
 expect_exit 2 without_stdout "$PROGRAM" pack sweeps.csv -o block --limit 400

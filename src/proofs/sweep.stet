@@ -98,6 +98,25 @@ proof fn middle_gives_medians(middle: Middle, samples: [Sample], travel: Int) {
   claim outvotes_any_one(middle.rounded_median() * parts_per_count, samples, travel)
 }
 
+proof fn middle_shows_disagreement(middle: Middle, span: Span, samples: [Sample], travel: Int) {
+  require middle.is_of(samples, travel)
+  claim middle.disagrees(span) == disagree_at(samples, travel, span.pressed - span.rest)
+}
+
+proof fn agreeing_ends_are_reached(
+  span: Span,
+  rest: Middle,
+  pressed: Middle,
+  samples: [Sample],
+  depth: Int,
+) {
+  require rest.is_of(samples, 0), span.rest == rest.rounded_median(), not rest.disagrees(span)
+  require pressed.is_of(samples, depth),
+    span.pressed == pressed.rounded_median(),
+    not pressed.disagrees(span)
+  claim most_reach_the_ends(span, depth, samples)
+}
+
 proof fn median_is_unique(samples: [Sample], travel: Int, one: Int, other: Int) {
   about is_rounded_median(one, samples, travel), is_rounded_median(other, samples, travel)
   claim if is_rounded_median(one, samples, travel) and is_rounded_median(other, samples, travel) {
