@@ -178,6 +178,29 @@ test "a key that no memory would mend is told apart" with scenarios {
   })
 }
 
+test "spare memory doesn't make a key that misses at its trigger less precise there"
+    with scenarios {
+  with_tool(() => {
+    write_file(
+      "sweeps",
+      "{header}A,0,1000\nA,1.975,2975\nA,2.025,2975\nA,2.3,3250\nA,3.3,3250\nA,4,3950\n",
+    )
+    expected = """
+      key  name  base  corrections  trigger  near error  allowed  far error  allowed
+        0  A        0            0    2.000       0.025    0.020      0.977    0.100
+
+      Packed 1 key into 76 of 76 bytes, with 1 base and 0 corrections.
+      1 key misses its tolerance:
+        A is off by 0.025 mm near its trigger and 0.977 mm far from its trigger. No corrections were found that mend it, so check its sweep and its tolerance.
+
+      """
+    expect run_command("pack sweeps -o block --limit 76")
+      == CommandResult { exit_code: 1, stdout: expected }
+    expect misses_in(run_command("pack sweeps -o block")).cut_text(" and ").0
+      == "  A is off by 0.025 mm near its trigger"
+  })
+}
+
 test "a key that another base would mend is told to ask for more memory" with scenarios {
   with_tool(() => {
     write_file("sweeps", sweeps + "C,0,1000\nC,1.5,1150\nC,3.1,4100\n")
