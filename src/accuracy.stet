@@ -38,6 +38,21 @@ pub spec fn is_accurate(curve: Curve, base: Base, readings: [Reading], goal: Goa
   }
 }
 
+// Wherever the key is held near its trigger, it's off by no more than `allowed`.
+pub spec fn is_within_near_trigger(
+  allowed: Int,
+  curve: Curve,
+  base: Base,
+  readings: [Reading],
+  goal: Goal,
+) -> Bool {
+  every travel in 0..readings.size {
+    if goal.trigger - goal.window <= travel <= goal.trigger + goal.window {
+      travel - allowed <= curve.travel(base, readings[travel]) <= travel + allowed
+    }
+  }
+}
+
 // Runs the scan's own routine on what the sensor reads at each micrometer of travel. So the errors
 // include its rounding, and any stretch where the sensor can't tell one travel from another.
 pub fn measure(curve: Curve, base: Base, readings: [Reading], goal: Goal) -> Errors {

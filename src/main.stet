@@ -194,6 +194,13 @@ fn pack(sweeps_file: cli.File, options: Pack) -> u8 {
       }
   }
 
+  // No key's corrections make it miss near its trigger, or miss there by more.
+  claim before io.save(_, saved, _) {
+    last read_keys returned keys
+      and block.load(saved) returns keyboard
+      and packer.spoils_no_trigger(keyboard, keys)
+  }
+
   // The report is given just the keys that miss their tolerance in the block that it's about.
   claim before report.packing(packed, keys, missed, _) {
     last read_keys returned read

@@ -1,7 +1,7 @@
 // Puts the steps together. It tries each number of bases, since a base takes as much memory as 28
 // corrections, and keeps the plan in which the fewest keys miss their tolerance.
 import parallel
-import ./accuracy { Errors, Grade, is_accurate, measure }
+import ./accuracy { Errors, Grade, is_accurate, is_within_near_trigger, measure }
 import ./block { Ends }
 import ./budget { Outcome, Outcomes }
 import ./calibration { Calibration }
@@ -49,6 +49,7 @@ pub fn pack(keys: [Calibration], slots: Slots, limit: Size) -> Packed fails TooS
   }
 
   claim if succeeds { are_true(result.errors, result.keyboard, keys) }
+  claim if succeeds { spoils_no_trigger(result.keyboard, keys) }
 
   // No other number of bases that it tries would make fewer keys miss.
   claim if succeeds {
@@ -136,6 +137,26 @@ pub spec fn keeps_ends(keyboard: Keyboard, keys: [Calibration]) -> Bool {
           and keyboard.travel(slot, sweep.span.pressed) == sweep.depth()
       }
     }
+}
+
+pub spec fn spoils_no_trigger(keyboard: Keyboard, keys: [Calibration]) -> Bool {
+  keyboard.keys.size == keys.size and every index, key in keyboard.keys {
+    keeps_trigger(key, keyboard.bases[key.base], keys[index])
+  }
+}
+
+// Near its trigger, the key is within its tolerance, or else no further off than it would be on
+// this base with no corrections.
+spec fn keeps_trigger(key: Key, base: Base, calibration: Calibration) -> Bool {
+  opaque
+
+  (readings, goal) = (calibration.sweep.reading_by_travel(), calibration.goal)
+  plain = key_from(calibration, key.base, [])
+  every allowed: Size {
+    if allowed >= goal.near and is_within_near_trigger(allowed, plain.curve, base, readings, goal) {
+      is_within_near_trigger(allowed, key.curve, base, readings, goal)
+    }
+  }
 }
 
 // The keys that the report has to name.

@@ -143,6 +143,24 @@ test "wherever else a sensor stalls, a few corrections make it precise at its tr
   expect shortfall([straight, straight, stalling], 130).1 == 0
 }
 
+// Its reading stands still for `blind` of its travel, from its trigger on, and again elsewhere.
+fn blind_key(blind: F64, start: F64, width: F64) -> Calibration {
+  sweep = sweep_of(x => x - (x - 15.0 / 31.0).clamp(0.0, blind) - (x - start).clamp(0.0, width))
+  Calibration { name: "", sweep, goal }
+}
+
+test "on one base, more memory never leaves a key further out of tolerance near its trigger" (
+  blind: u8,
+  start: u8,
+  width: u8,
+  extra_bytes: u8,
+) {
+  keys = [blind_key(F64(blind) / 4096.0, 0.55 + F64(start) / 1024.0, F64(width) / 1024.0)]
+  limits = [76, 76 + Int(extra_bytes) / 8, 1024]
+  errors = limits.map(limit => max(pack_full(keys, limit).errors[0].near, goal.near))
+  expect errors.reversed().is_sorted()
+}
+
 fn with_margin(keys: [Calibration], rest_margin: u16) -> List<Calibration> {
   keys.map(key => Calibration { ..key, rest_margin })
 }
