@@ -18,6 +18,7 @@
 12. A loader that doesn't know of empty slots refuses a block that has any.
 13. In a block that's packed with a margin, no reading up to that many counts above a key's resting median decodes to anything but 0.
 14. A margin of 0 gives just the block and the report that no `--rest-margin` gives.
+15. A key that misses near its trigger is no further off there than it would be on the same base with no corrections.
 
 ## Other rules
 - A key's range is from 0 to its own deepest sample. Every length, even a tolerance, is rounded to a micrometer as it's read, and can't exceed 65.535 mm. A block holds up to 65,535 keys.
@@ -37,11 +38,12 @@
 - A margin doesn't change the smallest limit. The bases and the corrections are fitted to the raised curves, so their number can change.
 - With `--min-depth`, every key whose deepest sample is short of it is named, in key order and in the same message as the flawed sweeps. A key that has a flaw is named for that alone, and one that's exactly that deep passes. The option changes no block or report that it lets through. Without it, a sweep that stops short is packed as a shallower key. A key with just its two ends is taken to be straight.
 - A key has two tolerances, which limit how far the decoded travel may be from the true one: one in a window around the trigger, and one everywhere else. The truth is the pooled sweep.
-- An error includes what the sensor itself can't resolve. So a key whose sweep is flat or very noisy can miss its tolerance with any amount of memory, and the report says that no corrections mend it. It says so only if none do with any number of bases, and otherwise gives a number of bases that would do.
+- An error includes what the sensor itself can't resolve. So a key whose sweep is flat or very noisy can miss its tolerance with any amount of memory, and the report says that no corrections were found that mend it. It says so only if none that were tried do, on any set of bases that was tried, and otherwise gives a number of bases that would do.
 - Without `--far-tolerance`, a key's far tolerance is 0.1 mm, or its near one if that's looser. With it, every key is held to that number, even if it's the tighter of the two.
-- Short memory brings as many keys as possible within their whole tolerance, even if that leaves the others far outside it. It goes next to those that can meet it near their trigger. A key's corrections never take it out of tolerance there to shrink an error elsewhere. What's left goes to precision, mostly near the triggers. Memory that would gain next to nothing is left unused.
-- The number of bases is whichever makes the fewest keys miss, then the fewest miss near their trigger, and then the errors smallest. That can be just one.
-- The search needn't be exact. It tries one set of bases of each size, and greedy corrections, so a key that's named might have met its tolerance on other bases.
+- The search needn't be exact. It tries one set of bases of each size, and gives each key one fit for each number of corrections, found greedily. So a key that's named might have met its tolerance, or been closer at its trigger, with other corrections or on other bases. The number of corrections that the report says it needs is the fewest that were found to do. The next three rules only choose among what was tried.
+- Short memory brings as many keys within their whole tolerance as those fits allow, even if that leaves the others far outside it. It goes next to those that have a fit which meets it near their trigger. What's left goes to precision, mostly near the triggers. Memory that would gain next to nothing is left unused.
+- A key that no fit mends is fitted for its trigger first, even if its far error stays large or grows past its tolerance. No key gets a fit that misses near its trigger if one of its fits with fewer corrections is closer there. A key that a fit does mend, but that memory leaves short of it, has fits that aim at its whole travel, so it can miss at its trigger where other corrections wouldn't.
+- The number of bases is whichever makes the fewest keys miss, then the fewest miss near their trigger, then those miss there by the least in all, and then the errors smallest. That can be just one.
 - If the limit can't hold one base, each key's offset and scale, and the record of any empty slots, nothing is written, and the message gives the smallest limit that can.
 - These are refused too, and leave an existing block alone: a key with no sample at 0 mm or none beyond it, a trigger deeper than its key, a trigger for an unknown key or a second one for a key, a row with neither a trigger nor a tolerance, an unknown column in the triggers file, and an output that's one of the inputs. Extra columns in the sweeps are ignored.
 - The report is printed first. If it can't be, the old block stays. If the block then can't be saved, the exit code is 2, and the report is of a block that wasn't written.

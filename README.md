@@ -101,6 +101,7 @@ The block that's written:
 - It's within the limit, and loads as just what was packed, whatever follows it in memory.
 - Each key has its sweep's depth and fully pressed reading, and that reading decodes to exactly that depth.
 - Each key's `rest` is its resting median plus `--rest-margin`, and every reading up to there decodes to 0.
+- A key that misses near its trigger is no further off there than it would be on the same base with no corrections.
 - With `--min-depth`, it holds no shallower key.
 - Each slot holds the key that the layout names for it, and the other slots are empty. Without a layout, none is empty.
 - It starts with 0xc1 if no slot is empty, and never otherwise.
@@ -125,4 +126,4 @@ None of these rules rests on a check at run time. Reading, pooling and printing 
 - That the block never overwrites an input.
 - That the block and the report never share a place. It's proved that no block is saved unless a check finds them apart, but what that check sees through, such as links and pipes, is only tested.
 - A crash or a full disk while the block is saved, and that the same input gives the same block.
-- How good the searches are. The corrections that are shared out are proved to fit, but that they bring the most keys within tolerance is only tested. So is that a key which can't be mended is still kept within tolerance near its trigger, where a fit and the memory allow. The grouping and the placing of corrections needn't find the best block there is, so a key that's named might have fitted in some other block of that size.
+- How good the searches are. The corrections that are shared out are proved to fit, but that they bring the most keys within tolerance, of the fits that were tried, is only tested. So is that a key which can't be mended is fitted for its trigger first, and that on one base, more memory doesn't make it miss there by more. The grouping and the placing of corrections needn't find the best block there is, so a key that's named might have fitted in some other block of that size.

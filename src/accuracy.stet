@@ -17,15 +17,24 @@ pub data Errors { near: Size = 0, far: Size = 0 }
 
 pub fn Errors.meet(self, goal: Goal) -> Bool { @near <= goal.near and @far <= goal.far }
 
-// How much of its goal a key meets, from the least to the most.
-pub type Grade = off_near_trigger | good_near_trigger | good_everywhere
+// How much of its goal a key meets, from the least to the most. Of two keys that are off near the
+// trigger, the one that's further past its tolerance there has the lower grade.
+pub type Grade = off_near_trigger(excess: Size) | good_near_trigger | good_everywhere
 
-pub fn Grade.is_below(self, other: Grade) -> Bool { Int(self) < Int(other) }
+pub fn Grade.rank(self) -> Int {
+  match self {
+    :off_near_trigger(excess) => -excess
+    :good_near_trigger => 1
+    :good_everywhere => 2
+  }
+}
+
+pub fn Grade.is_below(self, other: Grade) -> Bool { @rank() < other.rank() }
 
 pub fn Errors.grade(self, goal: Goal) -> Grade {
   claim (result is :good_everywhere) == @meet(goal)
 
-  if @near > goal.near { return :off_near_trigger }
+  if @near > goal.near { return :off_near_trigger(@near - goal.near) }
   if @far > goal.far { :good_near_trigger } else { :good_everywhere }
 }
 
@@ -57,6 +66,9 @@ pub spec fn is_within_near_trigger(
 // include its rounding, and any stretch where the sensor can't tell one travel from another.
 pub fn measure(curve: Curve, base: Base, readings: [Reading], goal: Goal) -> Errors {
   claim result.meet(goal) == is_accurate(curve, base, readings, goal)
+  claim every allowed: Size {
+    (result.near <= allowed) == is_within_near_trigger(allowed, curve, base, readings, goal)
+  }
 
   var errors = Errors {}
   for travel, reading in readings {

@@ -97,7 +97,7 @@ fn raise_to(grade: Grade, keys: [Outcomes], edit counts: List<Size>, edit left: 
   }
 }
 
-// An upgrade never lowers a key's grade, even to lower its cost.
+// An upgrade never ends at a lower grade than fewer corrections would give, even to lower its cost.
 fn best_upgrade(key: Size, outcomes: [Outcome], count: Size, left: Size) -> Upgrade? {
   require count < outcomes.size
   claim if result is some(upgrade) { upgrade.key == key and count < upgrade.count < outcomes.size }
@@ -107,9 +107,12 @@ fn best_upgrade(key: Size, outcomes: [Outcome], count: Size, left: Size) -> Upgr
   }
 
   now = outcomes[count]
-  var best: Upgrade? = none
+  var best: Upgrade? = none, best_grade = now.grade
   for larger in count + 1..min(outcomes.size, count + left + 1) {
-    if outcomes[larger].grade.is_below(now.grade) { continue }
+    invariant not best_grade.is_below(now.grade)
+
+    if outcomes[larger].grade.is_below(best_grade) { continue }
+    best_grade = outcomes[larger].grade
     gain_each = (now.cost - outcomes[larger].cost) / F64(larger - count)
     if gain_each > (best?.gain_each else 0.0) { best = Upgrade { key, count: larger, gain_each } }
   }

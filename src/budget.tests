@@ -2,7 +2,7 @@
 fn key_with(costs: [F64], need: Int) -> Outcomes {
   List.filled_by(costs.size, count => Outcome {
     cost: costs[count],
-    grade: if count >= need { :good_everywhere } else { :off_near_trigger },
+    grade: if count >= need { :good_everywhere } else { :off_near_trigger(1) },
   })
 }
 
@@ -24,12 +24,20 @@ test "spare corrections go where they save the most, even if that takes two" {
 test "a key that can't be mended gets its trigger right before others get more precise" {
   precise = key_with([900.0, 500.0, 100.0], need: 0)
   stalling: Outcomes = [
-    Outcome { cost: 3.0, grade: :off_near_trigger },
+    Outcome { cost: 3.0, grade: :off_near_trigger(1) },
     Outcome { cost: 2.9, grade: :good_near_trigger },
-    Outcome { cost: 0.1, grade: :off_near_trigger },
+    Outcome { cost: 0.1, grade: :off_near_trigger(1) },
   ]
   expect share_out([precise, stalling], 1) == [0, 1]
   expect share_out([precise, stalling], 99) == [2, 1]
+}
+
+test "a key that misses near its trigger stops at the count that misses by least" {
+  outcomes: Outcomes = [(9.0, 30), (8.9, 5), (1.0, 10), (0.1, 40)].map(((cost, excess)) => {
+    Outcome { cost, grade: :off_near_trigger(excess) }
+  })
+
+  expect share_out([outcomes], each(1, 2, 99)) == [1]
 }
 
 // Tries every way to share them out.

@@ -30,7 +30,14 @@ pub type Need =
 // What one key could do with a set of bases. Both lists are indexed by the number of corrections.
 data Choices { base: Size, corrections: List<List<Correction>>, outcomes: Outcomes }
 
-data Plan { keyboard: Keyboard, needs: List<Size?>, misses: Size, trigger_misses: Size, cost: F64 }
+data Plan {
+  keyboard: Keyboard,
+  needs: List<Size?>,
+  misses: Size,
+  trigger_misses: Size,
+  trigger_excess: i128,  // how far past their tolerances those are, in all
+  cost: F64,
+}
 
 // The keys are in slot order.
 pub fn pack(keys: [Calibration], slots: Slots, limit: Size) -> Packed fails TooSmall {
@@ -92,7 +99,8 @@ fn needs_of(keys: [Calibration], plan: Plan, base_sets: [List<Base>]) -> List<Ne
   })
 }
 
-// The plan with the fewest misses, then the fewest near a trigger, and then the smallest errors.
+// The plan with the fewest misses, then the fewest and the smallest near a trigger, and then the
+// smallest errors.
 fn best_of(plans: [Plan]) -> Plan? {
   claim (result is none) == plans.is_empty()
   claim if result is some(best) {
@@ -101,7 +109,9 @@ fn best_of(plans: [Plan]) -> Plan? {
   }
 
   fewest = try plans.map(plan => plan.misses).min()
-  plans.filter(plan => plan.misses == fewest).min_by(plan => (plan.trigger_misses, plan.cost))
+  plans
+    .filter(plan => plan.misses == fewest)
+    .min_by(plan => (plan.trigger_misses, plan.trigger_excess, plan.cost))
 }
 
 spec fn miss_count(keyboard: Keyboard, keys: [Calibration]) -> Int {
@@ -239,6 +249,7 @@ fn plan_with(bases: [Base], keys: [Calibration], slots: Slots, limit: Size) -> P
   }
 
   claim if result is some(plan) { plan.misses == miss_count(plan.keyboard, keys) }
+  claim if result is some(plan) { spoils_no_trigger(plan.keyboard, keys) }
   claim if result is some(plan) { plan.needs.size == keys.size }
   claim never panics
 
@@ -246,7 +257,7 @@ fn plan_with(bases: [Base], keys: [Calibration], slots: Slots, limit: Size) -> P
   choices = choices_for_all(keys, bases)
   counts = budget.share_out(choices.map(it => it.outcomes), spare)
 
-  var chosen = List<Key>(), misses = 0, trigger_misses = 0, cost = 0.0
+  var chosen = List<Key>(), misses = 0, trigger_misses = 0, trigger_excess = i128(0), cost = 0.0
   for index, count in counts {
     invariant chosen.size == index
       and chosen.sum(key => key.corrections.size) == counts[..index].sum()
@@ -255,28 +266,49 @@ fn plan_with(bases: [Base], keys: [Calibration], slots: Slots, limit: Size) -> P
       (choices[at].outcomes[counts[at]].grade is :good_everywhere) == serves(key, bases, keys[at])
     }
 
+    invariant every at, key in chosen { keeps_trigger(key, bases[key.base], keys[at]) }
     invariant misses == range_list(0, index)
       .count(at => choices[at].outcomes[counts[at]].grade is not :good_everywhere)
 
     own = choices[index]
     chosen.push(key_from(keys[index], own.base, own.corrections[count]))
     misses += Int(own.outcomes[count].grade is not :good_everywhere)
-    trigger_misses += Int(own.outcomes[count].grade is :off_near_trigger)
+    if own.outcomes[count].grade is :off_near_trigger(excess) {
+      trigger_misses += 1
+      trigger_excess += excess
+    }
+
     cost += own.outcomes[count].cost
   }
 
   needs = choices.map(it => it.need(:good_everywhere))
-  Plan { keyboard: keyboard_from(bases, chosen, slots), needs, misses, trigger_misses, cost }
+  Plan {
+    keyboard: keyboard_from(bases, chosen, slots),
+    needs,
+    misses,
+    trigger_misses,
+    trigger_excess,
+    cost,
+  }
 }
 
 // Each choice can be stored, and its outcome is right about whether the key meets its tolerance.
+// One whose grade is no lower than the first's keeps the key's trigger.
 spec fn are_choices_for(choices: Choices, key: Calibration, bases: [Base]) -> Bool {
   choices.base < bases.size
     and choices.corrections.size == choices.outcomes.size
     and (every count, own in choices.corrections { own.size == count and can_be_drawn(own) })
-    and every count, outcome in choices.outcomes {
+    and (every count, outcome in choices.outcomes {
       (outcome.grade is :good_everywhere)
         == serves(key_from(key, choices.base, choices.corrections[count]), bases, key)
+    })
+    and every count, outcome in choices.outcomes {
+      outcome.grade.is_below(choices.outcomes[0].grade)
+        or keeps_trigger(
+          key_from(key, choices.base, choices.corrections[count]),
+          bases[choices.base],
+          key,
+        )
     }
 }
 
@@ -286,11 +318,12 @@ fn choices_for_all(keys: [Calibration], bases: [Base]) -> List<Choices> {
   claim every index, choices in result { are_choices_for(choices, keys[index], bases) }
   claim never panics
 
-  parallel.map(keys, key => choices_for(key, bases))
+  parallel.filled_by(keys.size, index => choices_for(keys[index], bases))
 }
 
 // A key that can't be mended is fitted again, for its trigger. Its corrections would otherwise give
-// up the trigger to shrink an error elsewhere that stays out of tolerance anyway.
+// up the trigger to shrink an error elsewhere, though it misses anyway. The first fits are only
+// kept if they reach a higher grade.
 fn choices_for(key: Calibration, bases: [Base]) -> Choices {
   require bases.size > 0
   claim are_choices_for(result, key, bases)
@@ -299,7 +332,13 @@ fn choices_for(key: Calibration, bases: [Base]) -> Choices {
   choices = choices_aimed(:everywhere, key, bases)
   if choices.need(:good_everywhere) is not none { return choices }
   for_trigger = choices_aimed(:near_trigger, key, bases)
-  if for_trigger.need(:good_near_trigger) is none { choices } else { for_trigger }
+  if for_trigger.best_grade().is_below(choices.best_grade()) { choices } else { for_trigger }
+}
+
+fn Choices.best_grade(self) -> Grade {
+  claim never panics
+
+  @outcomes.max_by(outcome => outcome.grade.rank())?.grade else panic("there's always an outcome")
 }
 
 fn Choices.need(self, grade: Grade) -> Size? { budget.fewest_needed(@outcomes, grade) }
@@ -314,7 +353,8 @@ fn choices_aimed(aim: Aim, key: Calibration, bases: [Base]) -> Choices {
   targets = bases.map(base => Target(key.span(), readings, base, key.goal, aim))
   base = targets.find_min_by(target => target.uncorrected_cost()) else panic("there's a base")
   fits = targets[base].fits(last_knot - 1)
-  outcomes = fits.map(fit => {
+  outcomes = List.filled_by(fits.size, count => {
+    fit = fits[count]
     errors = measure(key_from(key, base, fit.corrections).curve, bases[base], readings, key.goal)
     Outcome { cost: fit.cost, grade: errors.grade(key.goal) }
   })
@@ -345,5 +385,9 @@ fn key_from(key: Calibration, base: Size, corrections: [Correction]) -> Key {
 }
 
 fn keyboard_from(bases: [Base], take keys: List<Key>, slots: Slots) -> Keyboard {
+  proved require 1 <= bases.size <= max_bases, 1 <= keys.size == slots.key_count
+  proved require every key in keys { key.base < bases.size }
+  claim never panics
+
   Keyboard.of(bases, keys, slots) else panic("the counts are in range, and each key has a base")
 }

@@ -161,6 +161,20 @@ test "on one base, more memory never leaves a key further out of tolerance near 
   expect errors.reversed().is_sorted()
 }
 
+test "a key that's blind at its trigger is corrected to what its sensor can resolve there" {
+  straight = stalling_key(0.0, 0.0)
+
+  // It's blind for 60 micrometers, so it has to be off by 30. A second base wouldn't fit.
+  blind = blind_key(0.02, each(0.58, 0.7), each(0.1, 0.2))
+  expect pack_full([straight, straight, blind], 130).errors[2].near == 30
+}
+
+test "a second base isn't taken at the cost of triggers that miss" {
+  keys = [blind_key(0.02, 0.58, each(0.0, 0.1, 0.2)), blind_key(each(0.015, 0.03), 0.7, 0.1)]
+  totals = [135, 1024].map(limit => pack_full(keys, limit).errors.sum(it => Int(it.near)))
+  expect totals[1] <= totals[0]
+}
+
 fn with_margin(keys: [Calibration], rest_margin: u16) -> List<Calibration> {
   keys.map(key => Calibration { ..key, rest_margin })
 }
