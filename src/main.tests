@@ -451,7 +451,7 @@ test "the travel that a margin swallows is an error, and the trigger stays put" 
 
       Packed 1 key into 76 of 76 bytes, with 1 base and 0 corrections.
       1 key misses its tolerance:
-        A is off by 0.110 mm far from its trigger. No corrections were found that mend it, so check its sweep and its tolerance.
+        A is off by 0.110 mm far from its trigger. No corrections were found that mend it, so try a smaller --rest-margin, or check its sweep and its tolerance.
 
       """
     expect run_command("pack sweeps -o block --rest-margin 110 --limit 76")
