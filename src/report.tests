@@ -58,6 +58,22 @@ test "a key whose sweep is blamed misses with any amount of memory" (
   }
 }
 
+test "a key that only misses because of its margin is told of the margin, or of memory" (
+  kinks: [Kink; 3],
+  margin: u16,
+) {
+  keys = keys_with(kinks)
+  raised = keys.map(key => Calibration { ..key, rest_margin: margin % 52_000 })
+  with_no_margin = complaints(keys, 4096)
+  for name, complaint in complaints(raised, 4096) {
+    expect with_no_margin.has(name)
+      or complaint.contains("--rest-margin")
+      or complaint.contains("memory")
+  }
+
+  expect with_no_margin.all((_, complaint) => not complaint.contains("--rest-margin"))
+}
+
 // The proofs stop at the list that the report is given, so this is what ties that to its text.
 test "the report names just the keys that a scan gets wrong" (kinks: [Kink; 3], extra_bytes: u8) {
   keys = keys_with(kinks)
