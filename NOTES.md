@@ -34,7 +34,7 @@
 - Pooling never moves a key's two ends, and keeps the other travels' readings between them. A wild sample that's outvoted isn't reported, and one of just two at a travel between the ends moves its reading halfway. A noisy reading just inside an end decodes to a little inside the range, unless `--rest-margin` covers it. There's no margin at the fully pressed end.
 - A margin that reaches a key's fully pressed reading is refused, and nothing is packed, since that reading can't decode to both 0 and the full travel (rules 2 and 13). Every such key is named with the largest margin that it could take, in key order and in the same message as the flawed and short sweeps. A flawed or short key is named for that alone.
 - A margin doesn't shift the rest of the curve. Past it, the decoded travel catches up with the true one, so it climbs steeply at first, and it can jump if the margin swallows over a 31st of the key's depth. A trigger's window that reaches into that stretch can miss, even if none of it is swallowed.
-- The travel that a margin swallows is an error like any other, near the trigger or far from it. If it's over the tolerance, the key is packed and named, and the report says that no corrections mend it. That holds even if the margin swallows the trigger.
+- The travel that a margin swallows is an error like any other, near the trigger or far from it. If it's over the tolerance, the key is packed and named, and the report says that no corrections were found that mend it. That holds even if the margin swallows the trigger. With any margin above 0, that advice is to try a smaller `--rest-margin` first, whether or not the margin is the cause.
 - A margin doesn't change the smallest limit. The bases and the corrections are fitted to the raised curves, so their number can change.
 - With `--min-depth`, every key whose deepest sample is short of it is named, in key order and in the same message as the flawed sweeps. A key that has a flaw is named for that alone, and one that's exactly that deep passes. The option changes no block or report that it lets through. Without it, a sweep that stops short is packed as a shallower key. A key with just its two ends is taken to be straight.
 - A key has two tolerances, which limit how far the decoded travel may be from the true one: one in a window around the trigger, and one everywhere else. The truth is the pooled sweep.

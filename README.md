@@ -43,7 +43,7 @@ Choose about four times the sensor's standard deviation. The sample's is 1.5 cou
 
     ./keycurve pack sweeps.csv -o block.bin --limit 512 --rest-margin 6
 
-Travel is still measured from the top of the key, so triggers and depths stay where they are. The travel that the margin swallows counts as an error in the report, and no memory can mend it. On the sample, every key still meets its tolerance with a margin of 6, but 20 miss with 10. Past the margin, the curve takes up to about a 31st of the key's depth to catch up, so keep a trigger's window clear of that stretch too.
+Travel is still measured from the top of the key, so triggers and depths stay where they are. The travel that the margin swallows counts as an error in the report, and no memory can mend it. On the sample, every key still meets its tolerance with a margin of 6, but 20 miss with 10. Past the margin, the curve takes up to about a 31st of the key's depth to catch up, so keep a trigger's window clear of that stretch too. If no corrections are found that mend a key, the report suggests a smaller margin.
 
 A margin that reaches a key's fully pressed reading would leave it no travel, so `pack` names each such key, writes nothing and exits with 2. The margin takes no room in the block, and firmware needs no change to honor it.
 

@@ -30,6 +30,8 @@ pub fn packing(packed: Packed, keys: [Calibration], missed: [Int], limit: Size) 
       :corrections(count) => "It needs {corrections_text(count)}, and memory left it {has}."
       :bases(count) => "It can be mended with {bases_text(count)}, "
         + "but that takes more memory or serves other keys worse."
+      :none_found if keys[index].rest_margin > 0 => "No corrections were found that mend it, "
+        + "so try a smaller --rest-margin, or check its sweep and its tolerance."
       :none_found => "No corrections were found that mend it, so check its sweep and its tolerance."
     }
 

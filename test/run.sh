@@ -42,6 +42,12 @@ done > resting.txt
 expect_exit 0 "$PROGRAM" scan steady resting.txt
 [ "$(tr , '\n' < out | grep -cx 0.000)" -eq 400 ]
 
+# It reaches a shallow trigger's window, and then the report points to it and not just to the sweeps.
+expect_exit 0 "$PROGRAM" pack sweeps.csv -o shallow --trigger 0.3
+expect_exit 1 "$PROGRAM" pack sweeps.csv -o shallow --trigger 0.3 --rest-margin 6
+expect_text out 'so try a smaller --rest-margin, or check its sweep and its tolerance.'
+[ "$(grep -c 'so check its sweep' out)" -eq 0 ]
+
 # With K7 swept last, a layout gives the same block as before.
 { grep -v '^K7,' sweeps.csv; grep '^K7,' sweeps.csv; } > late.csv
 { echo key,slot; seq 0 99 | awk '{ print "K" $1 "," $1 }'; } > layout.csv
