@@ -210,6 +210,22 @@ test "a key that another base would mend is told to ask for more memory" with sc
   })
 }
 
+test "a base that no key uses takes no room" with scenarios {
+  with_tool(() => {
+    write_file("sweeps", "{header}A,0,1000\nA,3.1,4100\nB,0,1000\nB,3.45,4450\n")
+    expected = """
+      key  name  base  corrections  trigger  near error  allowed  far error  allowed
+        0  A        0            0    1.550       0.000    0.020      0.000    0.100
+        1  B        0            0    1.725       0.000    0.020      0.000    0.100
+
+      Packed 2 keys into 80 of 1024 bytes, with 1 base and 0 corrections.
+      Every key meets its tolerance.
+
+      """
+    expect run_command("pack sweeps -o block") == CommandResult { stdout: expected }
+  })
+}
+
 test "a far tolerance is kept even if the near one is looser" with scenarios {
   with_tool(() => {
     write_file("sweeps", sweeps + bent)
