@@ -137,6 +137,13 @@ pub fn Keyboard.of(take bases: List<Base>, take keys: List<Key>, take slots: Slo
 
 pub spec fn Keyboard.correction_count(self) -> Int { @keys.sum(key => key.corrections.size) }
 
+// The loader doesn't ask for this, since older blocks may hold a base that no key uses.
+pub spec fn Keyboard.uses_every_base(self) -> Bool {
+  every base in 0..@bases.size {
+    any key in @keys { key.base == base }
+  }
+}
+
 pub inline fn Keyboard.travel(self, slot: Size, reading: Reading) -> Micrometers {
   require slot < @slots.count()
   claim if not @slots.has_key[slot] { result == 0 }

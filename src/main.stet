@@ -201,6 +201,11 @@ fn pack(sweeps_file: cli.File, options: Pack) -> u8 {
       and packer.spoils_no_trigger(keyboard, keys)
   }
 
+  // No memory goes to a base that no key uses.
+  claim before io.save(_, saved, _) {
+    block.load(saved) returns keyboard and keyboard.uses_every_base()
+  }
+
   // The report is given just the keys that miss their tolerance in the block that it's about.
   claim before report.packing(packed, keys, missed, _) {
     last read_keys returned read

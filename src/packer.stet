@@ -57,6 +57,7 @@ pub fn pack(keys: [Calibration], slots: Slots, limit: Size) -> Packed fails TooS
 
   claim if succeeds { are_true(result.errors, result.keyboard, keys) }
   claim if succeeds { spoils_no_trigger(result.keyboard, keys) }
+  claim if succeeds { result.keyboard.uses_every_base() }
 
   // No other number of bases that it tries would make fewer keys miss.
   claim if succeeds {
