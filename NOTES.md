@@ -19,6 +19,7 @@
 13. In a block that's packed with a margin, no reading up to that many counts above a key's resting median decodes to anything but 0.
 14. A margin of 0 gives just the block and the report that no `--rest-margin` gives.
 15. A key that misses near its trigger is no further off there than it would be on the same base with no corrections.
+16. Every base in a written block is used by some key.
 
 ## Other rules
 - A key's range is from 0 to its own deepest sample. Every length, even a tolerance, is rounded to a micrometer as it's read, and can't exceed 65.535 mm. A block holds up to 65,535 keys.
@@ -44,9 +45,10 @@
 - Short memory brings as many keys within their whole tolerance as those fits allow, even if that leaves the others far outside it. It goes next to those that have a fit which meets it near their trigger. What's left goes to precision, mostly near the triggers. Memory that would gain next to nothing is left unused.
 - A key that no fit mends is fitted for its trigger first, even if its far error stays large or grows past its tolerance. No key gets a fit that misses near its trigger if one of its fits with fewer corrections is closer there. A key that a fit does mend, but that memory leaves short of it, has fits that aim at its whole travel, so it can miss at its trigger where other corrections wouldn't.
 - The number of bases is whichever makes the fewest keys miss, then the fewest miss near their trigger, then those miss there by the least in all, and then the errors smallest. That can be just one.
+- A base that no key joins is left out, and its room can go to corrections. A set of bases is only chosen if the limit holds all of it, so the number of bases that the report says would mend a key counts any that would then be left out.
 - If the limit can't hold one base, each key's offset and scale, and the record of any empty slots, nothing is written, and the message gives the smallest limit that can.
 - These are refused too, and leave an existing block alone: a key with no sample at 0 mm or none beyond it, a trigger deeper than its key, a trigger for an unknown key or a second one for a key, a row with neither a trigger nor a tolerance, an unknown column in the triggers file, and an output that's one of the inputs. Extra columns in the sweeps are ignored.
 - The report is printed first. If it can't be, the old block stays. If the block then can't be saved, the exit code is 2, and the report is of a block that wasn't written.
 - An `-o` that leads to the same file, pipe or terminal as standard output is refused before any input is read, and nothing is written there. /dev/tty counts as standard output whenever that's a terminal. An `-o` that leads to /dev/null always works, even as `-o /dev/stdout > /dev/null`.
 - The block holds no names, triggers or tolerances. The same input and options always give the same block.
-- If the checksum is right, the loader accepts two things that `pack` never writes: a key whose depth is 0, which always decodes to 0, and padding that isn't zeros.
+- If the checksum is right, the loader accepts three things that `pack` never writes: a key whose depth is 0, which always decodes to 0, padding that isn't zeros, and a base that no key uses, which older blocks may hold.

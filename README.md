@@ -102,6 +102,7 @@ The block that's written:
 - Each key has its sweep's depth and fully pressed reading, and that reading decodes to exactly that depth.
 - Each key's `rest` is its resting median plus `--rest-margin`, and every reading up to there decodes to 0.
 - A key that misses near its trigger is no further off there than it would be on the same base with no corrections.
+- Every base in it is used by some key.
 - With `--min-depth`, it holds no shallower key.
 - Each slot holds the key that the layout names for it, and the other slots are empty. Without a layout, none is empty.
 - It starts with 0xc1 if no slot is empty, and never otherwise.

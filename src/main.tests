@@ -93,6 +93,15 @@ test "show, decode and scan number the keys by their slots" with scenarios {
   })
 }
 
+test "an old block with a base that no key uses still loads" with scenarios {
+  with_tool(() => {
+    keys = [simple_key([], base: 1)].filter_map(key => key)
+    bases = [straight_base(), straight_base()]
+    write_file("block", block.encode(Keyboard.of(bases, keys, Slots.full(1)) else panic("valid")))
+    expect run_command("decode block 0 2550") == CommandResult { stdout: "2550 1.550\n" }
+  })
+}
+
 test "a missing or damaged block is refused" with scenarios {
   with_tool(() => {
     write_file("short", small_block()[..20])

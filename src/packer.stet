@@ -237,32 +237,44 @@ spec fn serves(key: Key, bases: [Base], calibration: Calibration) -> Bool {
     )
 }
 
-// Returns none if the bases leave no room for the keys.
-fn plan_with(bases: [Base], keys: [Calibration], slots: Slots, limit: Size) -> Plan? {
-  require 1 <= bases.size <= max_bases, 1 <= keys.size == slots.key_count
-  claim (result is none) == (limit < block.size_for(ends_of(keys), slots, bases.size, 0))
+// Returns none if the bases leave no room for the keys. The room of any that no key joins goes to
+// corrections.
+fn plan_with(offered: [Base], keys: [Calibration], slots: Slots, limit: Size) -> Plan? {
+  require 1 <= offered.size <= max_bases, 1 <= keys.size == slots.key_count
+  claim (result is none) == (limit < block.size_for(ends_of(keys), slots, offered.size, 0))
   claim if result is some(plan) {
-    block.ends_of(plan.keyboard) == ends_of(keys)
-      and plan.keyboard.bases == bases
-      and plan.keyboard.slots == slots
-      and block.size_for(ends_of(keys), slots, bases.size, plan.keyboard.correction_count())
+    keyboard = plan.keyboard
+    block.ends_of(keyboard) == ends_of(keys)
+      and (every base in keyboard.bases { offered.has(base) })
+      and keyboard.slots == slots
+      and block.size_for(ends_of(keys), slots, keyboard.bases.size, keyboard.correction_count())
         <= limit
   }
 
+  claim if result is some(plan) { plan.keyboard.uses_every_base() }
   claim if result is some(plan) { plan.misses == miss_count(plan.keyboard, keys) }
   claim if result is some(plan) { spoils_no_trigger(plan.keyboard, keys) }
   claim if result is some(plan) { plan.needs.size == keys.size }
   claim never panics
 
-  spare = try block.spare_corrections(uncorrected(bases, keys, slots), limit)
-  choices = choices_for_all(keys, bases)
+  if block.spare_corrections(uncorrected(offered, keys, slots), limit) is none { return none }
+  on_offered = choices_for_all(keys, offered)
+  (bases, choices) = without_unused(offered, on_offered)
+  prove every index, own in choices { are_choices_for(own, keys[index], bases) } by {
+    renumbering_keeps_choices(own, bases, on_offered[index], offered, keys[index])
+  }
+
+  prove block.size_for(ends_of(keys), slots, bases.size, 0)
+    <= block.size_for(ends_of(keys), slots, offered.size, 0)
+  spare = block.spare_corrections(uncorrected(bases, keys, slots), limit)
+    else panic("fewer bases take less room")
   counts = budget.share_out(choices.map(it => it.outcomes), spare)
 
   var chosen = List<Key>(), misses = 0, trigger_misses = 0, trigger_excess = i128(0), cost = 0.0
   for index, count in counts {
     invariant chosen.size == index
       and chosen.sum(key => key.corrections.size) == counts[..index].sum()
-    invariant every at, key in chosen { is_key_for(key, keys[at]) and key.base < bases.size }
+    invariant every at, key in chosen { is_key_for(key, keys[at]) and key.base == choices[at].base }
     invariant every at, key in chosen {
       (choices[at].outcomes[counts[at]].grade is :good_everywhere) == serves(key, bases, keys[at])
     }
@@ -290,6 +302,50 @@ fn plan_with(bases: [Base], keys: [Calibration], slots: Slots, limit: Size) -> P
     trigger_misses,
     trigger_excess,
     cost,
+  }
+}
+
+// Leaves out the bases that no key has joined, and renumbers the rest.
+fn without_unused(bases: [Base], choices: [Choices]) -> (List<Base>, List<Choices>) {
+  proved require choices.size > 0, every own in choices { own.base < bases.size }
+  claim 1 <= result.0.size <= bases.size and result.1.size == choices.size
+  claim every base in result.0 { bases.has(base) }
+  claim every base in 0..result.0.size {
+    any own in result.1 { own.base == base }
+  }
+
+  claim every index, own in result.1 { is_renumbered(own, result.0, choices[index], bases) }
+  claim never panics
+
+  numbers = List.filled_by(bases.size, base => base)
+  used = numbers.filter(base => choices.any(own => own.base == base))
+  prove every own in choices { used.has(own.base) } by { prove numbers[own.base] == own.base }
+  renumbered =
+    choices.map(own => Choices { ..own, base: used.find(own.base) else panic("it's used") })
+  (used.map(base => bases[base]), renumbered)
+}
+
+// They're the same choices, on the same base.
+spec fn is_renumbered(own: Choices, bases: [Base], was: Choices, offered: [Base]) -> Bool {
+  own.base < bases.size
+    and was.base < offered.size
+    and bases[own.base] == offered[was.base]
+    and own.corrections == was.corrections
+    and identical(own.outcomes, was.outcomes)
+}
+
+proof fn renumbering_keeps_choices(
+  own: Choices,
+  bases: [Base],
+  was: Choices,
+  offered: [Base],
+  key: Calibration,
+) {
+  require is_renumbered(own, bases, was, offered), are_choices_for(was, key, offered)
+  claim are_choices_for(own, key, bases)
+
+  prove every corrections in own.corrections {
+    key_from(key, own.base, corrections).curve == key_from(key, was.base, corrections).curve
   }
 }
 

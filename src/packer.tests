@@ -90,6 +90,19 @@ test "between bases with equal misses, the smaller errors win" {
   expect pack_full(similar, room).keyboard == cheaper.keyboard
 }
 
+test "the room of a base that no key joins goes to corrections, and the others are renumbered" {
+  keys = sample_keys(12)
+  slots = Slots.full(keys.size)
+  [_, two] = grouping.base_sets(keys, 2) else panic("the shapes differ")
+  dud = Calibration { name: "", sweep: sweep_of(x => x.powi(6)), goal }
+  var offered = copy two
+  offered.insert(each(0, 1, 2), grouping.base_sets([dud], 1)[0][0])
+  limit = block.encode(uncorrected(offered, keys, slots)).size
+  keyboard = plan_with(offered, keys, slots, limit)?.keyboard else panic("it fits")
+  expect keyboard == plan_with(two, keys, slots, limit)?.keyboard
+  expect keyboard.bases == two and keyboard.keys.any(key => key.corrections.size > 0)
+}
+
 test "a sensor that's blind at its trigger misses, with any amount of memory" {
   blind = sweep_of(x => if 0.45 < x < 0.52 { 0.45 } else { x })
   keys = [sweep_of(x => x), blind].map(sweep => Calibration { name: "", sweep, goal })

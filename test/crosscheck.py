@@ -56,7 +56,9 @@ def read_block(block):
 
     def read_key():
         rest, span, depth = (smallest + take(width) for smallest, width in columns)
-        base = bases[take((base_count - 1).bit_length())]
+        number = take((base_count - 1).bit_length())
+        base = bases[number]
+        used.add(number)
         path = [(0, 0)]
         while take(1):
             path.append((take(5), take(11)))
@@ -74,8 +76,9 @@ def read_block(block):
     base_count = take(3) + 1
     columns = [(take(16), take(5)) for _ in range(3)]
     bases = [[0, *(take(16) for _ in range(30)), 65535] for _ in range(base_count)]
+    used = set()
     slots = [read_key() if bit else None for bit in has_key]
-    assert bits == 0
+    assert bits == 0 and len(used) == base_count
     return slots
 
 
