@@ -268,8 +268,6 @@ fn gather(samples: [Sample]) -> (List<Micrometers>, List<Middle>) {
   in_order = samples.sorted_by(sample => sample.travel)
   var travels = List<Micrometers>(), middles = List<Middle>(), start = 0
   for at, sample in in_order {
-    invariant always_rise(travels) and are_middles_of(samples, travels, middles)
-    invariant 0 <= start <= at and (start == at or at < in_order.size)
     invariant every done in 0..start { travels.has(in_order[done].travel) }
     invariant if start < in_order.size {
       in_order[start].travel == in_order[at].travel

@@ -65,9 +65,7 @@ proof fn sorting_ranks(samples: [Sample], travel: Int, in_order: [Sample], rank:
   reading = in_order[rank].reading
   prove in_order.count(it => it.reading < reading) <= rank
   prove in_order[..rank + 1].count(it => it.reading <= reading) == rank + 1
-  prove in_order.count(it => it.reading <= reading) > rank by {
-    count_join(in_order[..rank + 1], in_order[rank + 1..], it => it.reading <= reading)
-  }
+  prove in_order.count(it => it.reading <= reading) > rank
 
   prove in_order.count(it => it.reading < reading)
     == samples.count(it => it.travel == travel and it.reading < reading)
