@@ -5,16 +5,51 @@ import server/scenarios {
 import ./fixtures { simple_key, straight_base }
 import ./keyboard { Correction }
 
+const header = "key,travel_mm,reading\n"
+
+// Whole files of sweeps, in which every key is straight.
+const one_key = "{header}A,0,1000\nA,4,5000\n"
+const two_keys = "{header}W,0,1000\nW,3.1,4100\nA,0,900\nA,3.1,7100\n"
+const unordered = "{header}W,0,2000\nW,4,6000\nEsc,0,1000\nA,4,5500\nEsc,4,5000\nA,0,1500\n"
+
+// Rows to add to those. B is bent, and D's sensor is blind from 1.4 to 1.6 mm.
+const bent = "B,0,1000\nB,1.5,2000\nB,3.1,4100\n"
+const blind = "D,0,1000\nD,1.4,2500\nD,1.6,2500\nD,3.1,4100\n"
+
+// A layout for the keys of `unordered`, which leaves slots 1 and 4 empty.
+const with_gaps = "key,slot\nA,3\n,4\nEsc,0\nW,2\n"
+
 fn with_tool(scene: fn()) { scenarios.run(main, autostart: false, scene) }
+
+// Two keys on a straight base, the second with one correction.
+fn small_block(has_key: [Bool] = [true, true]) -> List<u8> {
+  keys = [simple_key([]), simple_key([Correction { knot: 10, level: 990 }])].filter_map(key => key)
+  block.encode(Keyboard.of([straight_base()], keys, Slots.of(has_key)) else panic("valid"))
+}
 
 fn refusal(message: Str) -> CommandResult {
   CommandResult { exit_code: 2, stderr: "keycurve: {message}\n" }
 }
 
-fn small_block(has_key: [Bool] = [true, true]) -> List<u8> {
-  keys = [simple_key([]), simple_key([Correction { knot: 10, level: 990 }])].filter_map(key => key)
-  block.encode(Keyboard.of([straight_base()], keys, Slots.of(has_key)) else panic("valid"))
+// What `pack` prints if one base fits every key exactly. The keys are A, B and so on, with these
+// triggers.
+fn exact_report(triggers: [Str], size: Int, limit: Int = 1024) -> CommandResult {
+  var text = "key  name  base  corrections  trigger  near error  allowed  far error  allowed\n"
+  for slot, trigger in triggers {
+    text.add("  {slot}  {Char('A' + u8(slot))}        0            0    {trigger}")
+    text.add("       0.000    0.020      0.000    0.100\n")
+  }
+
+  keys = if triggers.size == 1 { "1 key" } else { "{triggers.size} keys" }
+  text.add("\nPacked {keys} into {size} of {limit} bytes, with 1 base and 0 corrections.\n")
+  CommandResult { stdout: text + "Every key meets its tolerance.\n" }
 }
+
+fn misses_in(result: CommandResult) -> Text {
+  result.stdout.cut_text("1 key misses its tolerance:\n").1 else panic("just one key misses")
+}
+
+// Reading a block: show, decode and scan
 
 test "show lists each key" with scenarios {
   with_tool(() => {
@@ -110,41 +145,11 @@ test "a missing or damaged block is refused" with scenarios {
   })
 }
 
-// W and A are straight. B is bent, and D's sensor is blind from 1.4 to 1.6 mm.
-const sweeps = """
-  key,travel_mm,reading
-  W,0,1000
-  W,3.1,4100
-  A,0,900
-  A,3.1,7100
-
-  """
-
-const bent = "B,0,1000\nB,1.5,2000\nB,3.1,4100\n"
-const blind = "D,0,1000\nD,1.4,2500\nD,1.6,2500\nD,3.1,4100\n"
-
-const header = "key,travel_mm,reading\n"
-
-// The report on two straight keys, A and B.
-fn exact_report(trigger: Str, limit: Int = 1024) -> Text {
-  """
-    key  name  base  corrections  trigger  near error  allowed  far error  allowed
-      0  A        0            0    {trigger}       0.000    0.020      0.000    0.100
-      1  B        0            0    {trigger}       0.000    0.020      0.000    0.100
-
-    Packed 2 keys into 78 of {limit} bytes, with 1 base and 0 corrections.
-    Every key meets its tolerance.
-
-    """
-}
-
-fn misses_in(result: CommandResult) -> Text {
-  result.stdout.cut_text("1 key misses its tolerance:\n").1 else panic("just one key misses")
-}
+// Packing, and the keys that miss
 
 test "pack writes a block that decodes, and reports on each key" with scenarios {
   with_tool(() => {
-    write_file("sweeps", sweeps)
+    write_file("sweeps", two_keys)
     write_file("own", "key,trigger_mm,tolerance_mm\nA,0.4,0.01\n")
     expected = """
       key  name  base  corrections  trigger  near error  allowed  far error  allowed
@@ -165,7 +170,7 @@ test "pack writes a block that decodes, and reports on each key" with scenarios 
 
 test "a key that's short of memory is named, and the block is still written" with scenarios {
   with_tool(() => {
-    write_file("sweeps", sweeps + bent)
+    write_file("sweeps", two_keys + bent)
     result = run_command("pack sweeps -o block --limit 84")
     expect result.exit_code == 1
       and misses_in(result)
@@ -178,7 +183,7 @@ test "a key that's short of memory is named, and the block is still written" wit
 
 test "a key that no memory would mend is told apart" with scenarios {
   with_tool(() => {
-    write_file("sweeps", sweeps + blind)
+    write_file("sweeps", two_keys + blind)
     result = run_command("pack sweeps -o block")
     expect result.exit_code == 1
       and misses_in(result)
@@ -212,7 +217,7 @@ test "spare memory doesn't make a key that misses at its trigger less precise th
 
 test "a key that another base would mend is told to ask for more memory" with scenarios {
   with_tool(() => {
-    write_file("sweeps", sweeps + "C,0,1000\nC,1.5,1150\nC,3.1,4100\n")
+    write_file("sweeps", two_keys + "C,0,1000\nC,1.5,1150\nC,3.1,4100\n")
     expect run_command("pack sweeps -o block --limit 150").exit_code == 0
     expect misses_in(run_command("pack sweeps -o block --limit 130")).cut_text("trigger. ").1
       == "It can be mended with 2 bases, but that takes more memory or serves other keys worse.\n"
@@ -222,27 +227,20 @@ test "a key that another base would mend is told to ask for more memory" with sc
 test "a base that no key uses takes no room" with scenarios {
   with_tool(() => {
     write_file("sweeps", "{header}A,0,1000\nA,3.1,4100\nB,0,1000\nB,3.45,4450\n")
-    expected = """
-      key  name  base  corrections  trigger  near error  allowed  far error  allowed
-        0  A        0            0    1.550       0.000    0.020      0.000    0.100
-        1  B        0            0    1.725       0.000    0.020      0.000    0.100
-
-      Packed 2 keys into 80 of 1024 bytes, with 1 base and 0 corrections.
-      Every key meets its tolerance.
-
-      """
-    expect run_command("pack sweeps -o block") == CommandResult { stdout: expected }
+    expect run_command("pack sweeps -o block") == exact_report(["1.550", "1.725"], size: 80)
   })
 }
 
 test "a far tolerance is kept even if the near one is looser" with scenarios {
   with_tool(() => {
-    write_file("sweeps", sweeps + bent)
+    write_file("sweeps", two_keys + bent)
     result = run_command("pack sweeps -o block --limit 84 --tolerance 0.6 --far-tolerance 0.4")
     expect result.exit_code == 1
       and misses_in(result).starts_with("  B is off by 0.433 mm far from its trigger.")
   })
 }
+
+// Wild samples, and ends that disagree
 
 test "one wild sample at each end doesn't move it" with scenarios {
   with_tool(() => {
@@ -250,7 +248,7 @@ test "one wild sample at each end doesn't move it" with scenarios {
     halfway = "A,2,2901\nA,2,3001\nA,2,3051\n"
     pressed = "A,4,5001\nA,4,65535\nA,4,4999\n"
     write_file("sweeps", "{header}{at_rest}{halfway}{pressed}B,0,2000\nB,0,2005\nB,4,6003\n")
-    expect run_command("pack sweeps -o block") == CommandResult { stdout: exact_report("2.000") }
+    expect run_command("pack sweeps -o block") == exact_report(["2.000", "2.000"], size: 78)
     expect run_command("decode block 0 1001 1002 3001 5000 5001").stdout
       == "1001 0.000\n1002 0.001\n3001 2.000\n5000 3.999\n5001 4.000\n"
     expected = """
@@ -271,7 +269,7 @@ test "one wild sample between the ends doesn't move the trigger" with scenarios 
     even = "B,0,2000\nB,2,0\nB,2,3990\nB,2,4010\nB,2,4030\nB,4,6000\n"
     write_file("sweeps", "{header}{spike}{dropout}{clean}{even}")
     expect run_command("pack sweeps -o block --limit 78")
-      == CommandResult { stdout: exact_report("2.000", limit: 78) }
+      == exact_report(["2.000", "2.000"], size: 78, limit: 78)
     expect run_command("decode block 0 1000 2000 3000 5000").stdout
       == "1000 0.000\n2000 1.000\n3000 2.000\n5000 4.000\n"
   })
@@ -299,6 +297,17 @@ test "passes that disagree at an end are refused, and leave the old block" with 
   })
 }
 
+test "ends whose samples are just close enough are packed" with scenarios {
+  with_tool(() => {
+    pressed = "A,4,0\nA,4,4900\nA,4,5100\nA,4,65535\n"
+    write_file("sweeps", "{header}A,0,900\nA,0,1100\nA,2,2500\nA,2,3500\n{pressed}")
+    expect run_command("pack sweeps -o block --limit 76")
+      == exact_report(["2.000"], size: 76, limit: 76)
+  })
+}
+
+// --min-depth
+
 test "--min-depth names every key that's short of it, and leaves the old block" with scenarios {
   with_tool(() => {
     write_file(
@@ -318,7 +327,7 @@ test "--min-depth names every key that's short of it, and leaves the old block" 
 test "a key that's exactly as deep as --min-depth is packed as it would be without" with scenarios {
   with_tool(() => {
     write_file("sweeps", "{header}A,0,1000\nA,3.9,4900\nB,0,2000\nB,3.9,5900\n")
-    passed = CommandResult { stdout: exact_report("1.950") }
+    passed = exact_report(["1.950", "1.950"], size: 78)
     expect run_command("pack sweeps -o plain") == passed
     expect run_command("pack sweeps -o block --min-depth {each("3.9", "3.9004", "0")}") == passed
     expect read_file_bytes("block") == read_file_bytes("plain")
@@ -327,15 +336,14 @@ test "a key that's exactly as deep as --min-depth is packed as it would be witho
 
 test "--min-depth is a length, and is in the help" with scenarios {
   with_tool(() => {
-    write_file("sweeps", sweeps)
+    write_file("sweeps", two_keys)
     expect run_command("pack sweeps -o block --min-depth {each("deep", "65.536")}")
       == refusal("--min-depth must be millimeters, from 0 to 65.535 (see --help)")
     expect run_command("pack --help").stdout.contains("--min-depth MM")
   })
 }
 
-const unordered = "{header}W,0,2000\nW,4,6000\nEsc,0,1000\nA,4,5500\nEsc,4,5000\nA,0,1500\n"
-const with_gaps = "key,slot\nA,3\n,4\nEsc,0\nW,2\n"
+// --layout
 
 test "--layout puts each key in its slot, and leaves the others empty" with scenarios {
   with_tool(() => {
@@ -418,6 +426,8 @@ test "a layout that's refused leaves the old block and itself alone" with scenar
   })
 }
 
+// --rest-margin
+
 test "--rest-margin starts each key's curve that far above its resting median" with scenarios {
   with_tool(() => {
     write_file(
@@ -465,8 +475,6 @@ test "--rest-margin starts each key's curve that far above its resting median" w
   })
 }
 
-const one_key = "{header}A,0,1000\nA,4,5000\n"
-
 test "the travel that a margin swallows is an error, and the trigger stays put" with scenarios {
   with_tool(() => {
     write_file("sweeps", one_key)
@@ -486,28 +494,10 @@ test "the travel that a margin swallows is an error, and the trigger stays put" 
   })
 }
 
-const one_key_report = """
-  key  name  base  corrections  trigger  near error  allowed  far error  allowed
-    0  A        0            0    2.000       0.000    0.020      0.000    0.100
-
-  Packed 1 key into 76 of 76 bytes, with 1 base and 0 corrections.
-  Every key meets its tolerance.
-
-  """
-
-test "ends whose samples are just close enough are packed" with scenarios {
-  with_tool(() => {
-    pressed = "A,4,0\nA,4,4900\nA,4,5100\nA,4,65535\n"
-    write_file("sweeps", "{header}A,0,900\nA,0,1100\nA,2,2500\nA,2,3500\n{pressed}")
-    expect run_command("pack sweeps -o block --limit 76")
-      == CommandResult { stdout: one_key_report }
-  })
-}
-
 test "a margin of 0 is the same as none" with scenarios {
   with_tool(() => {
     write_file("sweeps", one_key)
-    passed = CommandResult { stdout: one_key_report }
+    passed = exact_report(["2.000"], size: 76, limit: 76)
     expect run_command("pack sweeps -o block --rest-margin 0 --limit 76") == passed
     expect run_command("pack sweeps -o plain --limit 76") == passed
     expect read_file_bytes("block") == read_file_bytes("plain")
@@ -541,10 +531,12 @@ test "--rest-margin is a whole number from 0 to 65535, and is in the help" with 
   })
 }
 
+// Refusals and failures
+
 test "when pack refuses, it leaves the old block and its inputs alone" with scenarios {
   with_tool(() => {
-    write_file("sweeps", sweeps)
-    write_file("bad", sweeps + "Q,0,x\n")
+    write_file("sweeps", two_keys)
+    write_file("bad", two_keys + "Q,0,x\n")
     write_file("block", "old")
     expect run_command("pack sweeps -o block --limit 80")
       == refusal("these keys need a limit of at least 81 bytes")
@@ -557,13 +549,13 @@ test "when pack refuses, it leaves the old block and its inputs alone" with scen
     expect run_command("pack sweeps -o ./sweeps") == refusal("the block would overwrite sweeps")
     expect run_command("pack sweeps -o block --triggers block")
       == refusal("the block would overwrite block")
-    expect read_file("block") == "old" and read_file("sweeps") == sweeps
+    expect read_file("block") == "old" and read_file("sweeps") == two_keys
   })
 }
 
 test "a block that can't be saved is a failure, though its report was printed" with scenarios {
   with_tool(() => {
-    write_file("sweeps", sweeps)
+    write_file("sweeps", two_keys)
     result = run_command("pack sweeps -o nowhere/block")
     expect result.exit_code == 2
       and result.stderr == "keycurve: \"nowhere/block\": no such file or folder\n"
@@ -572,7 +564,7 @@ test "a block that can't be saved is a failure, though its report was printed" w
 
 test "whatever fails, the block is the old one or the new one" with scenarios {
   with_tool(() => {
-    write_file("sweeps", sweeps)
+    write_file("sweeps", two_keys)
     write_file("block", small_block())
     check_all_or_nothing("pack sweeps -o block", reads: ["show block"])
   })
