@@ -10,6 +10,7 @@ const header = "key,travel_mm,reading\n"
 // Whole files of sweeps, in which every key is straight.
 const one_key = "{header}A,0,1000\nA,4,5000\n"
 const two_keys = "{header}W,0,1000\nW,3.1,4100\nA,0,900\nA,3.1,7100\n"
+const a_and_b = "{header}A,0,1000\nA,3.1,4100\nB,0,2000\nB,3.1,5100\n"
 const unordered = "{header}W,0,2000\nW,4,6000\nEsc,0,1000\nA,4,5500\nEsc,4,5000\nA,0,1500\n"
 
 // Rows to add to those. B is bent, and D's sensor is blind from 1.4 to 1.6 mm.
@@ -178,6 +179,88 @@ test "a key that's short of memory is named, and the block is still written" wit
           + "It needs 1 correction, and memory left it 0.\n"
     expect run_command("decode block 2 1000 4100").stdout == "1000 0.000\n4100 3.100\n"
     expect run_command("pack sweeps -o block --limit 88").exit_code == 0
+  })
+}
+
+test "a byte of memory decides whether a key is mended, or anything is packed" with scenarios {
+  with_tool(() => {
+    write_file("sweeps", a_and_b + "C,0,1500\nC,1.5,2500\nC,3.1,4600\n")
+    short = """
+      key  name  base  corrections  trigger  near error  allowed  far error  allowed
+        0  A        0            0    1.550       0.000    0.020      0.000    0.100
+        1  B        0            0    1.550       0.000    0.020      0.000    0.100
+        2  C        0            0    1.550       0.500    0.020      0.433    0.100
+
+      Packed 3 keys into 80 of 81 bytes, with 1 base and 0 corrections.
+      1 key misses its tolerance:
+        C is off by 0.500 mm near its trigger and 0.433 mm far from its trigger. It needs 1 correction, and memory left it 0.
+
+      """
+    expect run_command("pack sweeps -o block --limit 81")
+      == CommandResult { exit_code: 1, stdout: short }
+
+    mended = """
+      key  name  base  corrections  trigger  near error  allowed  far error  allowed
+        0  A        0            0    1.550       0.000    0.020      0.000    0.100
+        1  B        0            0    1.550       0.000    0.020      0.000    0.100
+        2  C        0            1    1.550       0.001    0.020      0.001    0.100
+
+      Packed 3 keys into 82 of 82 bytes, with 1 base and 1 correction.
+      Every key meets its tolerance.
+
+      """
+    expect run_command("pack sweeps -o block --limit 82") == CommandResult { stdout: mended }
+    expect run_command("pack sweeps -o block --limit 79")
+      == refusal("these keys need a limit of at least 80 bytes")
+
+    shown = """
+      key  rest  pressed  depth  base  corrections
+        0  1000     4100  3.100     0
+        1  2000     5100  3.100     0
+        2  1500     4600  3.100     0  1.000>1.500
+
+      """
+    expect run_command("show block") == CommandResult { stdout: shown }
+  })
+}
+
+test "a key is told of a set of bases that the limit has no room for" with scenarios {
+  with_tool(() => {
+    write_file("sweeps", a_and_b + "C,0,1500\nC,1.5,1650\nC,3.1,4600\n")
+    expected = """
+      key  name  base  corrections  trigger  near error  allowed  far error  allowed
+        0  A        0            0    1.550       0.000    0.020      0.000    0.100
+        1  B        0            0    1.550       0.000    0.020      0.000    0.100
+        2  C        0            0    1.550       1.350    0.020      1.169    0.100
+
+      Packed 3 keys into 80 of 80 bytes, with 1 base and 0 corrections.
+      1 key misses its tolerance:
+        C is off by 1.350 mm near its trigger and 1.169 mm far from its trigger. It can be mended with 2 bases, but that takes more memory or serves other keys worse.
+
+      """
+    expect run_command("pack sweeps -o block --limit 80")
+      == CommandResult { exit_code: 1, stdout: expected }
+  })
+}
+
+test "a dip is pooled, and held to its key's own tolerance" with scenarios {
+  with_tool(() => {
+    straight = "A,0,1000,1\nA,3.1,4100,1\nB,0,2000,1\nB,3.1,5100,1\n"
+    dip = "C,0,1500,1\nC,1.4,2900,1\nC,1.5,3060,1\nC,1.6,3040,1\nC,1.7,3200,1\nC,3.1,4600,1\n"
+    write_file("sweeps", "key,travel_mm,reading,pass\n{straight}{dip}")
+    write_file("own", "key,trigger_mm,tolerance_mm\nA,0.4,\nC,,0.2\n")
+    expected = """
+      key  name  base  corrections  trigger  near error  allowed  far error  allowed
+        0  A        0            0    0.400       0.000    0.020      0.000    0.100
+        1  B        0            0    1.550       0.000    0.020      0.000    0.100
+        2  C        0            0    1.550       0.050    0.200      0.000    0.200
+
+      Packed 3 keys into 80 of 80 bytes, with 1 base and 0 corrections.
+      Every key meets its tolerance.
+
+      """
+    expect run_command("pack sweeps -o block --limit 80 --triggers own")
+      == CommandResult { stdout: expected }
   })
 }
 
@@ -550,6 +633,29 @@ test "when pack refuses, it leaves the old block and its inputs alone" with scen
     expect run_command("pack sweeps -o block --triggers block")
       == refusal("the block would overwrite block")
     expect read_file("block") == "old" and read_file("sweeps") == two_keys
+  })
+}
+
+test "a key is named for disagreeing, then for being short, and then for its margin"
+    with scenarios {
+  with_tool(() => {
+    write_file(
+      "sweeps",
+      "{header}A,0,0\nA,0,1000\nA,2,3000\nB,0,1000\nB,2,3000\nC,0,1000\nC,4,5000\n",
+    )
+    expect run_command("pack sweeps -o block --min-depth 3.9 --rest-margin 4000") == refusal(
+      "sweeps: key A has samples that disagree at rest; "
+        + "key B was only swept to 2.000 mm, which is short of --min-depth; "
+        + "key C has no travel left with a --rest-margin over 3999"
+    )
+  })
+}
+
+test "two extra columns with one name are refused" with scenarios {
+  with_tool(() => {
+    write_file("sweeps", "key,travel_mm,reading,note,Note\nA,0,1000,x,y\nA,4,5000,x,y\n")
+    expect run_command("pack sweeps -o block")
+      == refusal("sweeps: two columns have the same name, on line 1")
   })
 }
 
