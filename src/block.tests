@@ -1,4 +1,4 @@
-import ./fixtures { simple_key, span_of, straight_base }
+import ./fixtures { rising_corrections, simple_key, span_of, straight_base }
 
 const with_gaps = [false, true, false, true, false]
 
@@ -51,11 +51,8 @@ data DrawnKey { a: u16, b: u16, depth: u16, base: u8, corrections: List<Correcti
 test "loading undoes encoding" (drawn: List<DrawnKey>, extra_bases: u8, gaps: List<u8>) {
   base_count = 1 + Int(extra_bases) % 8
   keys = drawn.filter_map(key => {
-    knots = Set.of(key.corrections.map(it => it.knot).filter(it => 0 < it < 31)).keys().sorted()
-    levels = key.corrections.map(it => it.level).sorted()
-    rising = List.filled_by(knots.size, i => Correction { knot: knots[i], level: levels[i] })
     span = try Span.of(min(key.a, key.b), max(key.a, key.b))
-    Key.of(span, key.depth, Int(key.base) % base_count, rising)
+    Key.of(span, key.depth, Int(key.base) % base_count, rising_corrections(key.corrections))
   })
 
   bases = List.filled(base_count, straight_base())

@@ -1,4 +1,6 @@
 // Values that several modules' tests build on.
+import ./accuracy { Goal }
+import ./calibration { Calibration }
 import ./curve { Base, Knots, Span, full_position, knot_count, last_knot }
 import ./keyboard { Correction, Key }
 import ./sweep { Sample, Sweep }
@@ -20,6 +22,13 @@ pub fn simple_key(corrections: [Correction], base: Size = 0) -> Key? {
   Key.of(span_of(1000, 4100), 3100, base, corrections)
 }
 
+// Makes corrections that a key can take from any at all, by sorting their knots and levels apart.
+pub fn rising_corrections(drawn: [Correction]) -> List<Correction> {
+  knots = Set.of(drawn.map(it => it.knot).filter(knot => 0 < knot < 31)).keys().sorted()
+  levels = drawn.map(it => it.level).sorted()
+  List.filled_by(knots.size, at => Correction { knot: knots[at], level: levels[at] })
+}
+
 // A noiseless sweep over 3.1 mm, with a sample every 10 micrometers. `shape` gives how far the
 // reading has risen at each share of the travel, both from 0 to 1.
 pub fn sweep_of(shape: fn(F64) -> F64, rest: Int = 1000, swing: Int = 3100) -> Sweep {
@@ -29,4 +38,12 @@ pub fn sweep_of(shape: fn(F64) -> F64, rest: Int = 1000, swing: Int = 3100) -> S
   })
 
   Sweep(samples) catch _ { panic("the shape rises") }
+}
+
+// The default tolerances, with a trigger that's about halfway down a sweep from `sweep_of`.
+pub const usual_goal = Goal { trigger: 1500, window: 250, near: 20, far: 100 }
+
+// A key with no name.
+pub fn calibration_of(sweep: Sweep, goal: Goal = usual_goal, rest_margin: u16 = 0) -> Calibration {
+  Calibration { name: "", sweep, goal, rest_margin }
 }

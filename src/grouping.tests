@@ -1,10 +1,8 @@
-import ./accuracy { Goal }
-import ./fixtures { sweep_of }
+import ./fixtures { calibration_of, sweep_of }
 import ./sweep { Sweep }
 
 fn keys_of(sweeps: [Sweep], rest_margin: u16 = 0) -> List<Calibration> {
-  goal = Goal { trigger: 1500, window: 250, near: 20, far: 100 }
-  sweeps.map(sweep => Calibration { name: "", sweep, goal, rest_margin })
+  sweeps.map(sweep => calibration_of(sweep, rest_margin: rest_margin))
 }
 
 fn follows(base: Base, shape: fn(F64) -> F64) -> Bool {

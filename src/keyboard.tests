@@ -1,4 +1,4 @@
-import ./fixtures { simple_key, span_of, straight_base }
+import ./fixtures { rising_corrections, simple_key, span_of, straight_base }
 
 test "a key with no corrections has evenly spaced knots" {
   key = simple_key([]) else panic("valid")
@@ -25,10 +25,7 @@ test "any corrections that rise are accepted, at any depth" (
   corrections: List<Correction>,
   depth: Micrometers,
 ) {
-  knots = Set.of(corrections.map(it => it.knot).filter(knot => 0 < knot < 31)).keys().sorted()
-  levels = corrections.map(it => it.level).sorted()
-  rising = List.filled_by(knots.size, i => Correction { knot: knots[i], level: levels[i] })
-  expect Key.of(span_of(0, 1), depth, 0, rising) is not none
+  expect Key.of(span_of(0, 1), depth, 0, rising_corrections(corrections)) is not none
 }
 
 test "a scan decodes each key by its own curve" {

@@ -1,18 +1,45 @@
 import ./accuracy { Goal }
 import ./calibration { Defaults }
-import ./fixtures { sweep_of }
+import ./fixtures { calibration_of, sweep_of, usual_goal }
 import ./sample
 import ./sweep { Sample, Sweep }
-
-const goal = Goal { trigger: 1500, window: 250, near: 20, far: 100 }
 
 fn pack_full(keys: [Calibration], limit: Size) -> Packed {
   pack(keys, Slots.full(keys.size), limit)
 }
 
+// The limit that `pack` asks for when it refuses 0 bytes.
+fn smallest_limit(keys: [Calibration]) -> Int {
+  pack_full(keys, 0).bytes.size catch too_small { too_small.bytes_needed }
+}
+
 fn sample_keys(count: Size) -> List<Calibration> {
   defaults = Defaults { trigger: none, window: 250, near: 20, far: 100 }
   calibration.combine(calibration.read_sweeps(sample.sweeps(count, 1, 1.5)), Map(), defaults)
+}
+
+fn key_shaped(shape: fn(F64) -> F64) -> Calibration { calibration_of(sweep_of(shape)) }
+
+// This key has one count for each micrometer, so a margin swallows as many micrometers.
+fn straight_key() -> Calibration { key_shaped(x => x) }
+
+// A stretch in which the reading stands still, in shares of the whole travel.
+data Stall { start: F64, width: F64 }
+
+// A key that's straight but for these stalls, and rises as before after each.
+fn stalling_key(stalls: [Stall]) -> Calibration {
+  key_shaped(x => {
+    var risen = x
+    for stall in stalls { risen -= (x - stall.start).clamp(0.0, stall.width) }
+    risen
+  })
+}
+
+// The sensor is blind for this share of its travel, from the usual trigger on.
+fn at_trigger(width: F64) -> Stall { Stall { start: 15.0 / 31.0, width } }
+
+fn with_margin(keys: [Calibration], rest_margin: u16) -> List<Calibration> {
+  keys.map(key => Calibration { ..key, rest_margin })
 }
 
 test "more memory brings more keys within tolerance, until all are" {
@@ -23,7 +50,7 @@ test "more memory brings more keys within tolerance, until all are" {
 
 test "a limit that's too small says the least that would do" {
   keys = sample_keys(3)
-  needed = pack_full(keys, 0).bytes.size catch e { e.bytes_needed }
+  needed = smallest_limit(keys)
   expect pack_full(keys, needed - 1) fails TooSmall { .. }
   expect pack_full(keys, needed).bytes.size == needed
 }
@@ -31,7 +58,7 @@ test "a limit that's too small says the least that would do" {
 test "empty slots cost a bit for each slot, which counts toward the limit, and change no curve" {
   keys = sample_keys(3)
   slots = Slots.of(List.filled_by(128, slot => slot is 1 | 2 | 100))
-  needed = pack_full(keys, 0).bytes.size catch e { e.bytes_needed }
+  needed = smallest_limit(keys)
   expect pack(keys, slots, needed + 15) fails TooSmall { bytes_needed }
     and bytes_needed == needed + 16
 
@@ -42,19 +69,18 @@ test "empty slots cost a bit for each slot, which counts toward the limit, and c
 }
 
 test "two shapes share two bases once that's cheaper than correcting them" {
-  keys = List.filled_by(30, index => {
-    Calibration { name: "", sweep: sweep_of(x => (x + x.powi(1 + 2 * (index % 2))) / 2.0), goal }
-  })
-
+  keys = List.filled_by(30, index => key_shaped(x => (x + x.powi(1 + 2 * (index % 2))) / 2.0))
   packed = pack_full(keys, 150)
   expect packed.keyboard.bases.size == 2 and packed.missed(keys).is_empty()
 }
 
-// Five straight keys, four that each need a correction, and one that barely responds at first.
+// It barely responds at first.
+fn dud_key() -> Calibration { key_shaped(x => x.powi(6)) }
+
+// Five straight keys, four that each need a correction, and a dud.
 fn keys_with_a_dud() -> List<Calibration> {
   bends = [0.0, 0.0, 0.0, 0.0, 0.0, 0.02, 0.02, -0.02, -0.02]
-  sweeps = bends.map(bend => sweep_of(x => x + bend * min(x, 1.0 - x))) + [sweep_of(x => x.powi(6))]
-  sweeps.map(sweep => Calibration { name: "", sweep, goal })
+  bends.map(bend => key_shaped(x => x + bend * min(x, 1.0 - x))) + [dud_key()]
 }
 
 // The plan with one base and the plan with two, and the limit that only just holds two.
@@ -94,9 +120,8 @@ test "the room of a base that no key joins goes to corrections, and the others a
   keys = sample_keys(12)
   slots = Slots.full(keys.size)
   [_, two] = grouping.base_sets(keys, 2) else panic("the shapes differ")
-  dud = Calibration { name: "", sweep: sweep_of(x => x.powi(6)), goal }
   var offered = copy two
-  offered.insert(each(0, 1, 2), grouping.base_sets([dud], 1)[0][0])
+  offered.insert(each(0, 1, 2), grouping.base_sets([dud_key()], 1)[0][0])
   limit = block.encode(uncorrected(offered, keys, slots)).size
   keyboard = plan_with(offered, keys, slots, limit)?.keyboard else panic("it fits")
   expect keyboard == plan_with(two, keys, slots, limit)?.keyboard
@@ -104,35 +129,27 @@ test "the room of a base that no key joins goes to corrections, and the others a
 }
 
 test "a sensor that's blind at its trigger misses, with any amount of memory" {
-  blind = sweep_of(x => if 0.45 < x < 0.52 { 0.45 } else { x })
-  keys = [sweep_of(x => x), blind].map(sweep => Calibration { name: "", sweep, goal })
+  keys = [straight_key(), key_shaped(x => if 0.45 < x < 0.52 { 0.45 } else { x })]
   packed = pack_full(keys, 100_000)
   expect packed.missed(keys) == [1] and packed.needs == [:corrections(0), :none_found]
 }
 
 test "a sensor that saturates far from its trigger is still precise there" {
-  sweep = sweep_of(x => min(1.25 * x, 1.0))
-  keys = [sweep_of(x => x), sweep].map(it => Calibration { name: "", sweep: it, goal })
+  keys = [straight_key(), key_shaped(x => min(1.25 * x, 1.0))]
   errors = pack_full(keys, 120).errors[1]
-  expect errors.far > goal.far and errors.near <= goal.near
-}
-
-// Its reading stands still for `width` of its travel, from `start` on, and then rises as before.
-fn stalling_key(start: F64, width: F64) -> Calibration {
-  sweep = sweep_of(x => if x < start { x } else { max(start, x - width) })
-  Calibration { name: "", sweep, goal }
+  expect errors.far > usual_goal.far and errors.near <= usual_goal.near
 }
 
 test "spare memory doesn't give up a key's trigger to shrink an error that it can't mend" {
-  keys = [stalling_key(0.58, 0.2)]
-  expect pack_full(keys, 76).errors[0].near <= goal.near
-  expect pack_full(keys, 1024).errors[0].near <= goal.near
+  keys = [stalling_key([Stall { start: 0.58, width: 0.2 }])]
+  expect pack_full(keys, 76).errors[0].near <= usual_goal.near
+  expect pack_full(keys, 1024).errors[0].near <= usual_goal.near
 }
 
 // How many keys miss their tolerance, and how many of those miss it near the trigger.
 fn shortfall(keys: [Calibration], limit: Size) -> (Int, Int) {
   errors = pack_full(keys, limit).errors
-  (errors.count(it => not it.meet(goal)), errors.count(it => it.near > goal.near))
+  (errors.count(it => not it.meet(usual_goal)), errors.count(it => it.near > usual_goal.near))
 }
 
 test "more memory never makes more keys miss, or else more of them miss near the trigger" (
@@ -141,25 +158,22 @@ test "more memory never makes more keys miss, or else more of them miss near the
   extra_bytes: u8,
 ) {
   stalls = [some(stall), second_stall].filter_map(it => it)
-  keys = stalls.map(((start, width)) => stalling_key(F64(start) / 256.0, F64(width) / 1024.0))
-  least = pack_full(keys, 0).bytes.size catch e { e.bytes_needed }
+  keys = stalls.map(((start, width)) => {
+    stalling_key([Stall { start: F64(start) / 256.0, width: F64(width) / 1024.0 }])
+  })
+
+  least = smallest_limit(keys)
   limits = [least, least + extra_bytes, 1024]
   expect limits.map(limit => shortfall(keys, limit)).reversed().is_sorted()
 }
 
 test "wherever else a sensor stalls, a few corrections make it precise at its trigger" {
-  straight = stalling_key(0.0, 0.0)
   width = each(0.1, 0.2, 0.3)
-  stalling = stalling_key(each(0.3 - width, 0.38 - width, 0.6, 0.65, 0.7), width)
+  start = each(0.3 - width, 0.38 - width, 0.6, 0.65, 0.7)
+  stalling = stalling_key([Stall { start, width }])
 
   // A second base wouldn't fit.
-  expect shortfall([straight, straight, stalling], 130).1 == 0
-}
-
-// Its reading stands still for `blind` of its travel, from its trigger on, and again elsewhere.
-fn blind_key(blind: F64, start: F64, width: F64) -> Calibration {
-  sweep = sweep_of(x => x - (x - 15.0 / 31.0).clamp(0.0, blind) - (x - start).clamp(0.0, width))
-  Calibration { name: "", sweep, goal }
+  expect shortfall([straight_key(), straight_key(), stalling], 130).1 == 0
 }
 
 test "on one base, more memory never leaves a key further out of tolerance near its trigger" (
@@ -168,33 +182,26 @@ test "on one base, more memory never leaves a key further out of tolerance near 
   width: u8,
   extra_bytes: u8,
 ) {
-  keys = [blind_key(F64(blind) / 4096.0, 0.55 + F64(start) / 1024.0, F64(width) / 1024.0)]
+  later = Stall { start: 0.55 + F64(start) / 1024.0, width: F64(width) / 1024.0 }
+  keys = [stalling_key([at_trigger(F64(blind) / 4096.0), later])]
   limits = [76, 76 + Int(extra_bytes) / 8, 1024]
-  errors = limits.map(limit => max(pack_full(keys, limit).errors[0].near, goal.near))
+  errors = limits.map(limit => max(pack_full(keys, limit).errors[0].near, usual_goal.near))
   expect errors.reversed().is_sorted()
 }
 
 test "a key that's blind at its trigger is corrected to what its sensor can resolve there" {
-  straight = stalling_key(0.0, 0.0)
-
   // It's blind for 60 micrometers, so it has to be off by 30. A second base wouldn't fit.
-  blind = blind_key(0.02, each(0.58, 0.7), each(0.1, 0.2))
-  expect pack_full([straight, straight, blind], 130).errors[2].near == 30
+  blind = stalling_key([at_trigger(0.02), Stall { start: each(0.58, 0.7), width: each(0.1, 0.2) }])
+  expect pack_full([straight_key(), straight_key(), blind], 130).errors[2].near == 30
 }
 
 test "a second base isn't taken at the cost of triggers that miss" {
-  keys = [blind_key(0.02, 0.58, each(0.0, 0.1, 0.2)), blind_key(each(0.015, 0.03), 0.7, 0.1)]
+  keys = [
+    stalling_key([at_trigger(0.02), Stall { start: 0.58, width: each(0.0, 0.1, 0.2) }]),
+    stalling_key([at_trigger(each(0.015, 0.03)), Stall { start: 0.7, width: 0.1 }]),
+  ]
   totals = [135, 1024].map(limit => pack_full(keys, limit).errors.sum(it => Int(it.near)))
   expect totals[1] <= totals[0]
-}
-
-fn with_margin(keys: [Calibration], rest_margin: u16) -> List<Calibration> {
-  keys.map(key => Calibration { ..key, rest_margin })
-}
-
-// This key has one count for each micrometer, so a margin swallows as many micrometers.
-fn straight_key(asked: Goal = goal) -> Calibration {
-  Calibration { name: "", sweep: sweep_of(x => x), goal: asked }
 }
 
 test "a margin costs the travel that it swallows, and doesn't move the trigger" {
@@ -206,7 +213,8 @@ test "a margin costs the travel that it swallows, and doesn't move the trigger" 
 }
 
 test "travel that's swallowed near the trigger is held to the near tolerance" {
-  keys = with_margin([straight_key(Goal { ..goal, trigger: 100 })], 30)
+  keys =
+    with_margin([Calibration { ..straight_key(), goal: Goal { ..usual_goal, trigger: 100 } }], 30)
   packed = pack_full(keys, 1024)
   expect packed.errors[0].near == 30 and packed.missed(keys) == [0]
   expect packed.needs == [:none_found]
@@ -214,7 +222,7 @@ test "travel that's swallowed near the trigger is held to the near tolerance" {
 
 test "keys that share a base are corrected for the different travels that a margin swallows" {
   sweeps = [3100, 3100, 3100, 1000].map(swing => sweep_of(x => x, swing: swing))
-  keys = with_margin(sweeps.map(sweep => Calibration { name: "", sweep, goal }), 30)
+  keys = sweeps.map(sweep => calibration_of(sweep, rest_margin: 30))
   packed = pack_full(keys, 100)
   expect packed.keyboard.bases.size == 1 and packed.missed(keys).is_empty()
   expect packed.errors.map(errors => errors.far) == [30, 30, 30, 94]
@@ -222,7 +230,7 @@ test "keys that share a base are corrected for the different travels that a marg
 
 test "a margin doesn't change the smallest limit" {
   keys = sample_keys(5)
-  needed = pack_full(keys, 0).bytes.size catch e { e.bytes_needed }
+  needed = smallest_limit(keys)
   raised = with_margin(keys, each(u16(1), 6, 1000))
   expect pack_full(raised, needed - 1) fails TooSmall { .. }
   expect pack_full(raised, needed).bytes.size == needed
@@ -235,7 +243,7 @@ test "any keys keep every rule" (drawn: [DrawnKey; 3], extra_bytes: u8, gaps: [u
     samples = key.stops.map(((travel, reading)) => Sample { travel, reading })
     sweep = Sweep(samples + [Sample { travel: 0, reading: 0 }]) catch _ { return none }
     rest_margin = (key.margin else 0) % (sweep.span.pressed - sweep.span.rest)
-    Calibration { name: "", sweep, goal: key.goal, rest_margin }
+    calibration_of(sweep, key.goal, rest_margin)
   })
 
   if keys.is_empty() { return }

@@ -2,7 +2,7 @@ fn one_pass(readings: [u16]) -> List<Sample> {
   List.filled_by(readings.size, i => Sample { travel: u16(i), reading: readings[i] })
 }
 
-test "neighbors that disagree share their mean" {
+test "neighbors that fall share their mean" {
   expect Sweep(one_pass([0, 10, 30, 20, 40, 50])).reading_by_travel() == [0, 10, 25, 25, 40, 50]
   expect Sweep(one_pass([0, 20, 30, 1, 40, 50])).reading_by_travel() == [0, 17, 17, 17, 40, 50]
 }
