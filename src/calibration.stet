@@ -3,13 +3,12 @@
 import csv
 import ./accuracy { Goal, Tolerance }
 import ./curve { Micrometers, Reading, Span }
+import ./input { Mistake }
 import ./keyboard { max_keys }
 import ./millimeters
+import ./rows { Columns, at_line, cell, each_row, length_in, name_in }
 import ./slots { Slots, keys_among, max_slots }
 import ./sweep { Sample, Sweep }
-
-// What's wrong with a file, in words for the user.
-pub data Mistake { message: Text }
 
 // One key, the accuracy that's asked of it, and how many counts above its resting reading still
 // decode to 0. The sweep stays as it was taken, since errors are measured against it.
@@ -75,7 +74,7 @@ proof fn keys_keep_their_order(names: [Text?]) {
 
 pub fn read_layout(text: Str) -> Layout fails Mistake {
   var names = List<Text?>(), listed_slots = Set<Size>(), slot_of = Map<Text, Size>()
-  each_row(text, ["key", "slot"], check_layout_column, row => {
+  each_row(text, Columns { required: ["key", "slot"] }, row => {
     invariant names.size <= max_slots and every at, listed in names {
       if listed is some(key) { slot_of.get(key) == at }
     }
@@ -91,12 +90,6 @@ pub fn read_layout(text: Str) -> Layout fails Mistake {
 
   if slot_of.is_empty() { fail Mistake { message: "the layout has no keys" } }
   Layout { names }
-}
-
-fn check_layout_column(name: Str) fails Mistake {
-  if name is not ("key" | "slot") {
-    fail Mistake { message: "the column {name} isn't key or slot" }
-  }
 }
 
 // Each key reads more than the margin higher when it's fully pressed than at rest.
@@ -121,15 +114,11 @@ pub fn read_sweeps(
   claim if succeeds and layout is some(given) { result.keys() == given.key_names() }
 
   var samples = Map<Text, List<Sample>>()
-  each_row(
-    text,
-    ["key", "travel_mm", "reading"],
-    _ => {},
-    row => {
-      sample = Sample { travel: length_in(row, "travel_mm"), reading: reading_in(row) }
-      samples.get_or_insert(name_in(row), []).push(sample)
-    },
-  )
+  columns = Columns { required: ["key", "travel_mm", "reading"], ignores_others: true }
+  each_row(text, columns, row => {
+    sample = Sample { travel: length_in(row, "travel_mm"), reading: reading_in(row) }
+    samples.get_or_insert(name_in(row), []).push(sample)
+  })
 
   names = layout?.key_names() else samples.keys()
   if names.is_empty() { fail Mistake { message: "there are no samples" } }
@@ -179,7 +168,8 @@ pub fn read_sweeps(
 
 pub fn read_triggers(text: Str) -> Map<Text, Trigger> fails Mistake {
   var triggers = Map<Text, Trigger>()
-  each_row(text, ["key"], check_trigger_column, row => {
+  columns = Columns { required: ["key"], optional: ["trigger_mm", "tolerance_mm"] }
+  each_row(text, columns, row => {
     name = name_in(row)
     if triggers.has(name) { fail at_line(row, "key {name} is listed twice") }
     own = Trigger { travel: trigger_in(row), tolerance: tolerance_in(row) }
@@ -191,13 +181,6 @@ pub fn read_triggers(text: Str) -> Map<Text, Trigger> fails Mistake {
   })
 
   triggers
-}
-
-// A misspelled column would otherwise leave its keys with the default tolerance, unnoticed.
-fn check_trigger_column(name: Str) fails Mistake {
-  if name is not ("key" | "trigger_mm" | "tolerance_mm") {
-    fail Mistake { message: "the column {name} isn't key, trigger_mm or tolerance_mm" }
-  }
 }
 
 // Gives each key its goal and the margin.
@@ -251,52 +234,8 @@ pub fn combine(
   })
 }
 
-fn each_row(
-  text: Str,
-  columns: [Str],
-  check_column: fn(Str) fails Mistake,
-  handle: fn(csv.Reader) fails Mistake,
-) fails Mistake {
-  {
-    var reader = csv.named_reader(text, ',')
-    reader.rename_columns(name => name.trim().lower_ascii())
-    for column in columns {
-      if reader.names.all(name => name != column) {
-        fail Mistake { message: "the first line doesn't name the column {column}" }
-      }
-    }
-
-    for name in reader.names { check_column(name) }
-    while reader.next() { handle(reader) }
-  } catch csv.ParseError(error) {
-    fail Mistake { message: "{error}" }
-  }
-}
-
-// A column that isn't there counts as blank.
-fn cell(row: csv.Reader, column: Str) -> Str {
-  from row
-
-  (row.get(column) else "").trim()
-}
-
-fn name_in(row: csv.Reader) -> Text {
-  name = cell(row, "key")
-  if name.is_empty() { fail at_line(row, "the key has no name") }
-  name
-}
-
-fn length_in(row: csv.Reader, column: Str) -> Micrometers {
-  millimeters.parse(cell(row, column))
-    else fail at_line(row, "{column} must be a number from 0 to 65.535")
-}
-
 fn reading_in(row: csv.Reader) -> Reading {
-  if cell(row, "reading").to_int() is some(number) and Reading.of(number) is some(reading) {
-    return reading
-  }
-
-  fail at_line(row, "reading must be a whole number from 0 to 65535")
+  input.parse_reading(cell(row, "reading")) catch mistake { fail at_line(row, mistake.message) }
 }
 
 fn slot_in(row: csv.Reader) -> Size {
@@ -313,8 +252,4 @@ fn tolerance_in(row: csv.Reader) -> Tolerance? {
   tolerance = Tolerance.of(length_in(row, "tolerance_mm"))
     else fail at_line(row, "tolerance_mm must be at least 0.001")
   tolerance
-}
-
-fn at_line(row: csv.Reader, problem: Str) -> Mistake {
-  Mistake { message: "line {row.line}: {problem}" }
 }

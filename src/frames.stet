@@ -1,6 +1,6 @@
 // Runs captured readings through the scan routine. A frame is a line with a reading for each slot.
-import ./calibration { Mistake }
 import ./curve { Micrometers, Reading }
+import ./input { Mistake }
 import ./keyboard { Keyboard }
 import ./millimeters
 
@@ -21,13 +21,11 @@ fn readings_in(frame: [u8], slot_count: Size) -> List<Reading> fails Mistake {
 
   var readings = List<Reading>()
   for cell in frame.split(',') {
-    if cell.trim().to_int() is some(number) and Reading.of(number) is some(reading) {
-      readings.push(reading)
-    } else {
-      fail Mistake {
-        message: "slot {readings.size}'s reading must be a whole number from 0 to 65535",
-      }
+    reading = input.parse_reading(cell.trim()) catch mistake {
+      fail Mistake { message: "slot {readings.size}'s {mistake.message}" }
     }
+
+    readings.push(reading)
   }
 
   readings

@@ -6,9 +6,10 @@ import unix { Terminal }
 import ./accuracy { Tolerance }
 import ./bench
 import ./block
-import ./calibration { Calibration, Layout, Mistake }
+import ./calibration { Calibration, Layout }
 import ./curve { Reading }
 import ./frames
+import ./input { Mistake }
 import ./keyboard { Keyboard, max_keys }
 import ./millimeters { Length }
 import ./packer
