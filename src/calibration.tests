@@ -1,14 +1,11 @@
+import ./input { mistake_in }
+
 const header = "key,travel_mm,reading\n"
 const two_keys = "{header}W,0,100\nA,4,900\nW,3.5,800\nA,0,200\n"
 const defaults = Defaults { trigger: none, window: 250, near: 20, far: none }
 
-fn goals(triggers: Str, asked: Defaults = defaults) -> List<Goal> {
-  combine(read_sweeps(two_keys), read_triggers(triggers), asked).map(key => key.goal)
-}
-
-fn mistake_in(action: fn() fails Mistake) -> Text {
-  action() catch mistake { return mistake.message }
-  "none"
+fn goals(own: Str, asked: Defaults = defaults) -> List<Goal> {
+  combine(read_sweeps(two_keys), triggers.read(own), asked).map(key => key.goal)
 }
 
 fn sweeps_mistake(
@@ -18,10 +15,6 @@ fn sweeps_mistake(
   rest_margin: Reading = 0,
 ) -> Text {
   mistake_in(() => { _ = read_sweeps(text, min_depth, layout, rest_margin) })
-}
-
-fn layout_mistake(text: Str) -> Text {
-  mistake_in(() => { _ = read_layout(text) })
 }
 
 fn triggers_mistake(text: Str) -> Text {
@@ -148,47 +141,29 @@ test "a margin names just the keys whose travel it would swallow whole, and chan
 }
 
 test "swallowed keys are named among the others, and a flawed or short key for that alone" {
-  layout = read_layout("key,slot\nA,0\nB,1\nW,2")
-  expect sweeps_mistake("{two_keys}B,0,9\nB,4,2\nC,0,1\nC,4,2\n", 4000, layout, 700)
+  wiring = layout.read("key,slot\nA,0\nB,1\nW,2")
+  expect sweeps_mistake("{two_keys}B,0,9\nB,4,2\nC,0,1\nC,4,2\n", 4000, wiring, 700)
     == "key A has no travel left with a --rest-margin over 699; "
       + "key B reads no higher when it's fully pressed than at rest; "
       + "key W was only swept to 3.500 mm, which is short of --min-depth; "
       + "key C has a sweep but no slot"
 }
 
-test "a layout runs to its highest slot, and one that's blank or left out is empty" {
-  expect read_layout(" Slot ,KEY\r\n3, A \r\n\r\n 5 , \r\n1,\",\"\r\n2,").names
-    == [none, ",", none, "A", none, none]
-  expect read_layout("key,slot\nA,65534").names.size == 65535
-}
-
-test "a mistake in the layout says what it is" {
-  expect layout_mistake("key,slot\n{each("A", "")},{each("65535", "-1", "1.0", "", "x")}")
-    == "line 2: slot must be a whole number from 0 to 65534"
-  expect layout_mistake("key,slot\n{each("A", "")},1\n{each("B", "")},01")
-    == "line 3: slot 1 is listed twice"
-  expect layout_mistake("key,slot\nA,1\n A,2") == "line 3: key A is listed twice"
-  expect layout_mistake("key\nA") == "the first line doesn't name the column slot"
-  expect layout_mistake(each("", "slot\n1")) == "the first line doesn't name the column key"
-  expect layout_mistake("key,slot,row\nA,0,0") == "the column row isn't key or slot"
-  expect layout_mistake(each("key,slot\n", "key,slot\n,0\n,1")) == "the layout has no keys"
-}
-
 test "with a layout, the sweeps come in slot order" {
-  expect read_sweeps(two_keys, 0, read_layout("key,slot\nW,10\nA,9")).keys() == ["A", "W"]
+  expect read_sweeps(two_keys, 0, layout.read("key,slot\nW,10\nA,9")).keys() == ["A", "W"]
 }
 
 test "the layout's keys are named in slot order, and then those with no slot, for that alone" {
-  layout = read_layout("key,slot\nW,7\nTab,2\nA,0\nB,1\nEnd,9")
+  wiring = layout.read("key,slot\nW,7\nTab,2\nA,0\nB,1\nEnd,9")
   text = "{header}Fn,1,5\nW,0,1\nW,3,9\nAlt,0,1\nAlt,1,9\nB,0,9\nB,4,2\nA,0,1\nA,4,9\nFn,2,5"
-  expect sweeps_mistake(text, 4000, layout)
+  expect sweeps_mistake(text, 4000, wiring)
     == "key B reads no higher when it's fully pressed than at rest; "
       + "key Tab has a slot but no sweep; "
       + "key W was only swept to 3.000 mm, which is short of --min-depth; "
       + "key End has a slot but no sweep; "
       + "key Fn has a sweep but no slot; "
       + "key Alt has a sweep but no slot"
-  expect sweeps_mistake(header, 0, read_layout("key,slot\nA,3")) == "key A has a slot but no sweep"
+  expect sweeps_mistake(header, 0, layout.read("key,slot\nA,3")) == "key A has a slot but no sweep"
 }
 
 test "a key's own trigger and tolerance come before the defaults" {

@@ -6,16 +6,18 @@ import unix { Terminal }
 import ./accuracy { Tolerance }
 import ./bench
 import ./block
-import ./calibration { Calibration, Layout }
+import ./calibration { Calibration }
 import ./curve { Reading }
 import ./frames
 import ./input { Mistake }
 import ./keyboard { Keyboard, max_keys }
+import ./layout { Layout }
 import ./millimeters { Length }
 import ./packer
 import ./report
 import ./sample
 import ./slots { Slots }
+import ./triggers { Trigger }
 
 // Fits analog keys' calibration curves into a small block of settings memory.
 type Command =
@@ -89,7 +91,7 @@ fn read_layout(options: Pack) -> Layout? {
   claim if succeeds { (result is none) == (options.layout is none) }
 
   file = try options.layout
-  read_csv(file, options.out, text => calibration.read_layout(text))
+  read_csv(file, options.out, text => layout.read(text))
 }
 
 fn read_keys(sweeps_file: cli.File, layout: Layout?, options: Pack) -> List<Calibration> {
@@ -123,9 +125,9 @@ fn read_keys(sweeps_file: cli.File, layout: Layout?, options: Pack) -> List<Cali
     calibration.read_sweeps(text, min_depth, layout, options.rest_margin)
   })
 
-  var triggers = Map<Text, calibration.Trigger>()
+  var own_triggers = Map<Text, Trigger>()
   if options.triggers is some(file) {
-    triggers = read_csv(file, options.out, text => calibration.read_triggers(text))
+    own_triggers = read_csv(file, options.out, text => triggers.read(text))
   }
 
   defaults = calibration.Defaults {
@@ -135,7 +137,7 @@ fn read_keys(sweeps_file: cli.File, layout: Layout?, options: Pack) -> List<Cali
     far: options.far_tolerance.map(far => Tolerance(far.micrometers)),
   }
 
-  calibration.combine(sweeps, triggers, defaults, options.rest_margin) catch mistake {
+  calibration.combine(sweeps, own_triggers, defaults, options.rest_margin) catch mistake {
     fail Refusal { message: mistake.message }
   }
 }
