@@ -12,10 +12,12 @@ import ./frames
 import ./input { Mistake }
 import ./keyboard { Keyboard, max_keys }
 import ./layout { Layout }
+import ./measurements
 import ./millimeters { Length }
 import ./packer
 import ./report
 import ./sample
+import ./screening
 import ./slots { Slots }
 import ./triggers { Trigger }
 
@@ -120,9 +122,14 @@ fn read_keys(sweeps_file: cli.File, layout: Layout?, options: Pack) -> List<Cali
 
   claim if succeeds and layout is some(given) { result.map(key => key.name) == given.key_names() }
 
-  min_depth = options.min_depth?.micrometers else 0
-  sweeps = read_csv(sweeps_file, options.out, text => {
-    calibration.read_sweeps(text, min_depth, layout, options.rest_margin)
+  demands = screening.Demands {
+    layout,
+    min_depth: options.min_depth?.micrometers else 0,
+    rest_margin: options.rest_margin,
+  }
+
+  screened = read_csv(sweeps_file, options.out, text => {
+    screening.screen(measurements.read(text), demands)
   })
 
   var own_triggers = Map<Text, Trigger>()
@@ -137,7 +144,7 @@ fn read_keys(sweeps_file: cli.File, layout: Layout?, options: Pack) -> List<Cali
     far: options.far_tolerance.map(far => Tolerance(far.micrometers)),
   }
 
-  calibration.combine(sweeps, own_triggers, defaults, options.rest_margin) catch mistake {
+  calibration.combine(screened, own_triggers, defaults) catch mistake {
     fail Refusal { message: mistake.message }
   }
 }

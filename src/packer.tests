@@ -2,6 +2,7 @@ import ./accuracy { Goal }
 import ./calibration { Defaults }
 import ./fixtures { calibration_of, sweep_of, usual_goal }
 import ./sample
+import ./screening { screened }
 import ./sweep { Sample, Sweep }
 
 fn pack_full(keys: [Calibration], limit: Size) -> Packed {
@@ -15,7 +16,7 @@ fn smallest_limit(keys: [Calibration]) -> Int {
 
 fn sample_keys(count: Size) -> List<Calibration> {
   defaults = Defaults { trigger: none, window: 250, near: 20, far: 100 }
-  calibration.combine(calibration.read_sweeps(sample.sweeps(count, 1, 1.5)), Map(), defaults)
+  calibration.combine(screened(sample.sweeps(count, 1, 1.5)), Map(), defaults)
 }
 
 fn key_shaped(shape: fn(F64) -> F64) -> Calibration { calibration_of(sweep_of(shape)) }
