@@ -40,13 +40,13 @@ fn shape_by(value_at: fn(Int) -> F64) -> Shape {
 }
 
 fn shape_of(key: Calibration) -> Shape {
-  means = key.sweep.mean_by_travel()
+  readings = key.sweep.fine_reading_by_travel()
   span = key.span()
   start = Int(span.rest) * parts_per_count
   swing = F64(Int(span.pressed - span.rest) * parts_per_count)
   shape_by(knot => {
     travel = (knot * key.sweep.depth() + last_knot / 2) / last_knot
-    F64(max(means[travel] - start, 0)) / swing
+    F64(max(readings[travel] - start, 0)) / swing
   })
 }
 

@@ -3,9 +3,9 @@ part proofs/sweep
 
 import ./curve { Micrometers, Reading, Span }
 
-// Means of readings are kept in 256ths of a count.
+// A median, or a mean of medians, can fall between two counts. So it's kept in 256ths of a count.
 pub const parts_per_count = 256
-type Mean = Int where 0 <= it <= 0xffff * parts_per_count
+type FineReading = Int where 0 <= it <= 0xffff * parts_per_count
 
 pub data Sample { travel: Micrometers, reading: Reading }
 
@@ -18,14 +18,14 @@ pub table Flaw      | message: Str {
   both_disagree     | "has samples that disagree both at rest and when it's fully pressed"
 }
 
-// The median reading at each end and the mean of each travel's pool between them, joined by
-// straight lines.
-pub type Sweep { pub readonly span: Span, travels: List<Micrometers>, means: List<Mean> }
-  where travels.size == means.size, travels.size >= 2
-  claim @means.is_sorted()
+// A reading at each travel that was sampled, and straight lines between them. Each is the median of
+// its samples, unless it had to be pooled with its neighbors or kept between the two ends.
+pub type Sweep { pub readonly span: Span, travels: List<Micrometers>, readings: List<FineReading> }
+  where travels.size == readings.size, travels.size >= 2
+  claim @readings.is_sorted()
   claim @travels[0] == 0 and always_rise(@travels)
-  claim @means[0] == @span.rest * parts_per_count
-  claim @means[@means.size - 1] == @span.pressed * parts_per_count
+  claim @readings[0] == @span.rest * parts_per_count
+  claim @readings[@readings.size - 1] == @span.pressed * parts_per_count
 
 spec fn always_rise(travels: [Micrometers]) -> Bool {
   every later in 0..travels.size {
@@ -37,8 +37,7 @@ spec fn always_rise(travels: [Micrometers]) -> Bool {
 // are the same one.
 data Middle { low: Reading, high: Reading, samples: Size } where low <= high, samples >= 1
 
-// In parts of a count, so it isn't rounded.
-fn Middle.median(self) -> Mean { (Int(@low) + @high) * parts_per_count / 2 }
+fn Middle.median(self) -> FineReading { (Int(@low) + @high) * parts_per_count / 2 }
 
 fn Middle.rounded_median(self) -> Reading { u16((Int(@low) + @high + 1) / 2) }
 
@@ -50,7 +49,7 @@ fn Middle.pool(self) -> Pool { Pool { total: @median() * @samples, samples: @sam
 // Samples that have been merged. Each adds its travel's median to the total.
 data Pool { total: Size, samples: Size } where samples >= 1
 
-fn Pool.mean(self) -> Mean { @total / @samples }
+fn Pool.mean(self) -> FineReading { @total / @samples }
 
 fn Pool.plus(self, other: Pool) -> Pool {
   Pool { total: @total + other.total, samples: @samples + other.samples }
@@ -146,7 +145,7 @@ pub fn Sweep.new(samples: [Sample]) -> Sweep fails Flaw {
   // On most passes, an untouched key reads as close to rest, and a pressed one as close to its end.
   claim if succeeds { most_reach_the_ends(result.span, result.depth(), samples) }
 
-  // It has a mean for just the travels that were sampled.
+  // It has a reading for just the travels that were sampled.
   claim if succeeds {
     every travel: Micrometers {
       result.travels.has(travel) == (count_at(samples, travel) > 0)
@@ -199,7 +198,7 @@ pub fn Sweep.new(samples: [Sample]) -> Sweep fails Flaw {
   // down, and a key that nobody is touching would read as slightly pressed.
   stops = middles[1..last].map(middle => middle.pool())
   pooled = pool_neighbors(stops)
-  sweep = Sweep { span, travels, means: between_ends(span, pooled) }
+  sweep = Sweep { span, travels, readings: between_ends(span, pooled) }
   prove every at, stop in stops {
     is_median(stop.exact_mean(), samples, sweep.travels[at + 1])
   } by {
@@ -219,16 +218,16 @@ spec fn Sweep.stays_with(self, samples: [Sample], stop: Int) -> Bool {
 
   require 0 <= stop < @travels.size
 
-  mean = @means[stop]
-  isnt_too_high = mean == @means[0] or any earlier in 1..stop + 1 {
+  reading = @readings[stop]
+  isnt_too_high = reading == @readings[0] or any earlier in 1..stop + 1 {
     any median: Int {
-      is_median(median, samples, @travels[earlier]) and mean <= median
+      is_median(median, samples, @travels[earlier]) and reading <= median
     }
   }
 
-  isnt_too_low = mean == @means[@means.size - 1] or any later in stop..@travels.size - 1 {
+  isnt_too_low = reading == @readings[@readings.size - 1] or any later in stop..@travels.size - 1 {
     any median: Int {
-      is_median(median, samples, @travels[later]) and mean >= median
+      is_median(median, samples, @travels[later]) and reading >= median
     }
   }
 
@@ -301,11 +300,11 @@ fn middle_of(samples: [Sample]) -> Middle {
 // The stops from `start` up to, but not including, `end`, which share one mean.
 data Run { pool: Pool, start: Size, end: Size } where start < end
 
-// Merges each pool with those before it for as long as they read higher, and returns the mean at
+// Merges each pool with those before it for as long as they read higher, and returns the reading at
 // each travel. That's the closest curve that never falls, by least squares.
-fn pool_neighbors(stops: [Pool]) -> List<Mean> {
+fn pool_neighbors(stops: [Pool]) -> List<FineReading> {
   claim result.is_sorted() and result.size == stops.size
-  claim every at, mean in result { lies_between_neighbors(mean, stops, at) }
+  claim every at, reading in result { lies_between_neighbors(reading, stops, at) }
 
   var runs = List<Run>()
   for at, stop in stops {
@@ -323,20 +322,20 @@ fn pool_neighbors(stops: [Pool]) -> List<Mean> {
     runs.push(run)
   }
 
-  var means = List<Mean>()
+  var readings = List<FineReading>()
   for done, run in runs {
-    invariant means.size == if done == 0 { 0 } else { runs[done - 1].end }
-    invariant done == 0 or means[means.size - 1] == runs[done - 1].pool.exact_mean()
-    invariant every at, mean in means { lies_between_neighbors(mean, stops, at) }
+    invariant readings.size == if done == 0 { 0 } else { runs[done - 1].end }
+    invariant done == 0 or readings[readings.size - 1] == runs[done - 1].pool.exact_mean()
+    invariant every at, reading in readings { lies_between_neighbors(reading, stops, at) }
 
-    means.grow_by(run.end - run.start, run.pool.mean())
+    readings.grow_by(run.end - run.start, run.pool.mean())
   }
 
-  means
+  readings
 }
 
 // Adds the two ends, and flattens any part of the curve that strays past them.
-fn between_ends(span: Span, inner: [Mean]) -> List<Mean> {
+fn between_ends(span: Span, inner: [FineReading]) -> List<FineReading> {
   claim if inner.is_sorted() { result.is_sorted() }
   claim result.size == inner.size + 2
   claim result[0] == span.rest * parts_per_count and result.last() == span.pressed * parts_per_count
@@ -346,10 +345,10 @@ fn between_ends(span: Span, inner: [Mean]) -> List<Mean> {
 
   low = Int(span.rest) * parts_per_count
   high = Int(span.pressed) * parts_per_count
-  var means: List<Mean> = [low]
-  for mean in inner { means.push(mean.clamp(low, high)) }
-  means.push(high)
-  means
+  var readings: List<FineReading> = [low]
+  for reading in inner { readings.push(reading.clamp(low, high)) }
+  readings.push(high)
+  readings
 }
 
 pub fn Sweep.depth(self) -> Micrometers { @travels[@travels.size - 1] }
@@ -359,47 +358,52 @@ spec fn Sweep.line_to(self, stop: Int, travel: Int) -> Int {
   require 1 <= stop < @travels.size
 
   gap = @travels[stop] - @travels[stop - 1]
-  @means[stop - 1] + (@means[stop] - @means[stop - 1]) * (travel - @travels[stop - 1]) / gap
+  @readings[stop - 1]
+    + (@readings[stop] - @readings[stop - 1]) * (travel - @travels[stop - 1]) / gap
 }
 
-// The mean reading at each micrometer of travel, from 0 to the depth.
-pub fn Sweep.mean_by_travel(self) -> List<Mean> {
+// The reading at each micrometer of travel, from 0 to the depth, before it's rounded.
+pub fn Sweep.fine_reading_by_travel(self) -> List<FineReading> {
   claim result.is_sorted() and result.size == @depth() + 1
-  claim every stop, travel in @travels { result[travel] == @means[stop] }
+  claim every stop, travel in @travels { result[travel] == @readings[stop] }
   claim every stop in 1..@travels.size {
     every travel in @travels[stop - 1]..@travels[stop] { result[travel] == @line_to(stop, travel) }
   }
 
-  var means = List<Mean>()
+  var readings = List<FineReading>()
   for stop in 1..@travels.size {
-    invariant means.size == @travels[stop - 1]
+    invariant readings.size == @travels[stop - 1]
     invariant every done in 1..stop {
-      every travel in @travels[done - 1]..@travels[done] { means[travel] == @line_to(done, travel) }
+      every travel in @travels[done - 1]..@travels[done] {
+        readings[travel] == @line_to(done, travel)
+      }
     }
 
-    (low, high) = (@means[stop - 1], @means[stop])
+    (low, high) = (@readings[stop - 1], @readings[stop])
     gap = Int(@travels[stop] - @travels[stop - 1])
-    add_line(edit means, low, high, gap)
+    add_line(edit readings, low, high, gap)
   }
 
-  means.push(@means[@means.size - 1])
-  means
+  readings.push(@readings[@readings.size - 1])
+  readings
 }
 
-// Adds `count` means along a line that starts at `low`, and would reach `high` with one more.
-fn add_line(edit means: List<Mean>, low: Mean, high: Mean, count: Size) {
-  proved require low <= high, means.is_sorted(), means.is_empty() or means[means.size - 1] <= low
-  claim means.is_sorted() and (means.is_empty() or means[means.size - 1] <= high)
-  claim means.size == old means.size + count and (old means).is_prefix_of(means)
-  claim every at in old means.size..means.size {
-    means[at] == low + (high - low) * (at - old means.size) / count
+// Adds `count` readings along a line that starts at `low`, and would reach `high` with one more.
+fn add_line(edit readings: List<FineReading>, low: FineReading, high: FineReading, count: Size) {
+  proved require low <= high,
+    readings.is_sorted(),
+    readings.is_empty() or readings[readings.size - 1] <= low
+  claim readings.is_sorted() and (readings.is_empty() or readings[readings.size - 1] <= high)
+  claim readings.size == old readings.size + count and (old readings).is_prefix_of(readings)
+  claim every at in old readings.size..readings.size {
+    readings[at] == low + (high - low) * (at - old readings.size) / count
   }
 
-  for done in 0..count { means.push(low + (high - low) * done / count) }
+  for done in 0..count { readings.push(low + (high - low) * done / count) }
 }
 
-spec fn is_nearest_count(reading: Int, mean: Int) -> Bool {
-  -parts_per_count < 2 * (reading * parts_per_count - mean) <= parts_per_count
+spec fn is_nearest_count(reading: Int, parts: Int) -> Bool {
+  -parts_per_count < 2 * (reading * parts_per_count - parts) <= parts_per_count
 }
 
 // What the sensor would read at each micrometer of travel, from 0 to the depth.
@@ -407,8 +411,8 @@ pub fn Sweep.reading_by_travel(self) -> List<Reading> {
   claim result.is_sorted() and result.size == @depth() + 1
   claim result[0] == @span.rest and result[@depth()] == @span.pressed
 
-  // It passes through the mean at each travel that was sampled, and runs straight between them.
-  claim every stop, travel in @travels { is_nearest_count(result[travel], @means[stop]) }
+  // It passes through the reading at each travel that was sampled, and runs straight between them.
+  claim every stop, travel in @travels { is_nearest_count(result[travel], @readings[stop]) }
   claim every stop in 1..@travels.size {
     every travel in @travels[stop - 1]..@travels[stop] {
       is_nearest_count(result[travel], @line_to(stop, travel))
@@ -418,5 +422,5 @@ pub fn Sweep.reading_by_travel(self) -> List<Reading> {
   claim never panics
   claim terminates
 
-  @mean_by_travel().map(mean => u16((mean + parts_per_count / 2) / parts_per_count))
+  @fine_reading_by_travel().map(fine => u16((fine + parts_per_count / 2) / parts_per_count))
 }

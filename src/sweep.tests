@@ -43,10 +43,10 @@ test "a travel between the ends takes its median, as far as the ends allow" {
 test "between the ends, a median isn't rounded, and is pooled by its number of samples" {
   ends = at_travel(0, [0]) + at_travel(3, [100])
   even = at_travel(1, [51, 900, 0, 50])
-  expect Sweep(ends + even).means[1] == 101 * parts_per_count / 2
+  expect Sweep(ends + even).readings[1] == 101 * parts_per_count / 2
 
   // Four samples at 50.5 and three at 47 come to 49.
-  expect Sweep(ends + even + at_travel(2, [47, 0, 47])).means[1..3]
+  expect Sweep(ends + even + at_travel(2, [47, 0, 47])).readings[1..3]
     == List.filled(2, 49 * parts_per_count)
 }
 

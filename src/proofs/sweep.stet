@@ -12,12 +12,12 @@ spec fn are_middles_of(samples: [Sample], travels: [Micrometers], middles: [Midd
     and every at, middle in middles { middle.is_of(samples, travels[at]) }
 }
 
-spec fn lies_between_neighbors(mean: Int, stops: [Pool], at: Int) -> Bool {
+spec fn lies_between_neighbors(reading: Int, stops: [Pool], at: Int) -> Bool {
   opaque
 
   0 <= at < stops.size
-    and (any earlier in 0..at + 1 { mean <= stops[earlier].exact_mean() })
-    and (any later in at..stops.size { mean >= stops[later].exact_mean() })
+    and (any earlier in 0..at + 1 { reading <= stops[earlier].exact_mean() })
+    and (any later in at..stops.size { reading >= stops[later].exact_mean() })
 }
 
 // A run only forms where the stops fall, so its mean lies between its first and its last.
@@ -49,7 +49,8 @@ proof fn pooled_stop_stays(sweep: Sweep, samples: [Sample], stops: [Pool], stop:
   require sweep.travels.size == stops.size + 2, 1 <= stop <= stops.size
   require every at, pool in stops { is_median(pool.exact_mean(), samples, sweep.travels[at + 1]) }
   require lies_between_neighbors(pooled, stops, stop - 1)
-  require sweep.means[stop] == min(max(pooled, sweep.means[0]), sweep.means[stops.size + 1])
+  require sweep.readings[stop]
+    == min(max(pooled, sweep.readings[0]), sweep.readings[stops.size + 1])
   claim sweep.stays_with(samples, stop)
 }
 
