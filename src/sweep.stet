@@ -1,5 +1,8 @@
 // Turns a key's noisy calibration samples into a curve that never falls.
-part proofs/sweep
+//
+// A stop is a travel at which the key was sampled, on any number of passes. The first stop is at
+// rest, and the last is fully pressed.
+part specs/sweep, proofs/sweep
 
 import ./curve { Micrometers, Reading, Span }
 
@@ -18,20 +21,14 @@ pub table Flaw      | message: Str {
   both_disagree     | "has samples that disagree both at rest and when it's fully pressed"
 }
 
-// A reading at each travel that was sampled, and straight lines between them. Each is the median of
-// its samples, unless it had to be pooled with its neighbors or kept between the two ends.
+// A reading at each stop, and straight lines between them. Each is the median of the stop's
+// samples, unless it had to be pooled with its neighbors or kept between the two ends.
 pub type Sweep { pub readonly span: Span, travels: List<Micrometers>, readings: List<FineReading> }
   where travels.size == readings.size, travels.size >= 2
   claim @readings.is_sorted()
   claim @travels[0] == 0 and always_rise(@travels)
   claim @readings[0] == @span.rest * parts_per_count
   claim @readings[@readings.size - 1] == @span.pressed * parts_per_count
-
-spec fn always_rise(travels: [Micrometers]) -> Bool {
-  every later in 0..travels.size {
-    every earlier in 0..later { travels[earlier] < travels[later] }
-  }
-}
 
 // The middle two readings of the samples at one travel. With an odd number of samples, those two
 // are the same one.
@@ -53,77 +50,6 @@ fn Pool.mean(self) -> FineReading { @total / @samples }
 
 fn Pool.plus(self, other: Pool) -> Pool {
   Pool { total: @total + other.total, samples: @samples + other.samples }
-}
-
-spec fn count_at(samples: [Sample], travel: Int) -> Int { samples.count(it => it.travel == travel) }
-
-// With the samples at this travel in order, this is the reading that has `rank` of them before it.
-spec fn has_rank(reading: Int, rank: Int, samples: [Sample], travel: Int) -> Bool {
-  samples.count(it => it.travel == travel and it.reading < reading)
-    <= rank
-    < samples.count(it => it.travel == travel and it.reading <= reading)
-}
-
-// With an odd number of samples at this travel, the middle two are the same one.
-spec fn are_middle_two(low: Int, high: Int, samples: [Sample], travel: Int) -> Bool {
-  opaque
-
-  count = count_at(samples, travel)
-  has_rank(low, (count - 1) / 2, samples, travel) and has_rank(high, count / 2, samples, travel)
-}
-
-// This many parts of a count is exactly halfway between the middle two samples at this travel.
-spec fn is_median(parts: Int, samples: [Sample], travel: Int) -> Bool {
-  opaque
-
-  any low: Reading, high: Reading {
-    are_middle_two(low, high, samples, travel) and 2 * parts == (low + high) * parts_per_count
-  }
-}
-
-// The reading is the mean of the middle two samples at this travel, and a half rounds up.
-spec fn is_rounded_median(reading: Int, samples: [Sample], travel: Int) -> Bool {
-  opaque
-
-  any low: Reading, high: Reading {
-    are_middle_two(low, high, samples, travel) and 0 <= 2 * reading - (low + high) <= 1
-  }
-}
-
-// If this travel has three or more samples, then whichever one of them is wild, the reading is
-// within the range of the others. It's in parts of a count.
-spec fn outvotes_any_one(parts: Int, samples: [Sample], travel: Int) -> Bool {
-  opaque
-
-  count_at(samples, travel) < 3 or every wild in 0..samples.size {
-    (any at, other in samples {
-      at != wild and other.travel == travel and other.reading * parts_per_count <= parts
-    })
-      and any at, other in samples {
-        at != wild and other.travel == travel and other.reading * parts_per_count >= parts
-      }
-  }
-}
-
-// This travel has an even number of samples, and the middle two are over a twentieth of the span
-// apart.
-spec fn disagree_at(samples: [Sample], travel: Int, span_size: Int) -> Bool {
-  opaque
-
-  count_at(samples, travel) % 2 == 0 and any low: Reading, high: Reading {
-    are_middle_two(low, high, samples, travel) and 20 * (high - low) > span_size
-  }
-}
-
-// Over half of the samples at each end are beyond that end, or within a fortieth of the span of it,
-// to the nearest count.
-spec fn most_reach_the_ends(span: Span, depth: Int, samples: [Sample]) -> Bool {
-  opaque
-
-  slack = (span.pressed - span.rest + 20) / 40
-  at_rest = samples.count(it => it.travel == 0 and it.reading <= span.rest + slack)
-  not_pressed = samples.count(it => it.travel == depth and it.reading < span.pressed - slack)
-  2 * at_rest > count_at(samples, 0) and 2 * not_pressed < count_at(samples, depth)
 }
 
 // The samples may be in any order, and from any number of passes over the key.
@@ -155,7 +81,7 @@ pub fn Sweep.new(samples: [Sample]) -> Sweep fails Flaw {
   // A travel's median is raised no higher than some earlier one, and lowered no further than some
   // later one. So a median that agrees with the others isn't moved.
   claim if succeeds {
-    every stop in 1..result.travels.size - 1 { result.stays_with(samples, stop) }
+    every stop in 1..result.travels.size - 1 { result.is_bounded_by_medians(samples, stop) }
   }
 
   // A sweep is only refused for the flaw that's named.
@@ -205,55 +131,12 @@ pub fn Sweep.new(samples: [Sample]) -> Sweep fails Flaw {
     middle_gives_medians(middles[at + 1], samples, sweep.travels[at + 1])
   }
 
-  prove every stop in 1..last { sweep.stays_with(samples, stop) } by {
+  prove every stop in 1..last { sweep.is_bounded_by_medians(samples, stop) } by {
     prove lies_between_neighbors(pooled[stop - 1], stops, stop - 1)
     pooled_stop_stays(sweep, samples, stops, stop, pooled[stop - 1])
   }
 
   sweep
-}
-
-spec fn Sweep.stays_with(self, samples: [Sample], stop: Int) -> Bool {
-  opaque
-
-  require 0 <= stop < @travels.size
-
-  reading = @readings[stop]
-  isnt_too_high = reading == @readings[0] or any earlier in 1..stop + 1 {
-    any median: Int {
-      is_median(median, samples, @travels[earlier]) and reading <= median
-    }
-  }
-
-  isnt_too_low = reading == @readings[@readings.size - 1] or any later in stop..@travels.size - 1 {
-    any median: Int {
-      is_median(median, samples, @travels[later]) and reading >= median
-    }
-  }
-
-  isnt_too_high and isnt_too_low
-}
-
-spec fn ends_dont_rise(samples: [Sample]) -> Bool {
-  every depth: Micrometers, rest: Reading, pressed: Reading {
-    if samples.all(sample => sample.travel <= depth)
-        and is_rounded_median(rest, samples, 0)
-        and is_rounded_median(pressed, samples, depth) {
-      pressed <= rest
-    }
-  }
-}
-
-// The sweep has two ends that rise, and its samples disagree at just these.
-spec fn ends_disagree(samples: [Sample], at_rest: Bool, when_pressed: Bool) -> Bool {
-  any depth: Micrometers, rest: Reading, pressed: Reading {
-    samples.all(sample => sample.travel <= depth)
-      and is_rounded_median(rest, samples, 0)
-      and is_rounded_median(pressed, samples, depth)
-      and rest < pressed
-      and disagree_at(samples, 0, pressed - rest) == at_rest
-      and disagree_at(samples, depth, pressed - rest) == when_pressed
-  }
 }
 
 // Returns each travel that was sampled, from the shallowest, and the middle of its samples.
@@ -353,15 +236,6 @@ fn between_ends(span: Span, inner: [FineReading]) -> List<FineReading> {
 
 pub fn Sweep.depth(self) -> Micrometers { @travels[@travels.size - 1] }
 
-// The straight line from the stop before this one to this one, at a travel between them.
-spec fn Sweep.line_to(self, stop: Int, travel: Int) -> Int {
-  require 1 <= stop < @travels.size
-
-  gap = @travels[stop] - @travels[stop - 1]
-  @readings[stop - 1]
-    + (@readings[stop] - @readings[stop - 1]) * (travel - @travels[stop - 1]) / gap
-}
-
 // The reading at each micrometer of travel, from 0 to the depth, before it's rounded.
 pub fn Sweep.fine_reading_by_travel(self) -> List<FineReading> {
   claim result.is_sorted() and result.size == @depth() + 1
@@ -400,10 +274,6 @@ fn add_line(edit readings: List<FineReading>, low: FineReading, high: FineReadin
   }
 
   for done in 0..count { readings.push(low + (high - low) * done / count) }
-}
-
-spec fn is_nearest_count(reading: Int, parts: Int) -> Bool {
-  -parts_per_count < 2 * (reading * parts_per_count - parts) <= parts_per_count
 }
 
 // What the sensor would read at each micrometer of travel, from 0 to the depth.

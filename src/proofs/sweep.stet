@@ -1,4 +1,5 @@
-// What holds while the samples are gathered and pooled, and of their medians.
+// The lemmas behind a sweep's claims, and the terms that only they and the private helpers use.
+// Nothing here is part of what's promised, which is in src/sweep.stet and src/specs/sweep.stet.
 part of sweep
 
 spec fn Pool.exact_mean(self) -> Int { @total / @samples }
@@ -51,7 +52,7 @@ proof fn pooled_stop_stays(sweep: Sweep, samples: [Sample], stops: [Pool], stop:
   require lies_between_neighbors(pooled, stops, stop - 1)
   require sweep.readings[stop]
     == min(max(pooled, sweep.readings[0]), sweep.readings[stops.size + 1])
-  claim sweep.stays_with(samples, stop)
+  claim sweep.is_bounded_by_medians(samples, stop)
 }
 
 proof fn sorting_ranks(samples: [Sample], travel: Int, in_order: [Sample], rank: Int) {
