@@ -30,18 +30,19 @@ pub type Sweep { pub readonly span: Span, travels: List<Micrometers>, readings: 
   claim @readings[0] == @span.rest * parts_per_count
   claim @readings[@readings.size - 1] == @span.pressed * parts_per_count
 
-// The middle two readings of the samples at one travel. With an odd number of samples, those two
-// are the same one.
-data Middle { low: Reading, high: Reading, samples: Size } where low <= high, samples >= 1
+// `low` and `high` are the middle two readings of its samples. With an odd number of samples, those
+// two are the same one.
+data Stop { travel: Micrometers, low: Reading, high: Reading, samples: Size }
+  where low <= high, samples >= 1
 
-fn Middle.median(self) -> FineReading { (Int(@low) + @high) * parts_per_count / 2 }
+fn Stop.median(self) -> FineReading { (Int(@low) + @high) * parts_per_count / 2 }
 
-fn Middle.rounded_median(self) -> Reading { u16((Int(@low) + @high + 1) / 2) }
+fn Stop.rounded_median(self) -> Reading { u16((Int(@low) + @high + 1) / 2) }
 
 // The median would then fall between two camps of samples, and be close to neither.
-fn Middle.disagrees(self, span: Span) -> Bool { 20 * Int(@high - @low) > span.pressed - span.rest }
+fn Stop.disagrees(self, span: Span) -> Bool { 20 * Int(@high - @low) > span.pressed - span.rest }
 
-fn Middle.pool(self) -> Pool { Pool { total: @median() * @samples, samples: @samples } }
+fn Stop.pool(self) -> Pool { Pool { total: @median() * @samples, samples: @samples } }
 
 // Samples that have been merged. Each adds its travel's median to the total.
 data Pool { total: Size, samples: Size } where samples >= 1
@@ -95,107 +96,97 @@ pub fn Sweep.new(samples: [Sample]) -> Sweep fails Flaw {
   // One whose samples disagree at an end is always refused.
   claim if succeeds { ends_disagree(samples, at_rest: false, when_pressed: false) }
 
-  (travels, middles) = gather(samples)
-  if travels.first() != 0 { fail Flaw.no_rest }
-  if travels.size < 2 { fail Flaw.never_moves }
-  last = middles.size - 1
-  (rest, pressed) = (middles[0], middles[last])
-  proof middle_gives_medians(rest, samples, 0)
-  proof middle_gives_medians(pressed, samples, travels[last])
-  prove every depth: Micrometers {
-    if samples.all(sample => sample.travel <= depth) and count_at(samples, depth) > 0 {
-      depth == travels[last]
-    }
-  }
+  stops = gather(samples)
+  proof stops_give_the_ends(stops, samples)
+  span = span_of(stops)
+  proof agreeing_ends_are_reached(span, stops[0], stops[stops.size - 1], samples)
+  sweep = pool_between(span, stops)
+  proof pooling_keeps_to_medians(sweep, stops, samples)
+  sweep
+}
 
+// The medians at the two ends. A sweep is refused for the first of these flaws that it has.
+fn span_of(stops: [Stop]) -> Span fails Flaw {
+  if stops.first()?.travel != 0 { fail Flaw.no_rest }
+  if stops.size < 2 { fail Flaw.never_moves }
+
+  (rest, pressed) = (stops[0], stops[stops.size - 1])
   span = Span.of(rest.rounded_median(), pressed.rounded_median()) else fail Flaw.doesnt_rise
-  proof middle_shows_disagreement(rest, span, samples, 0)
-  proof middle_shows_disagreement(pressed, span, samples, travels[last])
   match (rest.disagrees(span), pressed.disagrees(span)) {
     (true, true) => fail Flaw.both_disagree
     (true, false) => fail Flaw.rest_disagrees
     (false, true) => fail Flaw.pressed_disagrees
-    (false, false) => {}
+    (false, false) => span
   }
-
-  proof agreeing_ends_are_reached(span, rest, pressed, samples, travels[last])
-
-  // The two ends stay out of the pools. Otherwise a low neighbor would drag the resting reading
-  // down, and a key that nobody is touching would read as slightly pressed.
-  stops = middles[1..last].map(middle => middle.pool())
-  pooled = pool_neighbors(stops)
-  sweep = Sweep { span, travels, readings: between_ends(span, pooled) }
-  prove every at, stop in stops {
-    is_median(stop.exact_mean(), samples, sweep.travels[at + 1])
-  } by {
-    middle_gives_medians(middles[at + 1], samples, sweep.travels[at + 1])
-  }
-
-  prove every stop in 1..last { sweep.is_bounded_by_medians(samples, stop) } by {
-    prove lies_between_neighbors(pooled[stop - 1], stops, stop - 1)
-    pooled_stop_stays(sweep, samples, stops, stop, pooled[stop - 1])
-  }
-
-  sweep
 }
 
-// Returns each travel that was sampled, from the shallowest, and the middle of its samples.
-fn gather(samples: [Sample]) -> (List<Micrometers>, List<Middle>) {
-  claim always_rise(result.0) and are_middles_of(samples, result.0, result.1)
-  claim every sample in samples { result.0.has(sample.travel) }
+// The two ends stay out of the pools. Otherwise a low neighbor would drag the resting reading down,
+// and a key that nobody is touching would read as slightly pressed.
+fn pool_between(span: Span, stops: [Stop]) -> Sweep {
+  proved require stops.size >= 2, stops[0].travel == 0, always_rise(travels_of(stops))
+  claim result.span == span and is_pooled_from(result, stops)
+
+  pooled = pool_neighbors(stops[1..stops.size - 1].map(stop => stop.pool()))
+  Sweep { span, travels: stops.map(stop => stop.travel), readings: between_ends(span, pooled) }
+}
+
+// Returns the stops, from the shallowest.
+fn gather(samples: [Sample]) -> List<Stop> {
+  claim are_stops_of(samples, result)
 
   // One wild sample can't carry any travel's reading away.
-  claim every at, middle in result.1 { outvotes_any_one(middle.median(), samples, result.0[at]) }
+  claim every stop in result { outvotes_any_one(stop.median(), samples, stop.travel) }
 
   in_order = samples.sorted_by(sample => sample.travel)
-  var travels = List<Micrometers>(), middles = List<Middle>(), start = 0
+  var stops = List<Stop>(), start = 0
   for at, sample in in_order {
-    invariant every done in 0..start { travels.has(in_order[done].travel) }
+    invariant every done in 0..start { travels_of(stops).has(in_order[done].travel) }
+    invariant always_rise(travels_of(stops)) and every stop in stops { stop.is_of(samples) }
     invariant if start < in_order.size {
       in_order[start].travel == in_order[at].travel
         and (start == 0 or in_order[start - 1].travel < in_order[start].travel)
-        and every travel in travels { travel < in_order[start].travel }
+        and every stop in stops { stop.travel < in_order[start].travel }
     }
 
     end = at + 1
     if end < in_order.size and in_order[end].travel == sample.travel { continue }
-    middle = middle_of(in_order[start..end])
-    proof run_is_whole(middle, samples, in_order, start, end)
-    travels.push(sample.travel)
-    middles.push(middle)
+    stop = stop_of(in_order[start..end])
+    proof run_is_whole(stop, samples, in_order, start, end)
+    stops.push(stop)
     start = end
   }
 
-  (travels, middles)
+  stops
 }
 
-fn middle_of(samples: [Sample]) -> Middle {
+fn stop_of(samples: [Sample]) -> Stop {
   proved require samples.size > 0, every sample in samples { sample.travel == samples[0].travel }
-  claim result.is_of(samples, samples[0].travel)
+  claim result.travel == samples[0].travel and result.is_of(samples)
 
+  travel = samples[0].travel
   in_order = samples.sorted_by(sample => sample.reading)
   (low, high) = ((samples.size - 1) / 2, samples.size / 2)
-  proof sorting_ranks(samples, samples[0].travel, in_order, low)
-  proof sorting_ranks(samples, samples[0].travel, in_order, high)
-  Middle { low: in_order[low].reading, high: in_order[high].reading, samples: samples.size }
+  proof sorting_ranks(samples, travel, in_order, low)
+  proof sorting_ranks(samples, travel, in_order, high)
+  Stop { travel, low: in_order[low].reading, high: in_order[high].reading, samples: samples.size }
 }
 
-// The stops from `start` up to, but not including, `end`, which share one mean.
+// The pools from `start` up to, but not including, `end`, which share one mean.
 data Run { pool: Pool, start: Size, end: Size } where start < end
 
-// Merges each pool with those before it for as long as they read higher, and returns the reading at
-// each travel. That's the closest curve that never falls, by least squares.
-fn pool_neighbors(stops: [Pool]) -> List<FineReading> {
-  claim result.is_sorted() and result.size == stops.size
-  claim every at, reading in result { lies_between_neighbors(reading, stops, at) }
+// Merges each pool with those before it for as long as they read higher, and returns the reading
+// for each pool. That's the closest curve that never falls, by least squares.
+fn pool_neighbors(pools: [Pool]) -> List<FineReading> {
+  claim result.is_sorted() and result.size == pools.size
+  claim every at, reading in result { lies_between_neighbors(reading, pools, at) }
 
   var runs = List<Run>()
-  for at, stop in stops {
-    invariant are_runs_of(stops, runs, at)
+  for at, pool in pools {
+    invariant are_runs_of(pools, runs, at)
 
-    var run = Run { pool: stop, start: at, end: at + 1 }
+    var run = Run { pool, start: at, end: at + 1 }
     while runs.size > 0 and runs[runs.size - 1].pool.mean() > run.pool.mean() {
-      invariant run.end == at + 1 and is_run_of(stops, run) and are_runs_of(stops, runs, run.start)
+      invariant run.end == at + 1 and is_run_of(pools, run) and are_runs_of(pools, runs, run.start)
 
       before = runs.remove(runs.size - 1)
       proof merged_mean_lies_between(run.pool, before.pool)
@@ -209,7 +200,7 @@ fn pool_neighbors(stops: [Pool]) -> List<FineReading> {
   for done, run in runs {
     invariant readings.size == if done == 0 { 0 } else { runs[done - 1].end }
     invariant done == 0 or readings[readings.size - 1] == runs[done - 1].pool.exact_mean()
-    invariant every at, reading in readings { lies_between_neighbors(reading, stops, at) }
+    invariant every at, reading in readings { lies_between_neighbors(reading, pools, at) }
 
     readings.grow_by(run.end - run.start, run.pool.mean())
   }

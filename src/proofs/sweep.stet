@@ -4,35 +4,52 @@ part of sweep
 
 spec fn Pool.exact_mean(self) -> Int { @total / @samples }
 
-spec fn Middle.is_of(self, samples: [Sample], travel: Int) -> Bool {
-  @samples == count_at(samples, travel) and are_middle_two(@low, @high, samples, travel)
+spec fn Stop.is_of(self, samples: [Sample]) -> Bool {
+  @samples == count_at(samples, @travel) and are_middle_two(@low, @high, samples, @travel)
 }
 
-spec fn are_middles_of(samples: [Sample], travels: [Micrometers], middles: [Middle]) -> Bool {
-  travels.size == middles.size
-    and every at, middle in middles { middle.is_of(samples, travels[at]) }
+spec fn travels_of(stops: [Stop]) -> [Micrometers] { stops.map(stop => stop.travel) }
+
+// There's a stop for each travel that was sampled, from the shallowest.
+spec fn are_stops_of(samples: [Sample], stops: [Stop]) -> Bool {
+  always_rise(travels_of(stops))
+    and (every stop in stops { stop.is_of(samples) })
+    and every sample in samples { travels_of(stops).has(sample.travel) }
 }
 
-spec fn lies_between_neighbors(reading: Int, stops: [Pool], at: Int) -> Bool {
+// The sweep has these stops. Each reading between its ends is no higher than an earlier stop's
+// median and no lower than a later one's, unless that would take it past an end.
+spec fn is_pooled_from(sweep: Sweep, stops: [Stop]) -> Bool {
+  last = stops.size - 1
+  sweep.travels == travels_of(stops) and every at in 1..last {
+    reading = sweep.readings[at]
+    (reading == sweep.readings[0]
+        or any earlier in 1..at + 1 { reading <= stops[earlier].median() })
+      and (reading == sweep.readings[last]
+        or any later in at..last { reading >= stops[later].median() })
+  }
+}
+
+spec fn lies_between_neighbors(reading: Int, pools: [Pool], at: Int) -> Bool {
   opaque
 
-  0 <= at < stops.size
-    and (any earlier in 0..at + 1 { reading <= stops[earlier].exact_mean() })
-    and (any later in at..stops.size { reading >= stops[later].exact_mean() })
+  0 <= at < pools.size
+    and (any earlier in 0..at + 1 { reading <= pools[earlier].exact_mean() })
+    and (any later in at..pools.size { reading >= pools[later].exact_mean() })
 }
 
-// A run only forms where the stops fall, so its mean lies between its first and its last.
-spec fn is_run_of(stops: [Pool], run: Run) -> Bool {
-  run.end <= stops.size
-    and stops[run.start].exact_mean() >= run.pool.exact_mean() >= stops[run.end - 1].exact_mean()
+// A run only forms where the pools fall, so its mean lies between its first and its last.
+spec fn is_run_of(pools: [Pool], run: Run) -> Bool {
+  run.end <= pools.size
+    and pools[run.start].exact_mean() >= run.pool.exact_mean() >= pools[run.end - 1].exact_mean()
 }
 
-// The runs cover the first `count` stops, in order, and their means never fall.
-spec fn are_runs_of(stops: [Pool], runs: [Run], count: Int) -> Bool {
+// The runs cover the first `count` pools, in order, and their means never fall.
+spec fn are_runs_of(pools: [Pool], runs: [Run], count: Int) -> Bool {
   if runs.is_empty() { return count == 0 }
   runs[0].start == 0
     and runs[runs.size - 1].end == count
-    and (every run in runs { is_run_of(stops, run) })
+    and (every run in runs { is_run_of(pools, run) })
     and every at in 1..runs.size {
       runs[at - 1].end == runs[at].start
         and runs[at - 1].pool.exact_mean() <= runs[at].pool.exact_mean()
@@ -46,13 +63,13 @@ proof fn merged_mean_lies_between(low: Pool, high: Pool) {
     <= high.exact_mean()
 }
 
-proof fn pooled_stop_stays(sweep: Sweep, samples: [Sample], stops: [Pool], stop: Int, pooled: Int) {
-  require sweep.travels.size == stops.size + 2, 1 <= stop <= stops.size
-  require every at, pool in stops { is_median(pool.exact_mean(), samples, sweep.travels[at + 1]) }
-  require lies_between_neighbors(pooled, stops, stop - 1)
-  require sweep.readings[stop]
-    == min(max(pooled, sweep.readings[0]), sweep.readings[stops.size + 1])
-  claim sweep.is_bounded_by_medians(samples, stop)
+proof fn pooling_keeps_to_medians(sweep: Sweep, stops: [Stop], samples: [Sample]) {
+  require are_stops_of(samples, stops), is_pooled_from(sweep, stops)
+  claim every at in 1..stops.size - 1 { sweep.is_bounded_by_medians(samples, at) }
+
+  prove every at, stop in stops { is_median(stop.median(), samples, sweep.travels[at]) } by {
+    stop_gives_medians(stop, samples)
+  }
 }
 
 proof fn sorting_ranks(samples: [Sample], travel: Int, in_order: [Sample], rank: Int) {
@@ -77,44 +94,67 @@ proof fn sorting_ranks(samples: [Sample], travel: Int, in_order: [Sample], rank:
 
 // Once the samples are in order of travel, a run with other travels on both sides has all of its
 // own.
-proof fn run_is_whole(middle: Middle, samples: [Sample], in_order: [Sample], start: Int, end: Int) {
+proof fn run_is_whole(stop: Stop, samples: [Sample], in_order: [Sample], start: Int, end: Int) {
   require is_permutation(in_order, samples), 0 <= start < end <= in_order.size
   require every at, sample in in_order {
     (sample.travel == in_order[start].travel) == (start <= at < end)
   }
 
-  require middle.is_of(in_order[start..end], in_order[start].travel)
-  claim middle.is_of(samples, in_order[start].travel)
+  require stop.travel == in_order[start].travel, stop.is_of(in_order[start..end])
+  claim stop.is_of(samples)
 
-  travel = in_order[start].travel
   prove in_order == in_order[..start] + in_order[start..end] + in_order[end..]
-  prove middle.is_of(in_order, travel)
+  prove stop.is_of(in_order)
 }
 
-proof fn middle_gives_medians(middle: Middle, samples: [Sample], travel: Int) {
-  require middle.is_of(samples, travel)
-  claim is_median(middle.median(), samples, travel)
-  claim is_rounded_median(middle.rounded_median(), samples, travel)
-  claim outvotes_any_one(middle.rounded_median() * parts_per_count, samples, travel)
+proof fn stop_gives_medians(stop: Stop, samples: [Sample]) {
+  require stop.is_of(samples)
+  claim is_median(stop.median(), samples, stop.travel)
+  claim is_rounded_median(stop.rounded_median(), samples, stop.travel)
+  claim outvotes_any_one(stop.rounded_median() * parts_per_count, samples, stop.travel)
 }
 
-proof fn middle_shows_disagreement(middle: Middle, span: Span, samples: [Sample], travel: Int) {
-  require middle.is_of(samples, travel)
-  claim middle.disagrees(span) == disagree_at(samples, travel, span.pressed - span.rest)
+// What `span_of` sees in the stops is true of the samples.
+proof fn stops_give_the_ends(stops: [Stop], samples: [Sample]) {
+  require are_stops_of(samples, stops)
+  claim every stop in stops {
+    is_rounded_median(stop.rounded_median(), samples, stop.travel)
+      and outvotes_any_one(stop.rounded_median() * parts_per_count, samples, stop.travel)
+  } by {
+    stop_gives_medians(stop, samples)
+  }
+
+  claim every depth: Micrometers {
+    (stops.last()?.travel == depth)
+      == (samples.all(sample => sample.travel <= depth) and count_at(samples, depth) > 0)
+  }
+
+  claim every span: Span, at: Size {
+    if at < stops.size {
+      stops[at].disagrees(span) == disagree_at(samples, stops[at].travel, span.pressed - span.rest)
+    }
+  } by {
+    stop_shows_disagreement(stops[at], span, samples)
+  }
 }
 
-proof fn agreeing_ends_are_reached(
-  span: Span,
-  rest: Middle,
-  pressed: Middle,
-  samples: [Sample],
-  depth: Int,
-) {
-  require rest.is_of(samples, 0), span.rest == rest.rounded_median(), not rest.disagrees(span)
-  require pressed.is_of(samples, depth),
-    span.pressed == pressed.rounded_median(),
-    not pressed.disagrees(span)
-  claim most_reach_the_ends(span, depth, samples)
+proof fn stop_shows_disagreement(stop: Stop, span: Span, samples: [Sample]) {
+  require stop.is_of(samples)
+  claim stop.disagrees(span) == disagree_at(samples, stop.travel, span.pressed - span.rest)
+}
+
+proof fn agreeing_ends_are_reached(span: Span, rest: Stop, pressed: Stop, samples: [Sample]) {
+  require rest.is_of(samples), rest.travel == 0, pressed.is_of(samples)
+  require span.rest == rest.rounded_median(), not rest.disagrees(span)
+  require span.pressed == pressed.rounded_median(), not pressed.disagrees(span)
+  claim most_reach_the_ends(span, pressed.travel, samples)
+
+  slack = (span.pressed - span.rest + 20) / 40
+  prove rest.high <= span.rest + slack and pressed.low >= span.pressed - slack
+  prove samples.count(it => it.travel == 0 and it.reading <= span.rest + slack)
+    >= samples.count(it => it.travel == rest.travel and it.reading <= rest.high)
+  prove samples.count(it => it.travel == pressed.travel and it.reading < span.pressed - slack)
+    <= samples.count(it => it.travel == pressed.travel and it.reading < pressed.low)
 }
 
 proof fn median_is_unique(samples: [Sample], travel: Int, one: Int, other: Int) {
