@@ -2,6 +2,7 @@
 import ./accuracy { Goal, Tolerance }
 import ./curve { Micrometers, Reading, Span }
 import ./input { Mistake }
+import ./keyboard { Correction, Key, can_be_drawn }
 import ./millimeters
 import ./screening { Screened }
 import ./sweep { Sweep }
@@ -19,6 +20,19 @@ pub fn Calibration.span(self) -> Span {
 
   Span.of(@sweep.span.rest + @rest_margin, @sweep.span.pressed)
     else panic("the margin stops short of fully pressed")
+}
+
+// The key as a block would hold it, on this base and with these corrections.
+pub fn Calibration.to_key(self, base: Size, corrections: [Correction]) -> Key {
+  proved require can_be_drawn(corrections)
+  claim @has_ends_of(result) and result.base == base and result.corrections == corrections
+  claim never panics
+
+  Key.of(@span(), @sweep.depth(), base, corrections) else panic("a fit never falls")
+}
+
+pub spec fn Calibration.has_ends_of(self, key: Key) -> Bool {
+  key.curve.span == @span() and key.curve.depth() == @sweep.depth()
 }
 
 const usual_far_tolerance = 100

@@ -39,61 +39,63 @@ data Plan {
   cost: F64,
 }
 
-// The keys are in slot order.
-pub fn pack(keys: [Calibration], slots: Slots, limit: Size) -> Packed fails TooSmall {
-  require 1 <= keys.size == slots.key_count
+// The calibrations are in slot order.
+pub fn pack(calibrations: [Calibration], slots: Slots, limit: Size) -> Packed fails TooSmall {
+  require 1 <= calibrations.size == slots.key_count
 
   // It makes a block whenever the limit holds the smallest one, and otherwise gives that size.
-  claim fails == (limit < smallest_size(keys, slots))
-  claim if fails too_small { too_small.bytes_needed == smallest_size(keys, slots) }
+  claim fails == (limit < smallest_size(calibrations, slots))
+  claim if fails too_small { too_small.bytes_needed == smallest_size(calibrations, slots) }
   claim never panics
   claim terminates
 
   claim if succeeds { result.bytes.size <= limit }
   claim if succeeds { block.load(result.bytes) == result.keyboard }
   claim if succeeds {
-    result.keyboard.slots == slots and keeps_ends(result.keyboard, keys)
+    result.keyboard.slots == slots and keeps_ends(result.keyboard, calibrations)
   }
 
-  claim if succeeds { are_true(result.errors, result.keyboard, keys) }
-  claim if succeeds { spoils_no_trigger(result.keyboard, keys) }
+  claim if succeeds { are_true(result.errors, result.keyboard, calibrations) }
+  claim if succeeds { spoils_no_trigger(result.keyboard, calibrations) }
   claim if succeeds { result.keyboard.uses_every_base() }
 
   // No other number of bases that it tries would make fewer keys miss.
   claim if succeeds {
-    every bases in grouping.base_sets(keys, max_bases) {
-      if plan_with(bases, keys, slots, limit) is some(plan) {
-        miss_count(result.keyboard, keys) <= miss_count(plan.keyboard, keys)
+    every bases in grouping.base_sets(calibrations, max_bases) {
+      if plan_with(bases, calibrations, slots, limit) is some(plan) {
+        miss_count(result.keyboard, calibrations) <= miss_count(plan.keyboard, calibrations)
       }
     }
   }
 
-  base_sets = grouping.base_sets(keys, max_bases)
-  plans = base_sets.filter_map(bases => plan_with(bases, keys, slots, limit))
+  base_sets = grouping.base_sets(calibrations, max_bases)
+  plans = base_sets.filter_map(bases => plan_with(bases, calibrations, slots, limit))
   prove every bases in base_sets {
-    block.size_for(ends_of(keys), slots, bases.size, 0) >= smallest_size(keys, slots)
+    block.size_for(ends_of(calibrations), slots, bases.size, 0)
+      >= smallest_size(calibrations, slots)
   }
 
-  best = best_of(plans)
-    else fail TooSmall { bytes_needed: block.encode(uncorrected(base_sets[0], keys, slots)).size }
+  best = best_of(plans) else fail TooSmall {
+    bytes_needed: block.encode(uncorrected(base_sets[0], calibrations, slots)).size,
+  }
 
   // The errors are measured on the bytes themselves, as firmware would load them.
   bytes = block.encode(best.keyboard)
   keyboard = block.load(bytes) catch _ { panic("a block that was just made loads") }
-  errors = measure_all(keyboard, keys)
-  Packed { bytes, keyboard, errors, needs: needs_of(keys, best, base_sets) }
+  errors = measure_all(keyboard, calibrations)
+  Packed { bytes, keyboard, errors, needs: needs_of(calibrations, best, base_sets) }
 }
 
 // It looks at every set of bases, even one that the limit has no room for.
-fn needs_of(keys: [Calibration], plan: Plan, base_sets: [List<Base>]) -> List<Need> {
-  proved require plan.needs.size == keys.size, every bases in base_sets { bases.size > 0 }
-  claim result.size == keys.size
+fn needs_of(calibrations: [Calibration], plan: Plan, base_sets: [List<Base>]) -> List<Need> {
+  proved require plan.needs.size == calibrations.size, every bases in base_sets { bases.size > 0 }
+  claim result.size == calibrations.size
   claim never panics
 
-  parallel.filled_by(keys.size, index => {
+  parallel.filled_by(calibrations.size, index => {
     if plan.needs[index] is some(count) { return Need.corrections(count) }
     mending = base_sets.first_where(bases => {
-      choices_for(keys[index], bases).need(:good_everywhere) is not none
+      choices_for(calibrations[index], bases).need(:good_everywhere) is not none
     })
 
     if mending is some(bases) { :bases(bases.size) } else { :none_found }
@@ -115,44 +117,48 @@ fn best_of(plans: [Plan]) -> Plan? {
     .min_by(plan => (plan.trigger_misses, plan.trigger_excess, plan.cost))
 }
 
-spec fn miss_count(keyboard: Keyboard, keys: [Calibration]) -> Int {
+spec fn miss_count(keyboard: Keyboard, calibrations: [Calibration]) -> Int {
   opaque
 
-  range_list(0, keys.size).count(index => not is_accurate_on(keyboard, index, keys[index]))
+  range_list(0, calibrations.size)
+    .count(index => not is_accurate_on(keyboard, index, calibrations[index]))
 }
 
-spec fn ends_of(keys: [Calibration]) -> List<Ends> {
-  keys.map(key => Ends { span: key.span(), depth: key.sweep.depth() })
+spec fn ends_of(calibrations: [Calibration]) -> List<Ends> {
+  calibrations.map(calibration => Ends {
+    span: calibration.span(),
+    depth: calibration.sweep.depth(),
+  })
 }
 
 // The size of a block with one base and no corrections.
-spec fn smallest_size(keys: [Calibration], slots: Slots) -> Int {
-  block.size_for(ends_of(keys), slots, 1, 0)
+spec fn smallest_size(calibrations: [Calibration], slots: Slots) -> Int {
+  block.size_for(ends_of(calibrations), slots, 1, 0)
 }
 
 // Key i has the resting reading of the i-th sweep plus its margin, and that sweep's fully pressed
 // reading and depth. The sweep's own two readings decode in its slot to exactly the two ends of its
 // range.
-pub spec fn keeps_ends(keyboard: Keyboard, keys: [Calibration]) -> Bool {
-  keyboard.keys.size == keys.size
-    and (every index, key in keys {
+pub spec fn keeps_ends(keyboard: Keyboard, calibrations: [Calibration]) -> Bool {
+  keyboard.keys.size == calibrations.size
+    and (every index, calibration in calibrations {
       curve = keyboard.keys[index].curve
-      curve.span.rest == key.sweep.span.rest + key.rest_margin
-        and curve.span.pressed == key.sweep.span.pressed
-        and curve.depth() == key.sweep.depth()
+      curve.span.rest == calibration.sweep.span.rest + calibration.rest_margin
+        and curve.span.pressed == calibration.sweep.span.pressed
+        and curve.depth() == calibration.sweep.depth()
     })
-    and every slot, key in keyboard.slots.key_in {
-      if key is some(index) {
-        sweep = keys[index].sweep
+    and every slot, key_index in keyboard.slots.key_in {
+      if key_index is some(index) {
+        sweep = calibrations[index].sweep
         keyboard.travel(slot, sweep.span.rest) == 0
           and keyboard.travel(slot, sweep.span.pressed) == sweep.depth()
       }
     }
 }
 
-pub spec fn spoils_no_trigger(keyboard: Keyboard, keys: [Calibration]) -> Bool {
-  keyboard.keys.size == keys.size and every index, key in keyboard.keys {
-    keeps_trigger(key, keyboard.bases[key.base], keys[index])
+pub spec fn spoils_no_trigger(keyboard: Keyboard, calibrations: [Calibration]) -> Bool {
+  keyboard.keys.size == calibrations.size and every index, key in keyboard.keys {
+    keeps_trigger(key, keyboard.bases[key.base], calibrations[index])
   }
 }
 
@@ -162,7 +168,7 @@ spec fn keeps_trigger(key: Key, base: Base, calibration: Calibration) -> Bool {
   opaque
 
   (readings, goal) = (calibration.sweep.reading_by_travel(), calibration.goal)
-  plain = key_from(calibration, key.base, [])
+  plain = calibration.to_key(key.base, [])
   every allowed: Size {
     if allowed >= goal.near and is_within_near_trigger(allowed, plain.curve, base, readings, goal) {
       is_within_near_trigger(allowed, key.curve, base, readings, goal)
@@ -171,40 +177,45 @@ spec fn keeps_trigger(key: Key, base: Base, calibration: Calibration) -> Bool {
 }
 
 // The keys that the report has to name.
-pub fn Packed.missed(self, keys: [Calibration]) -> List<Int> {
-  proved require are_true(@errors, @keyboard, keys)
-  claim are_misses(result, @keyboard, keys)
+pub fn Packed.missed(self, calibrations: [Calibration]) -> List<Int> {
+  proved require are_true(@errors, @keyboard, calibrations)
+  claim are_misses(result, @keyboard, calibrations)
 
-  List.filled_by(keys.size, index => index).filter(it => not @errors[it].meet(keys[it].goal))
+  List
+    .filled_by(calibrations.size, index => index)
+    .filter(it => not @errors[it].meet(calibrations[it].goal))
 }
 
 // The list has each key that misses its tolerance, once and in order, and nothing else.
-pub spec fn are_misses(missed: [Int], keyboard: Keyboard, keys: [Calibration]) -> Bool {
-  (every index in 0..keys.size {
-    missed.has(index) == not is_accurate_on(keyboard, index, keys[index])
+pub spec fn are_misses(missed: [Int], keyboard: Keyboard, calibrations: [Calibration]) -> Bool {
+  (every index in 0..calibrations.size {
+    missed.has(index) == not is_accurate_on(keyboard, index, calibrations[index])
   })
-    and (every index in missed { 0 <= index < keys.size })
+    and (every index in missed { 0 <= index < calibrations.size })
     and every at in 1..missed.size { missed[at - 1] < missed[at] }
 }
 
 // Each key's errors meet its goal exactly when the keyboard decodes that key accurately.
-spec fn are_true(errors: [Errors], keyboard: Keyboard, keys: [Calibration]) -> Bool {
-  errors.size == keys.size and keyboard.keys.size == keys.size and every index in 0..keys.size {
-    errors[index].meet(keys[index].goal) == is_accurate_on(keyboard, index, keys[index])
-  }
+spec fn are_true(errors: [Errors], keyboard: Keyboard, calibrations: [Calibration]) -> Bool {
+  errors.size == calibrations.size
+    and keyboard.keys.size == calibrations.size
+    and every index in 0..calibrations.size {
+      errors[index].meet(calibrations[index].goal)
+        == is_accurate_on(keyboard, index, calibrations[index])
+    }
 }
 
-fn measure_all(keyboard: Keyboard, keys: [Calibration]) -> List<Errors> {
-  require keyboard.keys.size == keys.size
-  claim are_true(result, keyboard, keys)
+fn measure_all(keyboard: Keyboard, calibrations: [Calibration]) -> List<Errors> {
+  require keyboard.keys.size == calibrations.size
+  claim are_true(result, keyboard, calibrations)
 
-  List.filled_by(keys.size, index => {
+  List.filled_by(calibrations.size, index => {
     key = keyboard.keys[index]
     measure(
       key.curve,
       keyboard.bases[key.base],
-      keys[index].sweep.reading_by_travel(),
-      keys[index].goal,
+      calibrations[index].sweep.reading_by_travel(),
+      calibrations[index].goal,
     )
   })
 }
@@ -215,12 +226,13 @@ spec fn is_accurate_on(keyboard: Keyboard, index: Int, calibration: Calibration)
 
 // The packer measures a key's curve on its base. This says that a scan gives those same travels, so
 // a key misses just when firmware would decode some point of its sweep out of tolerance.
-pub proof fn misses_are_the_scans(keyboard: Keyboard, slot: Size, key: Calibration) {
+pub proof fn misses_are_the_scans(keyboard: Keyboard, slot: Size, calibration: Calibration) {
   require slot < keyboard.slots.count()
   claim if keyboard.slots.key_in[slot] is some(index) {
-    is_accurate_on(keyboard, index, key) == every travel, reading in key.sweep.reading_by_travel() {
-      (keyboard.travel(slot, reading) - travel).abs() <= key.goal.tolerance_at(travel)
-    }
+    is_accurate_on(keyboard, index, calibration)
+      == every travel, reading in calibration.sweep.reading_by_travel() {
+        (keyboard.travel(slot, reading) - travel).abs() <= calibration.goal.tolerance_at(travel)
+      }
   }
 }
 
@@ -239,34 +251,41 @@ spec fn serves(key: Key, bases: [Base], calibration: Calibration) -> Bool {
 
 // Returns none if the bases leave no room for the keys. The room of any that no key joins goes to
 // corrections.
-fn plan_with(offered: [Base], keys: [Calibration], slots: Slots, limit: Size) -> Plan? {
-  require 1 <= offered.size <= max_bases, 1 <= keys.size == slots.key_count
-  claim (result is none) == (limit < block.size_for(ends_of(keys), slots, offered.size, 0))
+fn plan_with(offered: [Base], calibrations: [Calibration], slots: Slots, limit: Size) -> Plan? {
+  require 1 <= offered.size <= max_bases, 1 <= calibrations.size == slots.key_count
+  claim (result is none) == (limit < block.size_for(ends_of(calibrations), slots, offered.size, 0))
   claim if result is some(plan) {
     keyboard = plan.keyboard
-    block.ends_of(keyboard) == ends_of(keys)
+    block.ends_of(keyboard) == ends_of(calibrations)
       and (every base in keyboard.bases { offered.has(base) })
       and keyboard.slots == slots
-      and block.size_for(ends_of(keys), slots, keyboard.bases.size, keyboard.correction_count())
-        <= limit
+      and block.size_for(
+        ends_of(calibrations),
+        slots,
+        keyboard.bases.size,
+        keyboard.correction_count(),
+      ) <= limit
   }
 
   claim if result is some(plan) { plan.keyboard.uses_every_base() }
-  claim if result is some(plan) { plan.misses == miss_count(plan.keyboard, keys) }
-  claim if result is some(plan) { spoils_no_trigger(plan.keyboard, keys) }
-  claim if result is some(plan) { plan.needs.size == keys.size }
+  claim if result is some(plan) { plan.misses == miss_count(plan.keyboard, calibrations) }
+  claim if result is some(plan) { spoils_no_trigger(plan.keyboard, calibrations) }
+  claim if result is some(plan) { plan.needs.size == calibrations.size }
   claim never panics
 
-  if block.spare_corrections(uncorrected(offered, keys, slots), limit) is none { return none }
-  on_offered = choices_for_all(keys, offered)
-  (bases, choices) = without_unused(offered, on_offered)
-  prove every index, own in choices { are_choices_for(own, keys[index], bases) } by {
-    renumbering_keeps_choices(own, bases, on_offered[index], offered, keys[index])
+  if block.spare_corrections(uncorrected(offered, calibrations, slots), limit) is none {
+    return none
   }
 
-  prove block.size_for(ends_of(keys), slots, bases.size, 0)
-    <= block.size_for(ends_of(keys), slots, offered.size, 0)
-  spare = block.spare_corrections(uncorrected(bases, keys, slots), limit)
+  on_offered = choices_for_all(calibrations, offered)
+  (bases, choices) = without_unused(offered, on_offered)
+  prove every index, own in choices { are_choices_for(own, calibrations[index], bases) } by {
+    renumbering_keeps_choices(own, bases, on_offered[index], offered, calibrations[index])
+  }
+
+  prove block.size_for(ends_of(calibrations), slots, bases.size, 0)
+    <= block.size_for(ends_of(calibrations), slots, offered.size, 0)
+  spare = block.spare_corrections(uncorrected(bases, calibrations, slots), limit)
     else panic("fewer bases take less room")
   counts = budget.share_out(choices.map(it => it.outcomes), spare)
 
@@ -274,17 +293,21 @@ fn plan_with(offered: [Base], keys: [Calibration], slots: Slots, limit: Size) ->
   for index, count in counts {
     invariant chosen.size == index
       and chosen.sum(key => key.corrections.size) == counts[..index].sum()
-    invariant every at, key in chosen { is_key_for(key, keys[at]) and key.base == choices[at].base }
     invariant every at, key in chosen {
-      (choices[at].outcomes[counts[at]].grade is :good_everywhere) == serves(key, bases, keys[at])
+      calibrations[at].has_ends_of(key) and key.base == choices[at].base
     }
 
-    invariant every at, key in chosen { keeps_trigger(key, bases[key.base], keys[at]) }
+    invariant every at, key in chosen {
+      (choices[at].outcomes[counts[at]].grade is :good_everywhere)
+        == serves(key, bases, calibrations[at])
+    }
+
+    invariant every at, key in chosen { keeps_trigger(key, bases[key.base], calibrations[at]) }
     invariant misses == range_list(0, index)
       .count(at => choices[at].outcomes[counts[at]].grade is not :good_everywhere)
 
     own = choices[index]
-    chosen.push(key_from(keys[index], own.base, own.corrections[count]))
+    chosen.push(calibrations[index].to_key(own.base, own.corrections[count]))
     misses += Int(own.outcomes[count].grade is not :good_everywhere)
     if own.outcomes[count].grade is :off_near_trigger(excess) {
       trigger_misses += 1
@@ -339,56 +362,57 @@ proof fn renumbering_keeps_choices(
   bases: [Base],
   was: Choices,
   offered: [Base],
-  key: Calibration,
+  calibration: Calibration,
 ) {
-  require is_renumbered(own, bases, was, offered), are_choices_for(was, key, offered)
-  claim are_choices_for(own, key, bases)
+  require is_renumbered(own, bases, was, offered), are_choices_for(was, calibration, offered)
+  claim are_choices_for(own, calibration, bases)
 
   prove every corrections in own.corrections {
-    key_from(key, own.base, corrections).curve == key_from(key, was.base, corrections).curve
+    calibration.to_key(own.base, corrections).curve
+      == calibration.to_key(was.base, corrections).curve
   }
 }
 
 // Each choice can be stored, and its outcome is right about whether the key meets its tolerance.
 // One whose grade is no lower than the first's keeps the key's trigger.
-spec fn are_choices_for(choices: Choices, key: Calibration, bases: [Base]) -> Bool {
+spec fn are_choices_for(choices: Choices, calibration: Calibration, bases: [Base]) -> Bool {
   choices.base < bases.size
     and choices.corrections.size == choices.outcomes.size
     and (every count, own in choices.corrections { own.size == count and can_be_drawn(own) })
     and (every count, outcome in choices.outcomes {
       (outcome.grade is :good_everywhere)
-        == serves(key_from(key, choices.base, choices.corrections[count]), bases, key)
+        == serves(calibration.to_key(choices.base, choices.corrections[count]), bases, calibration)
     })
     and every count, outcome in choices.outcomes {
       outcome.grade.is_below(choices.outcomes[0].grade)
         or keeps_trigger(
-          key_from(key, choices.base, choices.corrections[count]),
+          calibration.to_key(choices.base, choices.corrections[count]),
           bases[choices.base],
-          key,
+          calibration,
         )
     }
 }
 
-fn choices_for_all(keys: [Calibration], bases: [Base]) -> List<Choices> {
+fn choices_for_all(calibrations: [Calibration], bases: [Base]) -> List<Choices> {
   require bases.size > 0
-  claim result.size == keys.size
-  claim every index, choices in result { are_choices_for(choices, keys[index], bases) }
+  claim result.size == calibrations.size
+  claim every index, choices in result { are_choices_for(choices, calibrations[index], bases) }
   claim never panics
 
-  parallel.filled_by(keys.size, index => choices_for(keys[index], bases))
+  parallel.filled_by(calibrations.size, index => choices_for(calibrations[index], bases))
 }
 
 // A key that can't be mended is fitted again, for its trigger. Its corrections would otherwise give
 // up the trigger to shrink an error elsewhere, though it misses anyway. The first fits are only
 // kept if they reach a higher grade.
-fn choices_for(key: Calibration, bases: [Base]) -> Choices {
+fn choices_for(calibration: Calibration, bases: [Base]) -> Choices {
   require bases.size > 0
-  claim are_choices_for(result, key, bases)
+  claim are_choices_for(result, calibration, bases)
   claim never panics
 
-  choices = choices_aimed(:everywhere, key, bases)
+  choices = choices_aimed(:everywhere, calibration, bases)
   if choices.need(:good_everywhere) is not none { return choices }
-  for_trigger = choices_aimed(:near_trigger, key, bases)
+  for_trigger = choices_aimed(:near_trigger, calibration, bases)
   if for_trigger.best_grade().is_below(choices.best_grade()) { choices } else { for_trigger }
 }
 
@@ -401,44 +425,39 @@ fn Choices.best_grade(self) -> Grade {
 fn Choices.need(self, grade: Grade) -> Size? { budget.fewest_needed(@outcomes, grade) }
 
 // A key joins the base that suits it best before any correction, which favors its trigger.
-fn choices_aimed(aim: Aim, key: Calibration, bases: [Base]) -> Choices {
+fn choices_aimed(aim: Aim, calibration: Calibration, bases: [Base]) -> Choices {
   require bases.size > 0
-  claim are_choices_for(result, key, bases)
+  claim are_choices_for(result, calibration, bases)
   claim never panics
 
-  readings = key.sweep.reading_by_travel()
-  targets = bases.map(base => Target(key.span(), readings, base, key.goal, aim))
+  readings = calibration.sweep.reading_by_travel()
+  targets = bases.map(base => Target(calibration.span(), readings, base, calibration.goal, aim))
   base = targets.find_min_by(target => target.uncorrected_cost()) else panic("there's a base")
   fits = targets[base].fits(last_knot - 1)
   outcomes = List.filled_by(fits.size, count => {
     fit = fits[count]
-    errors = measure(key_from(key, base, fit.corrections).curve, bases[base], readings, key.goal)
-    Outcome { cost: fit.cost, grade: errors.grade(key.goal) }
+    errors = measure(
+      calibration.to_key(base, fit.corrections).curve,
+      bases[base],
+      readings,
+      calibration.goal,
+    )
+    Outcome { cost: fit.cost, grade: errors.grade(calibration.goal) }
   })
 
   Choices { base, corrections: fits.map(fit => fit.corrections), outcomes }
 }
 
 // The smallest keyboard with these bases. Which of them a key uses doesn't change its size.
-fn uncorrected(bases: [Base], keys: [Calibration], slots: Slots) -> Keyboard {
-  require 1 <= bases.size <= max_bases, 1 <= keys.size == slots.key_count
-  claim block.ends_of(result) == ends_of(keys) and result.bases == bases and result.slots == slots
+fn uncorrected(bases: [Base], calibrations: [Calibration], slots: Slots) -> Keyboard {
+  require 1 <= bases.size <= max_bases, 1 <= calibrations.size == slots.key_count
+  claim block.ends_of(result) == ends_of(calibrations)
+    and result.bases == bases
+    and result.slots == slots
   claim result.correction_count() == 0
   claim never panics
 
-  keyboard_from(bases, keys.map(key => key_from(key, 0, [])), slots)
-}
-
-spec fn is_key_for(key: Key, calibration: Calibration) -> Bool {
-  key.curve.span == calibration.span() and key.curve.depth() == calibration.sweep.depth()
-}
-
-fn key_from(key: Calibration, base: Size, corrections: [Correction]) -> Key {
-  proved require can_be_drawn(corrections)
-  claim is_key_for(result, key) and result.base == base and result.corrections == corrections
-  claim never panics
-
-  Key.of(key.span(), key.sweep.depth(), base, corrections) else panic("a fit never falls")
+  keyboard_from(bases, calibrations.map(calibration => calibration.to_key(0, [])), slots)
 }
 
 fn keyboard_from(bases: [Base], take keys: List<Key>, slots: Slots) -> Keyboard {
