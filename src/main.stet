@@ -19,6 +19,7 @@ import ./report
 import ./sample
 import ./screening
 import ./slots { Slots }
+import ./specs/promises
 import ./triggers { Trigger }
 
 // Fits analog keys' calibration curves into a small block of settings memory.
@@ -168,7 +169,7 @@ fn pack(sweeps_file: cli.File, options: Pack) -> u8 {
       and saved.size <= options.limit
       and last read_keys returned keys
       and block.load(saved) returns keyboard
-      and packer.keeps_ends(keyboard, keys)
+      and promises.keeps_ends(keyboard, keys)
   }
 
   // With a layout, each key is in its own slot and the rest are empty. Without one, none is empty.
@@ -208,7 +209,7 @@ fn pack(sweeps_file: cli.File, options: Pack) -> u8 {
   claim before io.save(_, saved, _) {
     last read_keys returned keys
       and block.load(saved) returns keyboard
-      and packer.spoils_no_trigger(keyboard, keys)
+      and promises.spoils_no_trigger(keyboard, keys)
   }
 
   // No memory goes to a base that no key uses.
@@ -220,7 +221,7 @@ fn pack(sweeps_file: cli.File, options: Pack) -> u8 {
   claim before report.packing(packed, keys, missed, _) {
     last read_keys returned read
       and identical(keys, read)
-      and packer.are_misses(missed, packed.keyboard, keys)
+      and promises.are_misses(missed, packed.keyboard, keys)
   }
 
   // No block is written until its report has been printed.

@@ -1,8 +1,8 @@
 // Puts the steps together. It tries each number of bases, since a base takes as much memory as 28
 // corrections, and keeps the plan in which the fewest keys miss their tolerance.
 import parallel
-import ./accuracy { Errors, Grade, is_accurate, is_within_near_trigger, measure }
-import ./block { Ends }
+import ./accuracy { Errors, Grade, measure }
+import ./block
 import ./budget { Outcome, Outcomes }
 import ./calibration { Calibration }
 import ./curve { Base, last_knot }
@@ -10,6 +10,10 @@ import ./fitting { Aim, Target }
 import ./grouping
 import ./keyboard { Correction, Key, Keyboard, can_be_drawn, max_bases }
 import ./slots { Slots }
+import ./specs/promises {
+  are_misses, are_true, ends_of, keeps_ends, keeps_trigger, miss_count, serves, smallest_size,
+  spoils_no_trigger,
+}
 
 // Not even one base and the keys' offsets and scales would fit.
 pub data TooSmall { bytes_needed: Size }
@@ -117,65 +121,6 @@ fn best_of(plans: [Plan]) -> Plan? {
     .min_by(plan => (plan.trigger_misses, plan.trigger_excess, plan.cost))
 }
 
-spec fn miss_count(keyboard: Keyboard, calibrations: [Calibration]) -> Int {
-  opaque
-
-  range_list(0, calibrations.size)
-    .count(index => not is_accurate_on(keyboard, index, calibrations[index]))
-}
-
-spec fn ends_of(calibrations: [Calibration]) -> List<Ends> {
-  calibrations.map(calibration => Ends {
-    span: calibration.span(),
-    depth: calibration.sweep.depth(),
-  })
-}
-
-// The size of a block with one base and no corrections.
-spec fn smallest_size(calibrations: [Calibration], slots: Slots) -> Int {
-  block.size_for(ends_of(calibrations), slots, 1, 0)
-}
-
-// Key i has the resting reading of the i-th sweep plus its margin, and that sweep's fully pressed
-// reading and depth. The sweep's own two readings decode in its slot to exactly the two ends of its
-// range.
-pub spec fn keeps_ends(keyboard: Keyboard, calibrations: [Calibration]) -> Bool {
-  keyboard.keys.size == calibrations.size
-    and (every index, calibration in calibrations {
-      curve = keyboard.keys[index].curve
-      curve.span.rest == calibration.sweep.span.rest + calibration.rest_margin
-        and curve.span.pressed == calibration.sweep.span.pressed
-        and curve.depth() == calibration.sweep.depth()
-    })
-    and every slot, key_index in keyboard.slots.key_in {
-      if key_index is some(index) {
-        sweep = calibrations[index].sweep
-        keyboard.travel(slot, sweep.span.rest) == 0
-          and keyboard.travel(slot, sweep.span.pressed) == sweep.depth()
-      }
-    }
-}
-
-pub spec fn spoils_no_trigger(keyboard: Keyboard, calibrations: [Calibration]) -> Bool {
-  keyboard.keys.size == calibrations.size and every index, key in keyboard.keys {
-    keeps_trigger(key, keyboard.bases[key.base], calibrations[index])
-  }
-}
-
-// Near its trigger, the key is within its tolerance, or else no further off than it would be on
-// this base with no corrections.
-spec fn keeps_trigger(key: Key, base: Base, calibration: Calibration) -> Bool {
-  opaque
-
-  (readings, goal) = (calibration.sweep.reading_by_travel(), calibration.goal)
-  plain = calibration.to_key(key.base, [])
-  every allowed: Size {
-    if allowed >= goal.near and is_within_near_trigger(allowed, plain.curve, base, readings, goal) {
-      is_within_near_trigger(allowed, key.curve, base, readings, goal)
-    }
-  }
-}
-
 // The keys that the report has to name.
 pub fn Packed.missed(self, calibrations: [Calibration]) -> List<Int> {
   proved require are_true(@errors, @keyboard, calibrations)
@@ -184,25 +129,6 @@ pub fn Packed.missed(self, calibrations: [Calibration]) -> List<Int> {
   List
     .filled_by(calibrations.size, index => index)
     .filter(it => not @errors[it].meet(calibrations[it].goal))
-}
-
-// The list has each key that misses its tolerance, once and in order, and nothing else.
-pub spec fn are_misses(missed: [Int], keyboard: Keyboard, calibrations: [Calibration]) -> Bool {
-  (every index in 0..calibrations.size {
-    missed.has(index) == not is_accurate_on(keyboard, index, calibrations[index])
-  })
-    and (every index in missed { 0 <= index < calibrations.size })
-    and every at in 1..missed.size { missed[at - 1] < missed[at] }
-}
-
-// Each key's errors meet its goal exactly when the keyboard decodes that key accurately.
-spec fn are_true(errors: [Errors], keyboard: Keyboard, calibrations: [Calibration]) -> Bool {
-  errors.size == calibrations.size
-    and keyboard.keys.size == calibrations.size
-    and every index in 0..calibrations.size {
-      errors[index].meet(calibrations[index].goal)
-        == is_accurate_on(keyboard, index, calibrations[index])
-    }
 }
 
 fn measure_all(keyboard: Keyboard, calibrations: [Calibration]) -> List<Errors> {
@@ -218,35 +144,6 @@ fn measure_all(keyboard: Keyboard, calibrations: [Calibration]) -> List<Errors> 
       calibrations[index].goal,
     )
   })
-}
-
-spec fn is_accurate_on(keyboard: Keyboard, index: Int, calibration: Calibration) -> Bool {
-  0 <= index < keyboard.keys.size and serves(keyboard.keys[index], keyboard.bases, calibration)
-}
-
-// The packer measures a key's curve on its base. This says that a scan gives those same travels, so
-// a key misses just when firmware would decode some point of its sweep out of tolerance.
-pub proof fn misses_are_the_scans(keyboard: Keyboard, slot: Size, calibration: Calibration) {
-  require slot < keyboard.slots.count()
-  claim if keyboard.slots.key_in[slot] is some(index) {
-    is_accurate_on(keyboard, index, calibration)
-      == every travel, reading in calibration.sweep.reading_by_travel() {
-        (keyboard.travel(slot, reading) - travel).abs() <= calibration.goal.tolerance_at(travel)
-      }
-  }
-}
-
-// The key decodes the whole of this sweep to within its tolerance.
-spec fn serves(key: Key, bases: [Base], calibration: Calibration) -> Bool {
-  opaque
-
-  key.base < bases.size
-    and is_accurate(
-      key.curve,
-      bases[key.base],
-      calibration.sweep.reading_by_travel(),
-      calibration.goal,
-    )
 }
 
 // Returns none if the bases leave no room for the keys. The room of any that no key joins goes to
