@@ -1,14 +1,16 @@
 // Puts the steps together. It tries each number of bases, since a base takes as much memory as 28
 // corrections, and keeps the plan in which the fewest keys miss their tolerance.
 import parallel
-import ./accuracy { Errors, Grade, measure }
+import ./accuracy { Errors, measure }
 import ./block
-import ./budget { Outcome, Outcomes }
+import ./budget
 import ./calibration { Calibration }
-import ./curve { Base, last_knot }
-import ./fitting { Aim, Target }
+import ./choices {
+  Need, are_choices_for, choices_for, choices_for_all, renumbering_keeps_choices, without_unused,
+}
+import ./curve { Base }
 import ./grouping
-import ./keyboard { Correction, Key, Keyboard, can_be_drawn, max_bases }
+import ./keyboard { Key, Keyboard, max_bases }
 import ./slots { Slots }
 import ./specs/promises {
   are_misses, are_true, ends_of, keeps_ends, keeps_trigger, miss_count, serves, smallest_size,
@@ -25,18 +27,9 @@ pub data Packed {
   needs: List<Need>,     // each key's
 }
 
-// What a key was found to meet its tolerance with.
-pub type Need =
-  | corrections(Size)  // this many, on the bases that were chosen
-  | bases(Size)        // another number of bases, since no corrections would do on these
-  | none_found
-
-// What one key could do with a set of bases. Both lists are indexed by the number of corrections.
-data Choices { base: Size, corrections: List<List<Correction>>, outcomes: Outcomes }
-
 data Plan {
   keyboard: Keyboard,
-  needs: List<Size?>,
+  needs: List<Need>,
   misses: Size,
   trigger_misses: Size,
   trigger_excess: i128,  // how far past their tolerances those are, in all
@@ -97,9 +90,9 @@ fn needs_of(calibrations: [Calibration], plan: Plan, base_sets: [List<Base>]) ->
   claim never panics
 
   parallel.filled_by(calibrations.size, index => {
-    if plan.needs[index] is some(count) { return Need.corrections(count) }
+    if plan.needs[index] is not :none_found { return plan.needs[index] }
     mending = base_sets.first_where(bases => {
-      choices_for(calibrations[index], bases).need(:good_everywhere) is not none
+      choices_for(calibrations[index], bases).need() is not :none_found
     })
 
     if mending is some(bases) { :bases(bases.size) } else { :none_found }
@@ -214,7 +207,7 @@ fn plan_with(offered: [Base], calibrations: [Calibration], slots: Slots, limit: 
     cost += own.outcomes[count].cost
   }
 
-  needs = choices.map(it => it.need(:good_everywhere))
+  needs = choices.map(it => it.need())
   Plan {
     keyboard: keyboard_from(bases, chosen, slots),
     needs,
@@ -223,126 +216,6 @@ fn plan_with(offered: [Base], calibrations: [Calibration], slots: Slots, limit: 
     trigger_excess,
     cost,
   }
-}
-
-// Leaves out the bases that no key has joined, and renumbers the rest.
-fn without_unused(bases: [Base], choices: [Choices]) -> (List<Base>, List<Choices>) {
-  proved require choices.size > 0, every own in choices { own.base < bases.size }
-  claim 1 <= result.0.size <= bases.size and result.1.size == choices.size
-  claim every base in result.0 { bases.has(base) }
-  claim every base in 0..result.0.size {
-    any own in result.1 { own.base == base }
-  }
-
-  claim every index, own in result.1 { is_renumbered(own, result.0, choices[index], bases) }
-  claim never panics
-
-  numbers = List.filled_by(bases.size, base => base)
-  used = numbers.filter(base => choices.any(own => own.base == base))
-  prove every own in choices { used.has(own.base) } by { prove numbers[own.base] == own.base }
-  renumbered =
-    choices.map(own => Choices { ..own, base: used.find(own.base) else panic("it's used") })
-  (used.map(base => bases[base]), renumbered)
-}
-
-// They're the same choices, on the same base.
-spec fn is_renumbered(own: Choices, bases: [Base], was: Choices, offered: [Base]) -> Bool {
-  own.base < bases.size
-    and was.base < offered.size
-    and bases[own.base] == offered[was.base]
-    and own.corrections == was.corrections
-    and identical(own.outcomes, was.outcomes)
-}
-
-proof fn renumbering_keeps_choices(
-  own: Choices,
-  bases: [Base],
-  was: Choices,
-  offered: [Base],
-  calibration: Calibration,
-) {
-  require is_renumbered(own, bases, was, offered), are_choices_for(was, calibration, offered)
-  claim are_choices_for(own, calibration, bases)
-
-  prove every corrections in own.corrections {
-    calibration.to_key(own.base, corrections).curve
-      == calibration.to_key(was.base, corrections).curve
-  }
-}
-
-// Each choice can be stored, and its outcome is right about whether the key meets its tolerance.
-// One whose grade is no lower than the first's keeps the key's trigger.
-spec fn are_choices_for(choices: Choices, calibration: Calibration, bases: [Base]) -> Bool {
-  choices.base < bases.size
-    and choices.corrections.size == choices.outcomes.size
-    and (every count, own in choices.corrections { own.size == count and can_be_drawn(own) })
-    and (every count, outcome in choices.outcomes {
-      (outcome.grade is :good_everywhere)
-        == serves(calibration.to_key(choices.base, choices.corrections[count]), bases, calibration)
-    })
-    and every count, outcome in choices.outcomes {
-      outcome.grade.is_below(choices.outcomes[0].grade)
-        or keeps_trigger(
-          calibration.to_key(choices.base, choices.corrections[count]),
-          bases[choices.base],
-          calibration,
-        )
-    }
-}
-
-fn choices_for_all(calibrations: [Calibration], bases: [Base]) -> List<Choices> {
-  require bases.size > 0
-  claim result.size == calibrations.size
-  claim every index, choices in result { are_choices_for(choices, calibrations[index], bases) }
-  claim never panics
-
-  parallel.filled_by(calibrations.size, index => choices_for(calibrations[index], bases))
-}
-
-// A key that can't be mended is fitted again, for its trigger. Its corrections would otherwise give
-// up the trigger to shrink an error elsewhere, though it misses anyway. The first fits are only
-// kept if they reach a higher grade.
-fn choices_for(calibration: Calibration, bases: [Base]) -> Choices {
-  require bases.size > 0
-  claim are_choices_for(result, calibration, bases)
-  claim never panics
-
-  choices = choices_aimed(:everywhere, calibration, bases)
-  if choices.need(:good_everywhere) is not none { return choices }
-  for_trigger = choices_aimed(:near_trigger, calibration, bases)
-  if for_trigger.best_grade().is_below(choices.best_grade()) { choices } else { for_trigger }
-}
-
-fn Choices.best_grade(self) -> Grade {
-  claim never panics
-
-  @outcomes.max_by(outcome => outcome.grade.rank())?.grade else panic("there's always an outcome")
-}
-
-fn Choices.need(self, grade: Grade) -> Size? { budget.fewest_needed(@outcomes, grade) }
-
-// A key joins the base that suits it best before any correction, which favors its trigger.
-fn choices_aimed(aim: Aim, calibration: Calibration, bases: [Base]) -> Choices {
-  require bases.size > 0
-  claim are_choices_for(result, calibration, bases)
-  claim never panics
-
-  readings = calibration.sweep.reading_by_travel()
-  targets = bases.map(base => Target(calibration.span(), readings, base, calibration.goal, aim))
-  base = targets.find_min_by(target => target.uncorrected_cost()) else panic("there's a base")
-  fits = targets[base].fits(last_knot - 1)
-  outcomes = List.filled_by(fits.size, count => {
-    fit = fits[count]
-    errors = measure(
-      calibration.to_key(base, fit.corrections).curve,
-      bases[base],
-      readings,
-      calibration.goal,
-    )
-    Outcome { cost: fit.cost, grade: errors.grade(calibration.goal) }
-  })
-
-  Choices { base, corrections: fits.map(fit => fit.corrections), outcomes }
 }
 
 // The smallest keyboard with these bases. Which of them a key uses doesn't change its size.
