@@ -18,7 +18,29 @@ pub type Need =
   | bases(Size)        // another number of bases, since no corrections would do on these
   | none_found
 
-pub fn choices_for_all(calibrations: [Calibration], bases: [Base]) -> List<Choices> {
+// Each key joins one of the bases that are offered. Returns those that some key joined, and each
+// key's choices on them.
+pub fn join_bases(calibrations: [Calibration], offered: [Base]) -> (List<Base>, List<Choices>) {
+  proved require calibrations.size > 0, offered.size > 0
+  claim 1 <= result.0.size <= offered.size and result.1.size == calibrations.size
+  claim every base in result.0 { offered.has(base) }
+  claim every base in 0..result.0.size {
+    any own in result.1 { own.base == base }
+  }
+
+  claim every index, own in result.1 { are_choices_for(own, calibrations[index], result.0) }
+  claim never panics
+
+  on_offered = choices_for_all(calibrations, offered)
+  (bases, choices) = without_unused(offered, on_offered)
+  prove every index, own in choices { are_choices_for(own, calibrations[index], bases) } by {
+    renumbering_keeps_choices(own, bases, on_offered[index], offered, calibrations[index])
+  }
+
+  (bases, choices)
+}
+
+fn choices_for_all(calibrations: [Calibration], bases: [Base]) -> List<Choices> {
   require bases.size > 0
   claim result.size == calibrations.size
   claim every index, choices in result { are_choices_for(choices, calibrations[index], bases) }
@@ -101,7 +123,7 @@ pub spec fn are_choices_for(choices: Choices, calibration: Calibration, bases: [
 }
 
 // Leaves out the bases that no key has joined, and renumbers the rest.
-pub fn without_unused(bases: [Base], choices: [Choices]) -> (List<Base>, List<Choices>) {
+fn without_unused(bases: [Base], choices: [Choices]) -> (List<Base>, List<Choices>) {
   proved require choices.size > 0, every own in choices { own.base < bases.size }
   claim 1 <= result.0.size <= bases.size and result.1.size == choices.size
   claim every base in result.0 { bases.has(base) }
@@ -121,7 +143,7 @@ pub fn without_unused(bases: [Base], choices: [Choices]) -> (List<Base>, List<Ch
 }
 
 // They're the same choices, on the same base.
-pub spec fn is_renumbered(own: Choices, bases: [Base], was: Choices, offered: [Base]) -> Bool {
+spec fn is_renumbered(own: Choices, bases: [Base], was: Choices, offered: [Base]) -> Bool {
   own.base < bases.size
     and was.base < offered.size
     and bases[own.base] == offered[was.base]
@@ -129,7 +151,7 @@ pub spec fn is_renumbered(own: Choices, bases: [Base], was: Choices, offered: [B
     and identical(own.outcomes, was.outcomes)
 }
 
-pub proof fn renumbering_keeps_choices(
+proof fn renumbering_keeps_choices(
   own: Choices,
   bases: [Base],
   was: Choices,

@@ -99,7 +99,7 @@ test "the bases are chosen for the fewest misses, even if other bases would cost
   (one, two, limit) = rival_plans(keys, extra_bytes: 0)
 
   // A base for the dud would shrink its huge errors, but take the other keys' corrections.
-  expect two.cost < one.cost and (one.misses, two.misses) == (1, 5)
+  expect two.score.cost < one.score.cost and (one.score.misses, two.score.misses) == (1, 5)
   packed = pack_full(keys, limit)
   expect packed.keyboard.bases.size == 1 and packed.missed(keys) == [9]
 }
@@ -107,13 +107,14 @@ test "the bases are chosen for the fewest misses, even if other bases would cost
 test "between bases with equal misses, the smaller errors win" {
   keys = keys_with_a_dud()
   (one, two, limit) = rival_plans(keys, extra_bytes: 20)
-  expect two.cost < one.cost and (one.misses, two.misses) == (1, 1)
+  expect two.score.cost < one.score.cost and (one.score.misses, two.score.misses) == (1, 1)
   expect pack_full(keys, limit).keyboard == two.keyboard
 
   // Here a second base would only crowd out corrections.
   similar = sample_keys(12)
   (cheaper, dearer, room) = rival_plans(similar, extra_bytes: 50)
-  expect cheaper.cost < dearer.cost and (cheaper.misses, dearer.misses) == (0, 0)
+  expect cheaper.score.cost < dearer.score.cost
+    and (cheaper.score.misses, dearer.score.misses) == (0, 0)
   expect pack_full(similar, room).keyboard == cheaper.keyboard
 }
 
