@@ -30,9 +30,12 @@ def pooled_readings(samples):
         pools.append((median(map(Fraction, samples[travel])) * count, count, 1))
         while len(pools) > 1 and Fraction(*pools[-2][:2]) > Fraction(*pools[-1][:2]):
             pools[-2:] = [tuple(a + b for a, b in zip(*pools[-2:]))]
+
+    # From here on, readings are in 256ths of a count. The ends stay out of the pools, and bound them.
     inner = [total * 256 // count for total, count, width in pools for _ in range(width)]
-    means = [min(max(mean, rest * 256), pressed * 256) for mean in [0, *inner, 1 << 24]]
-    return [(math.floor(on_line(travels, means, t)) + 128) // 256 for t in range(travels[-1] + 1)]
+    low, high = rest * 256, pressed * 256
+    fine = [low, *(min(max(reading, low), high) for reading in inner), high]
+    return [(math.floor(on_line(travels, fine, t)) + 128) // 256 for t in range(travels[-1] + 1)]
 
 
 def nearest(number):
