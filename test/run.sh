@@ -2,6 +2,7 @@
 # Tests the built program's output and exit codes, mostly on the sample's hundred keys.
 set -eu
 . "$(dirname "$0")/helpers.sh"
+readme=$(cd "$(dirname "$0")/.." && pwd)/README.md
 
 make_sample() { "$PROGRAM" sample > sweeps.csv; }
 
@@ -16,6 +17,24 @@ pack_sample() {
 sweep_k7_last() {
   { grep -v '^K7,' sweeps.csv; grep '^K7,' sweeps.csv; } > late.csv
   { echo key,slot; seq 0 99 | awk '{ print "K" $1 "," $1 }'; } > layout.csv
+}
+
+# Fails unless README.md shows each line of standard input, indented as an example.
+expect_in_readme() {
+  while IFS= read -r line; do
+    grep -qxF -- "    $line" "$readme" || { echo "README.md doesn't show: $line"; exit 1; }
+  done
+}
+
+the_readmes_first_example_runs_as_shown() {
+  make_sample
+  echo './keycurve pack sweeps.csv -o block.bin --limit 490' | expect_in_readme
+  expect_exit 1 "$PROGRAM" pack sweeps.csv -o block.bin --limit 490
+  { head -n 3 out; tail -n 6 out; } | grep . | expect_in_readme
+  expect_exit 0 "$PROGRAM" show block.bin
+  head -n 3 out | expect_in_readme
+  expect_exit 0 "$PROGRAM" decode block.bin 0 2000 2500 4000
+  expect_in_readme < out
 }
 
 a_hundred_keys_fit_in_512_bytes() {
@@ -142,6 +161,7 @@ help_gives_the_usage() {
 }
 
 run_checks \
+  the_readmes_first_example_runs_as_shown \
   a_hundred_keys_fit_in_512_bytes \
   the_block_is_the_same_every_time \
   a_margin_of_0_changes_nothing \
