@@ -143,7 +143,7 @@ It's only tested that:
 ### Pooling a key's samples
 It's proved, for any samples, that:
 - The resting and fully pressed readings are the medians of the samples at 0 mm and at the deepest travel. With an even number of samples, that's the mean of the middle two, and a half rounds up.
-- With three or more samples at exactly one travel, one wild sample can't take that travel's reading, before pooling, outside the range of the others.
+- With three or more samples at the very same travel, one wild sample can't take that travel's reading, before pooling, outside the range of the others.
 - The pooled sweep never falls. Between two travels that were sampled, it's a straight line, to the nearest count.
 - Between the ends, a median that agrees with the others isn't moved or rounded. Pooling never raises one above every earlier median, or lowers it below every later one, except to keep it between the two ends.
 - A sweep whose samples disagree at an end, by the limit above, is refused. In one that isn't, over half of the samples at each end are beyond that end or within a fortieth of the span of it, to the nearest count.
