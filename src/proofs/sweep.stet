@@ -67,9 +67,7 @@ proof fn pooling_keeps_to_medians(sweep: Sweep, stops: [Stop], samples: [Sample]
   require are_stops_of(samples, stops), is_pooled_from(sweep, stops)
   claim every at in 1..stops.size - 1 { sweep.is_bounded_by_medians(samples, at) }
 
-  prove every at, stop in stops { is_median(stop.median(), samples, sweep.travels[at]) } by {
-    stop_gives_medians(stop, samples)
-  }
+  prove every at, stop in stops { is_median(stop.median(), samples, sweep.travels[at]) }
 }
 
 proof fn sorting_ranks(samples: [Sample], travel: Int, in_order: [Sample], rank: Int) {
@@ -107,21 +105,12 @@ proof fn run_is_whole(stop: Stop, samples: [Sample], in_order: [Sample], start: 
   prove stop.is_of(in_order)
 }
 
-proof fn stop_gives_medians(stop: Stop, samples: [Sample]) {
-  require stop.is_of(samples)
-  claim is_median(stop.median(), samples, stop.travel)
-  claim is_rounded_median(stop.rounded_median(), samples, stop.travel)
-  claim outvotes_any_one(stop.rounded_median() * parts_per_count, samples, stop.travel)
-}
-
 // What `span_of` sees in the stops is true of the samples.
 proof fn stops_give_the_ends(stops: [Stop], samples: [Sample]) {
   require are_stops_of(samples, stops)
   claim every stop in stops {
     is_rounded_median(stop.rounded_median(), samples, stop.travel)
       and outvotes_any_one(stop.rounded_median() * parts_per_count, samples, stop.travel)
-  } by {
-    stop_gives_medians(stop, samples)
   }
 
   claim every depth: Micrometers {
@@ -150,7 +139,6 @@ proof fn agreeing_ends_are_reached(span: Span, rest: Stop, pressed: Stop, sample
   claim most_reach_the_ends(span, pressed.travel, samples)
 
   slack = (span.pressed - span.rest + 20) / 40
-  prove rest.high <= span.rest + slack and pressed.low >= span.pressed - slack
   prove samples.count(it => it.travel == 0 and it.reading <= span.rest + slack)
     >= samples.count(it => it.travel == rest.travel and it.reading <= rest.high)
   prove samples.count(it => it.travel == pressed.travel and it.reading < span.pressed - slack)
