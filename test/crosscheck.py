@@ -31,7 +31,7 @@ def pooled_readings(samples):
         while len(pools) > 1 and Fraction(*pools[-2][:2]) > Fraction(*pools[-1][:2]):
             pools[-2:] = [tuple(a + b for a, b in zip(*pools[-2:]))]
 
-    # From here on, readings are in 256ths of a count. The ends stay out of the pools, and bound them.
+    # Readings are now in 256ths of a count. The ends stay out of the pools, and bound them.
     inner = [total * 256 // count for total, count, width in pools for _ in range(width)]
     low, high = rest * 256, pressed * 256
     fine = [low, *(min(max(reading, low), high) for reading in inner), high]

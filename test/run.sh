@@ -101,7 +101,8 @@ a_wild_sample_moves_neither_end() {
   make_sample
   for rows in 'K0,0.000,2038 K0,0.000,0' 'K0,4.000,3549 K0,4.000,4095'; do
     good=${rows% *} wild=${rows#* }
-    awk -v good="$good" -v wild="$wild" '$0 == good && !seen++ { $0 = wild } 1' sweeps.csv > wild.csv
+    awk -v good="$good" -v wild="$wild" '$0 == good && !seen++ { $0 = wild } 1' \
+      sweeps.csv > wild.csv
     expect_text wild.csv "$wild"
     expect_exit 0 "$PROGRAM" pack wild.csv -o block
     expect_exit 0 "$PROGRAM" decode block 0 2039 3549
